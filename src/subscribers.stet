@@ -1,0 +1,88 @@
+// The panels and loggers that are connected, and what each has yet to be sent.
+import conns { Conns }
+import net
+import streams { LineReader }
+import ./daemon { Peer }
+import ./protocol { Reply }
+
+pub const max_subscribers = 256
+
+// A subscriber that's leaving is still sent what it's owed, and then it's closing.
+type Stage = open | leaving | closing
+
+type Subscriber {
+  lines: LineReader,
+  replies: List<Reply> = [],
+  needs_list: Bool = true,
+  stage: Stage = :open,
+}
+
+pub type Subscribers { by_number: Map<Int, Subscriber>, next_number: Int }
+
+pub fn Subscribers.new() -> Subscribers { Subscribers { by_number: Map(), next_number: 0 } }
+
+pub fn Subscribers.admit(edit self, edit connections: Conns<Peer>, take connection: net.Conn) {
+  number = @next_number
+  @next_number += 1
+  if not connections.add(:subscriber(number), connection) { panic("there's room for a subscriber") }
+  @by_number[number] = Subscriber { lines: LineReader.new(protocol.max_line_size) }
+}
+
+// Carries out the requests that `bytes` completes.
+pub fn Subscribers.receive(edit self, number: Int, take bytes: List<u8>) {
+  edit subscriber = @by_number.get(number) else panic("a subscriber is kept until it has closed")
+  while subscriber.stage is :open {
+    has_line = subscriber.lines.next_from_buffer(edit bytes, false) catch _ {
+      return subscriber.reject()
+    }
+
+    if not has_line { return }
+    match protocol.parse_request(subscriber.lines.line()) {
+      some(:list) => subscriber.needs_list = true
+      none => subscriber.reject()
+    }
+  }
+}
+
+// Nothing after a bad line is read, since it may be the body of a request from a web page.
+fn Subscriber.reject(edit self) {
+  @replies.push(:bad_request)
+  @stage = :leaving
+}
+
+pub fn Subscribers.dismiss(edit self, number: Int) {
+  edit subscriber = @by_number.get(number) else panic("a subscriber is kept until it has closed")
+  if subscriber.stage is :open { subscriber.stage = :leaving }
+}
+
+pub fn Subscribers.forget(edit self, number: Int) { _ = @by_number.swap_remove(number) }
+
+// Sends each subscriber its replies, and then `list` if it needs one. What doesn't fit is held back
+// for a later flush.
+pub fn Subscribers.flush(edit self, edit connections: Conns<Peer>, list: Str) {
+  for number, edit subscriber in @by_number {
+    subscriber.flush(edit connections, :subscriber(number), list)
+  }
+}
+
+fn Subscriber.flush(edit self, edit connections: Conns<Peer>, peer: Peer, list: Str) {
+  if not @replies.is_empty() {
+    text = @replies.map(reply => reply.line()).join("")
+    if connections.send(peer, text) is :full { return }
+    @replies.clear()
+  }
+
+  if @needs_list {
+    if connections.send(peer, list) is :full { return }
+    @needs_list = false
+  }
+
+  if @stage is :leaving {
+    connections.close(peer)
+    @stage = :closing
+  }
+}
+
+pub fn Subscribers.close_all(self, edit connections: Conns<Peer>) {
+  for number, _ in @by_number { connections.close(:subscriber(number)) }
+}
