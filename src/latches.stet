@@ -1,0 +1,181 @@
+// The rules for latching and unlatching. Other modules can't change a latch.
+import ./registers { Bit, Position, Reading, word_size }
+
+// Ids count up and are never used again, so they give the order of latching even if the clock is
+// set back.
+pub type LatchId = Int where it >= 1
+
+// There's no state for a latch that's both cleared and acknowledged, since that one is removed.
+pub type State =
+  | active        // The bit is set, and nobody has acknowledged it.
+  | acknowledged  // The bit is still set.
+  | cleared       // The bit has cleared, and nobody has acknowledged it.
+
+pub data Latch { id: LatchId, latched_at: Moment, state: State }
+
+pub type Latches { pub readonly by_bit: Map<Bit, Latch>, pub readonly next_id: LatchId }
+  claim every _, latch in @by_bit { latch.id < @next_id }
+  claim every bit, latch in @by_bit {
+    every other_bit, other in @by_bit { bit == other_bit or latch.id != other.id }
+  }
+
+pub fn Latches.new() -> Latches { Latches { by_bit: Map(), next_id: 1 } }
+
+pub type ChangeKind = latched | cleared | set_again | acknowledged | unlatched
+pub data Change { kind: ChangeKind, bit: Bit, id: LatchId }
+
+// What a report that a bit is set or clear has to do to that bit's latch.
+spec fn follows_bit(
+  before: Latch?,
+  after: Latch?,
+  is_set: Bool,
+  next_id: Int,
+  now: Moment,
+) -> Bool {
+  match before {
+    none => if is_set {
+      after is some(new) and new.state is :active and new.id >= next_id and new.latched_at == now
+    } else {
+      after is none
+    }
+    some(latch) => if latch.state is :acknowledged {
+      if is_set { after == before } else { after is none }
+    } else {
+      after == Latch { ..latch, state: if is_set { :active } else { :cleared } }
+    }
+  }
+}
+
+// Returns what changed. The new faults in one word latch from its lowest bit up.
+pub fn Latches.observe(edit self, reading: Reading, now: Moment) -> List<Change> {
+  claim every bit: Bit {
+    if bit.register == reading.register {
+      follows_bit(
+        (old @by_bit).get(bit),
+        @by_bit.get(bit),
+        reading.is_set(bit.position),
+        old @next_id,
+        now,
+      )
+    } else {
+      @by_bit.get(bit) == (old @by_bit).get(bit)
+    }
+  }
+
+  claim @next_id >= old @next_id
+
+  // No set bit is missed, or shown as cleared.
+  claim every position: Position {
+    if reading.is_set(position) {
+      @by_bit.get(Bit { register: reading.register, position }) is some(latch)
+        and latch.state is not :cleared
+    }
+  }
+
+  // Nothing that the controller sends can remove a fault that nobody has acknowledged.
+  claim every bit, latch in old @by_bit {
+    if latch.state is not :acknowledged { @by_bit.get(bit)?.id == latch.id }
+  }
+
+  // The daemon saves and publishes the latches only when it's told of a change.
+  claim if result.is_empty() { identical(self, old self) }
+
+  var changes = List<Change>()
+  for position in 0..word_size {
+    invariant @next_id >= old @next_id
+    invariant if changes.is_empty() { identical(self, old self) }
+    invariant every bit: Bit {
+      if bit.register == reading.register and bit.position < position {
+        follows_bit(
+          (old @by_bit).get(bit),
+          @by_bit.get(bit),
+          reading.is_set(bit.position),
+          old @next_id,
+          now,
+        )
+      } else {
+        @by_bit.get(bit) == (old @by_bit).get(bit)
+      }
+    }
+
+    bit = Bit { register: reading.register, position }
+    change = if reading.is_set(position) { @set_bit(bit, now) } else { @clear_bit(bit) }
+    if change is some(made) { changes.push(made) }
+  }
+
+  changes
+}
+
+fn Latches.set_bit(edit self, bit: Bit, now: Moment) -> Change? {
+  if @by_bit.get(bit) is some(latch) {
+    if latch.state is not :cleared { return none }
+    @by_bit[bit] = Latch { ..latch, state: :active }
+    return Change { kind: :set_again, bit, id: latch.id }
+  }
+
+  id = @next_id
+  @next_id += 1
+  @by_bit[bit] = Latch { id, latched_at: now, state: :active }
+  Change { kind: :latched, bit, id }
+}
+
+fn Latches.clear_bit(edit self, bit: Bit) -> Change? {
+  latch = try @by_bit.get(bit)
+  match latch.state {
+    :cleared => none
+    :active => {
+      @by_bit[bit] = Latch { ..latch, state: :cleared }
+      Change { kind: :cleared, bit, id: latch.id }
+    }
+    :acknowledged => {
+      _ = @by_bit.swap_remove(bit)
+      Change { kind: :unlatched, bit, id: latch.id }
+    }
+  }
+}
+
+// Returns what changed, which is nothing if no latch with this id is waiting for an operator.
+pub fn Latches.acknowledge(edit self, id: LatchId) -> List<Change> {
+  claim every bit: Bit {
+    if (old @by_bit).get(bit) is some(latch) and latch.id == id {
+      if latch.state is :cleared {
+        not @by_bit.has(bit)
+      } else {
+        @by_bit.get(bit) == Latch { ..latch, state: :acknowledged }
+      }
+    } else {
+      @by_bit.get(bit) == (old @by_bit).get(bit)
+    }
+  }
+
+  claim @next_id == old @next_id
+
+  // No operator can remove a fault whose bit is still set.
+  claim every bit, latch in old @by_bit {
+    if latch.state is not :cleared { @by_bit.get(bit)?.id == latch.id }
+  }
+
+  claim if result.is_empty() { identical(self, old self) }
+
+  bit = @bit_of(id) else return []
+  latch = @by_bit[bit]
+  match latch.state {
+    :acknowledged => []
+    :active => {
+      @by_bit[bit] = Latch { ..latch, state: :acknowledged }
+      [Change { kind: :acknowledged, bit, id }]
+    }
+    :cleared => {
+      _ = @by_bit.swap_remove(bit)
+      [Change { kind: :acknowledged, bit, id }, Change { kind: :unlatched, bit, id }]
+    }
+  }
+}
+
+fn Latches.bit_of(self, id: LatchId) -> Bit? {
+  for bit, latch in @by_bit {
+    if latch.id == id { return bit }
+  }
+
+  none
+}
