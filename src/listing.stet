@@ -1,0 +1,47 @@
+// The list of faults that subscribers are sent, and its order.
+import ./latches { Latch, Latches }
+import ./register_map { Fault, RegisterMap, Severity }
+import ./registers { Bit }
+
+pub data Entry { bit: Bit, fault: Fault, latch: Latch }
+
+// This is written apart from Severity's ranks, so that it checks them.
+spec fn is_more_severe(a: Severity, b: Severity) -> Bool {
+  match a {
+    :critical => b is not :critical
+    :major => b is :minor | :info
+    :minor => b is :info
+    :info => false
+  }
+}
+
+spec fn may_precede(first: Entry, second: Entry) -> Bool {
+  is_more_severe(first.fault.severity(), second.fault.severity())
+    or (first.fault.severity() == second.fault.severity() and first.latch.id <= second.latch.id)
+}
+
+pub fn entries(latches: Latches, map: RegisterMap) -> List<Entry> {
+  // Each latch is listed once, as the fault that its bit decodes to.
+  claim result.size == latches.by_bit.size
+  claim every bit, latch in latches.by_bit {
+    result.has(Entry { bit, fault: map.fault_at(bit), latch })
+  }
+
+  // The most severe fault comes first, and then the one that latched first.
+  claim every i in 1..result.size { may_precede(result[i - 1], result[i]) }
+
+  latches.by_bit
+    .map((bit, latch) => Entry { bit, fault: map.fault_at(bit), latch })
+    .sorted_by(entry => (entry.fault.severity().rank, entry.latch.id))
+}
+
+pub fn text(latches: Latches, map: RegisterMap) -> Text {
+  listed = entries(latches, map)
+  var lines = "faults {listed.size}\n"
+  for Entry { fault, latch, .. } in listed {
+    lines.add("{latch.id} {fault.severity().name} {fault.name()} {latch.state.name}")
+    lines.add(" {latch.latched_at}\n")
+  }
+
+  lines
+}

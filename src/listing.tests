@@ -1,0 +1,44 @@
+import ./register_map { Definition }
+import ./registers { Reading }
+
+fn sample_map() -> RegisterMap {
+  RegisterMap([
+    Definition { register: 0, bit: 0, name: "service_due", severity: :info },
+    Definition { register: 0, bit: 1, name: "fan_slow", severity: :minor },
+    Definition { register: 0, bit: 2, name: "coolant_low", severity: :major },
+    Definition { register: 0, bit: 3, name: "door_open", severity: :critical },
+    Definition { register: 0, bit: 4, name: "overheat", severity: :critical },
+  ])
+}
+
+// Reports each word of register 0 at the time that's paired with it, in seconds.
+fn latches_after(words: [(u64, Int)]) -> Latches {
+  var latches = Latches()
+  for (word, seconds) in words {
+    _ = latches.observe(Reading { register: 0, word }, Moment.from_seconds(seconds))
+  }
+
+  latches
+}
+
+test "an empty list is only its header" { expect text(Latches(), sample_map()) == "faults 0\n" }
+
+test "faults are listed by severity, and then by when they latched" {
+  latches = latches_after([(0b1_0111, 1), (0b10_0000, 2), (0b1001, 3)])
+  expect text(latches, sample_map()) == """
+    faults 6
+    4 critical overheat cleared 1970-01-01T00:00:01.000Z
+    5 critical unknown:0:5 cleared 1970-01-01T00:00:02.000Z
+    6 critical door_open active 1970-01-01T00:00:03.000Z
+    3 major coolant_low cleared 1970-01-01T00:00:01.000Z
+    2 minor fan_slow cleared 1970-01-01T00:00:01.000Z
+    1 info service_due active 1970-01-01T00:00:01.000Z
+
+    """
+}
+
+test "the fault that latched first stays first if the clock stands still or is set back" {
+  latches = latches_after([(0b1_0000, 100), (0b1000, each(100, 5))])
+  expect entries(latches, sample_map()).map(entry => entry.fault.name())
+    == ["overheat", "door_open"]
+}
