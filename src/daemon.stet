@@ -1,16 +1,22 @@
 // The event loop, which owns all of the daemon's state. Each round handles what has arrived, and
 // then tells the subscribers.
 import conns { Conns }
+import logging
 import net
+import settings
 import tasks
+import ./controller { Controller }
+import ./latches { Change, Latches }
+import ./listing { Health }
+import ./register_map { RegisterMap }
 import ./subscribers { Subscribers }
 
 // Whose connection it is.
-pub type Peer = subscriber(Int)
+pub type Peer = controller | subscriber(Int)
 
 const limits = conns.Limits {
   max_unsent_bytes: 64 << 10,
-  max_connections: subscribers.max_subscribers,
+  max_connections: subscribers.max_subscribers + 1,
   idle_timeout: forever,  // A healthy rig is quiet for days. TCP keepalive finds a dead subscriber.
   write_timeout: 60s,
 }
@@ -18,28 +24,74 @@ const limits = conns.Limits {
 // How long a shutdown waits for the subscribers to take what they've been sent.
 const drain_timeout = 2s
 
-pub type Daemon { listener: net.Conn, connections: Conns<Peer>, subscribers: Subscribers }
+pub type Daemon {
+  listener: net.Conn,
+  map: RegisterMap,
+  controller: Controller,
+  latches: Latches = Latches(),
+  connections: Conns<Peer> = Conns<Peer>.new(limits),
+  subscribers: Subscribers = Subscribers(),
+  list: Text = "",  // as last published
+  is_list_stale: Bool = true,
+}
 
-pub fn Daemon.new(take listener: net.Conn) -> Daemon {
-  Daemon { listener, connections: Conns<Peer>.new(limits), subscribers: Subscribers() }
+pub fn Daemon.new(
+  take listener: net.Conn,
+  take map: RegisterMap,
+  take controller: Controller,
+) -> Daemon {
+  Daemon { listener, map, controller }
 }
 
 // Serves until the task is canceled.
-pub fn Daemon.run(edit self) {
-  while not tasks.is_canceled() { @run_round() }
+pub fn Daemon.run(edit self, controller_address: settings.Peer) {
+  var is_redial = false
+  while not tasks.is_canceled() {
+    // Dialing can take seconds, so the subscribers are served meanwhile.
+    (_, dialed) = tasks.race(
+      () => {
+        while not tasks.is_canceled() { @run_round() }
+      },
+      () => controller.dial(controller_address, is_redial),
+    )
+
+    connection = take dialed else break
+    if not @connections.add(:controller, connection) { panic("there's room for the controller") }
+    @controller.connect()
+    while @controller.is_connected() and not tasks.is_canceled() { @run_round() }
+    is_redial = true
+  }
 
   @drain()
 }
 
 fn Daemon.run_round(edit self) {
-  @connections.wait_and_accept([@listener.id()])
+  health_before = @health()
+  tasks.limit_waits(@controller.time_left(), () => @connections.wait_and_accept([@listener.id()]))
   while @connections.next() is some(event) { @handle(event) }
+  if @controller.time_left() <= 0s { @connections.abort(:controller) }
 
-  @subscribers.flush(edit @connections, "faults 0\n")
+  if @is_list_stale or @health() != health_before {
+    @list = listing.text(@latches, @map, @health())
+    @is_list_stale = false
+    @subscribers.note_new_list()
+  }
+
+  @subscribers.flush(edit @connections, @list)
+}
+
+fn Daemon.health(self) -> Health {
+  Health { is_controller_up: @controller.is_up(), unreadable_lines: @controller.unreadable_lines }
 }
 
 fn Daemon.handle(edit self, take event: conns.Event<Peer>) {
   match take event {
+    :data(:controller, bytes) => {
+      now = Clock.now()
+      for reading in @controller.receive(bytes) { @record(@latches.observe(reading, now)) }
+    }
+    :read_closed(:controller) => @connections.abort(:controller)
+    :closed(:controller, _) => @controller.disconnect()
     :accepted(connection, _) => @subscribers.admit(edit @connections, connection)
     :data(:subscriber(number), bytes) => @subscribers.receive(number, bytes)
     :read_closed(:subscriber(number)) => @subscribers.dismiss(number)
@@ -48,7 +100,27 @@ fn Daemon.handle(edit self, take event: conns.Event<Peer>) {
   }
 }
 
+fn Daemon.record(edit self, changes: [Change]) {
+  for change in changes {
+    @is_list_stale = true
+    message: LogLine = match change.kind {
+      :latched => "latched"
+      :acknowledged => "acknowledged"
+      :unlatched => "unlatched"
+      :cleared | :set_again => continue  // A bit that flaps would flood the log.
+    }
+
+    fault = @map.fault_at(change.bit)
+    logging.info(message, [
+      ("id", "{change.id}"),
+      ("fault", "{fault.name()}"),
+      ("severity", "{fault.severity().name}"),
+    ])
+  }
+}
+
 fn Daemon.drain(edit self) {
+  @connections.abort(:controller)
   @subscribers.close_all(edit @connections)
   tasks.uncanceled(drain_timeout, () => {
     while not @connections.is_empty() and tasks.may_wait() {

@@ -35,9 +35,13 @@ pub fn entries(latches: Latches, map: RegisterMap) -> List<Entry> {
     .sorted_by(entry => (entry.fault.severity().rank, entry.latch.id))
 }
 
-pub fn text(latches: Latches, map: RegisterMap) -> Text {
+// What a subscriber needs to judge how far it can trust the list.
+pub data Health { is_controller_up: Bool, unreadable_lines: Int }
+
+pub fn text(latches: Latches, map: RegisterMap, health: Health) -> Text {
   listed = entries(latches, map)
-  var lines = "faults {listed.size}\n"
+  controller = if health.is_controller_up { "up" } else { "down" }
+  var lines = "faults {listed.size} controller={controller} unreadable={health.unreadable_lines}\n"
   for Entry { fault, latch, .. } in listed {
     lines.add("{latch.id} {fault.severity().name} {fault.name()} {latch.state.name}")
     lines.add(" {latch.latched_at}\n")

@@ -3,19 +3,32 @@
 import cli
 import net
 import serving
+import settings
 import sockets
 import system
+import ./controller { Controller }
 import ./daemon { Daemon }
+import ./register_map { Definition, RegisterMap }
 
 const shutdown_timeout = 10s
 
 data Options is cli.Cli {
-  listen: net.Address,  // where panels and loggers connect
+  listen: net.Address,        // where panels and loggers connect
+  controller: settings.Peer,  // where the controller streams its registers
+  map: cli.File,              // the register map, in JSON
+  silence: Duration = 10s,    // how long the controller may go without sending a word
+}
+
+fn load_map(file: cli.File) -> RegisterMap {
+  definitions = settings.json_file<List<Definition>>(file.path())
+  RegisterMap(definitions) catch e { fail settings.invalid("--map", "{e}") }
 }
 
 fn main() {
   system.private_file_modes()
   options = cli.read<Options>("fault-latch")
+  if options.silence <= 0s { fail settings.invalid("--silence", "must be more than 0s") }
+  map = load_map(options.map)
 
   _serving = serving.begin()
   _ = sockets.until_signal([:term, :int], shutdown_timeout, () => {
@@ -23,7 +36,7 @@ fn main() {
     port = LocalPort.of_conn(listener) else panic("a TCP listener has a port")
     Console.line("listening on {options.listen.line_with_port(port)}")
 
-    var running = Daemon(listener)
-    running.run()
+    var running = Daemon(listener, map, Controller(options.silence))
+    running.run(options.controller)
   })
 }

@@ -1,8 +1,26 @@
 // These tests run the real main on a simulated network, disk and clock.
-import server/scenarios { checkpoint, send_sigterm, write_bytes }
+import server/scenarios { checkpoint, close, listen_at, send_sigterm, start, wait, write_bytes }
+
+const sample_map = `
+  [
+    {"register": 0, "bit": 0, "name": "fan_slow", "severity": "minor"},
+    {"register": 0, "bit": 1, "name": "overheat", "severity": "critical"}
+  ]
+  `
+
+const arguments: List<Text> = [
+  "--listen=127.0.0.1:8090",
+  "--controller=127.0.0.1:9000",
+  "--map=map.json",
+]
+
+const no_controller = "faults 0 controller=down unreadable=0\n"
 
 fn with_daemon(scenario: fn()) {
-  scenarios.run(main, settings: ["--listen", "127.0.0.1:8090"], scenario)
+  scenarios.run(main, autostart: false, files: [("map.json", sample_map)], () => {
+    start(arguments)
+    scenario()
+  })
 }
 
 // Sends text on the named connection, which stays open, and returns what arrives within a second.
@@ -12,11 +30,33 @@ fn send(connection: Str, text: Str) -> Text {
 
 fn receive(connection: Str) -> Text { send(connection, "") }
 
+// Plays a controller that has just come up, and sends its first words.
+fn start_controller(words: Str) {
+  listen_at("controller", 9000)
+  wait(2s)
+  stream(words)
+}
+
+fn stream(words: Str) { _ = write_bytes("controller", words, 200ms) }
+
+// Returns the lines of the last list in `text`, with no times.
+fn last_list(text: Str) -> List<Text> {
+  lines = text.lines()
+  header_at = lines.find_last_where(line => line.starts_with("faults ")) else return []
+  [copy lines[header_at]] + lines[header_at + 1..].map(line => copy line.cut_last(' ').0)
+}
+
+fn current_list() -> List<Text> { last_list(send("viewer", "list\n")) }
+
+fn header() -> Text { current_list()[0] }
+
+fn faults() -> List<Text> { copy current_list()[1..] }
+
 test "a subscriber gets the list when it connects, and when it asks" with scenarios {
   with_daemon(() => {
-    expect receive("panel") == "faults 0\n"
+    expect receive("panel") == no_controller
     expect send("panel", "li") == ""
-    expect send("panel", "st\r\n") == "faults 0\n"
+    expect send("panel", "st\r\n") == no_controller
   })
 }
 
@@ -27,7 +67,7 @@ test "a bad line closes only its own connection" with scenarios {
     reply = write_bytes("stranger", each("POST / HTTP/1.1\r\nlist\n", "x".repeat(2000) + "\n"), 1s)
     expect reply.bytes() == "error bad-request\n"
     expect reply.is_closed()
-    expect send("panel", "list\n") == "faults 0\n"
+    expect send("panel", "list\n") == no_controller
   })
 }
 
@@ -38,5 +78,66 @@ test "SIGTERM stops the daemon cleanly, though a subscriber is connected" with s
     send_sigterm()
     expect since.exit_codes() == [0]
     expect write_bytes("panel", "", 1s).is_closed()
+  })
+}
+
+// ## The controller
+
+test "each change is pushed to every subscriber, and a repeated word isn't" with scenarios {
+  with_daemon(() => {
+    for name in ["panel", "logger"] { _ = receive(name) }
+    start_controller("0 0x1\n0 0x2\n7 0x100\n")
+    for name in ["panel", "logger"] {
+      expect last_list(receive(name)) == [
+        "faults 3 controller=up unreadable=0",
+        "2 critical overheat active",
+        "3 critical unknown:7:8 active",
+        "1 minor fan_slow cleared",
+      ]
+    }
+
+    stream("0 0x2\n7 0x100\n")
+    expect receive("panel") == ""
+  })
+}
+
+test "an unreadable line is counted, and the words around it are kept" with scenarios {
+  with_daemon(() => {
+    start_controller("0 0x1\n0 oops\n{"0".repeat(5000)}\n1 0x1\n")
+    expect header() == "faults 2 controller=up unreadable=2"
+    expect faults() == ["2 critical unknown:1:0 active", "1 minor fan_slow active"]
+  })
+}
+
+test "losing the controller clears no bit, even in the middle of a word" with scenarios {
+  with_daemon(() => {
+    start_controller("0 0x02\n0 0x0")
+    close("controller")
+    expect header() == "faults 1 controller=down unreadable=0"
+
+    start_controller("\n1 0x0\n")
+    expect header() == "faults 1 controller=up unreadable=1"
+    expect faults() == ["1 critical overheat active"]
+  })
+}
+
+test "a controller that sends no word for ten seconds is shown as down" with scenarios {
+  with_daemon(() => {
+    start_controller("0 0x0\n")
+    wait(8s)
+    stream("0 0x0\n")
+    wait(8s)
+    stream("noise\n")
+    expect header() == "faults 0 controller=up unreadable=1"
+
+    wait(2s)
+    expect last_list(receive("viewer")) == ["faults 0 controller=down unreadable=1"]
+  })
+}
+
+test "the daemon refuses a bad register map" with scenarios {
+  (from, to) = each((`"bit": 1`, `"bit": 0`), (`"bit": 1`, `"bit": 64`), ("minor", "mild"))
+  scenarios.run(main, autostart: false, files: [("map.json", sample_map.replace(from, to))], () => {
+    expect scenarios.run_command(arguments.join(" ")).exit_code == 2
   })
 }

@@ -32,12 +32,8 @@ pub fn Subscribers.admit(edit self, edit connections: Conns<Peer>, take connecti
 pub fn Subscribers.receive(edit self, number: Int, take bytes: List<u8>) {
   edit subscriber = @by_number.get(number) else panic("a subscriber is kept until it has closed")
   while subscriber.stage is :open {
-    has_line = subscriber.lines.next_from_buffer(edit bytes, false) catch _ {
-      return subscriber.reject()
-    }
-
-    if not has_line { return }
-    match protocol.parse_request(subscriber.lines.line()) {
+    line = protocol.next_line(edit subscriber.lines, edit bytes) else return
+    match protocol.parse_request(line) {
       some(:list) => subscriber.needs_list = true
       none => subscriber.reject()
     }
@@ -56,6 +52,10 @@ pub fn Subscribers.dismiss(edit self, number: Int) {
 }
 
 pub fn Subscribers.forget(edit self, number: Int) { _ = @by_number.swap_remove(number) }
+
+pub fn Subscribers.note_new_list(edit self) {
+  for _, edit subscriber in @by_number { subscriber.needs_list = true }
+}
 
 // Sends each subscriber its replies, and then `list` if it needs one. What doesn't fit is held back
 // for a later flush.

@@ -1,12 +1,21 @@
 // Tries the built daemon over real sockets. PROGRAM is its path, and PORT is a free port.
 import exec
+import io
 import net
 import settings
 
 fn main() {
   program = Env.get("PROGRAM") else panic("PROGRAM isn't set")
   port = settings.port("PORT") else panic("PORT isn't set")
-  command = exec.any_program(program, ["--listen", "127.0.0.1:{port}"])
+  io.save("map.json", "[]")
+  command = exec.any_program(program, [
+    "--listen",
+    "127.0.0.1:{port}",
+    "--controller",
+    "127.0.0.1:{port.number() + 1}",
+    "--map",
+    "map.json",
+  ])
   :started(daemon) = exec.start(command, exec.Start { output: :pipe, error: :inherit })
     else panic("the daemon didn't start")
   if Exec.stream(daemon, :output)?.next() is none { panic("the daemon didn't start") }

@@ -1,0 +1,95 @@
+// The connection to the controller: making it, reading it, and noticing when it has gone quiet.
+import logging
+import net
+import settings
+import streams { LineReader }
+import tasks
+import ./protocol
+import ./registers { Reading }
+
+const redial_delay = 1s
+
+// Keeps trying until it connects. Returns none if the task is canceled.
+pub fn dial(address: settings.Peer, is_redial: Bool) -> net.Conn? {
+  if is_redial and tasks.sleep(redial_delay) is not :woke { return none }
+
+  var has_warned = false
+  loop {
+    return net.connect(address.host, address.port) catch e {
+      if tasks.is_canceled() { return none }
+      if not has_warned {
+        logging.warn("can't reach the controller", [("reason", "{e}")])
+      }
+
+      has_warned = true
+      if tasks.sleep(redial_delay) is not :woke { return none }
+      continue
+    }
+  }
+}
+
+// One connection's state. An unfinished line is dropped with it, since the start of a word would
+// read as another word, and could clear a bit that's set.
+type Link {
+  lines: LineReader,
+  deadline: MonotonicTime,  // for the next word
+  has_sent_word: Bool = false,
+  has_warned: Bool = false,
+}
+
+pub type Controller {
+  silence_limit: Duration,
+  link: Link? = none,
+  pub readonly unreadable_lines: Int = 0,
+}
+
+pub fn Controller.new(silence_limit: Duration) -> Controller { Controller { silence_limit } }
+
+pub fn Controller.is_connected(self) -> Bool { @link is not none }
+
+// A connection alone doesn't show that the controller works, so it's up from its first word.
+pub fn Controller.is_up(self) -> Bool { @link is some(link) and link.has_sent_word }
+
+// How much longer the controller may go without sending a word.
+pub fn Controller.time_left(self) -> Duration {
+  if @link is some(link) { link.deadline - Clock.monotonic() } else { forever }
+}
+
+pub fn Controller.connect(edit self) {
+  logging.info("connected to the controller")
+  @link = Link {
+    lines: LineReader.new(protocol.max_line_size),
+    deadline: Clock.monotonic() + @silence_limit,
+  }
+}
+
+pub fn Controller.disconnect(edit self) {
+  logging.warn("lost the controller")
+  @link = none
+}
+
+// Returns the readings that `bytes` completes. A line that can't be read is counted, and the stream
+// goes on, since hanging up would lose the words that follow it.
+pub fn Controller.receive(edit self, take bytes: List<u8>) -> List<Reading> {
+  edit link = @link else panic("data only comes while there's a connection")
+  var readings = List<Reading>()
+  while protocol.next_line(edit link.lines, edit bytes) is some(line) {
+    if protocol.parse_reading(line) is some(reading) {
+      readings.push(reading)
+      continue
+    }
+
+    @unreadable_lines += 1
+    if not link.has_warned {
+      logging.warn("the controller sent an unreadable line", [("line", "{line.utf8_lossy()}")])
+      link.has_warned = true
+    }
+  }
+
+  if not readings.is_empty() {
+    link.has_sent_word = true
+    link.deadline = Clock.monotonic() + @silence_limit
+  }
+
+  readings
+}
