@@ -6,8 +6,9 @@ import net
 import settings
 import tasks
 import ./controller { Controller }
-import ./latches { Change, Latches }
+import ./latches { Change, LatchId, Latches }
 import ./listing { Health }
+import ./protocol { Reply, Request }
 import ./register_map { RegisterMap }
 import ./subscribers { Subscribers }
 
@@ -33,6 +34,7 @@ pub type Daemon {
   subscribers: Subscribers = Subscribers(),
   list: Text = "",  // as last published
   is_list_stale: Bool = true,
+  first_unpublished_id: LatchId = 1,
 }
 
 pub fn Daemon.new(
@@ -74,6 +76,7 @@ fn Daemon.run_round(edit self) {
   if @is_list_stale or @health() != health_before {
     @list = listing.text(@latches, @map, @health())
     @is_list_stale = false
+    @first_unpublished_id = @latches.next_id
     @subscribers.note_new_list()
   }
 
@@ -93,11 +96,33 @@ fn Daemon.handle(edit self, take event: conns.Event<Peer>) {
     :read_closed(:controller) => @connections.abort(:controller)
     :closed(:controller, _) => @controller.disconnect()
     :accepted(connection, _) => @subscribers.admit(edit @connections, connection)
-    :data(:subscriber(number), bytes) => @subscribers.receive(number, bytes)
+    :data(:subscriber(number), bytes) => {
+      for request in @subscribers.receive(number, bytes) { @answer(number, request) }
+    }
     :read_closed(:subscriber(number)) => @subscribers.dismiss(number)
     :closed(:subscriber(number), _) => @subscribers.forget(number)
     :writable(_) => {}  // The flush that ends this round sends what was held back.
   }
+}
+
+fn Daemon.answer(edit self, number: Int, request: Request?) {
+  match request {
+    some(:list) => @subscribers.resend_list(number)
+    some(:ack(id, operator)) => @subscribers.reply(number, @acknowledge(id, operator))
+    none => @subscribers.reply(number, :bad_request)
+  }
+}
+
+// A published id that's no longer latched has been acknowledged before, so it's confirmed again.
+// That makes it safe to repeat a request whose reply was lost.
+fn Daemon.acknowledge(edit self, id: LatchId, operator: Str) -> Reply {
+  if id >= @first_unpublished_id { return :unknown_id(id) }
+
+  with Log = logging.ExtraFields { fields: [("operator", "{operator}")] } {
+    @record(@latches.acknowledge(id))
+  }
+
+  :acknowledged(id)
 }
 
 fn Daemon.record(edit self, changes: [Change]) {

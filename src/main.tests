@@ -1,4 +1,5 @@
 // These tests run the real main on a simulated network, disk and clock.
+import tasks
 import server/scenarios { checkpoint, close, listen_at, send_sigterm, start, wait, write_bytes }
 
 const sample_map = `
@@ -139,5 +140,70 @@ test "the daemon refuses a bad register map" with scenarios {
   (from, to) = each((`"bit": 1`, `"bit": 0`), (`"bit": 1`, `"bit": 64`), ("minor", "mild"))
   scenarios.run(main, autostart: false, files: [("map.json", sample_map.replace(from, to))], () => {
     expect scenarios.run_command(arguments.join(" ")).exit_code == 2
+  })
+}
+
+// ## Acknowledging
+
+fn ack(id: Int) -> Text {
+  copy send("panel", "ack {id} ann\n").lines().first_where(is_reply) else ""
+}
+
+fn is_reply(line: Str) -> Bool { not line.starts_with("faults ") and not line[0].is_digit() }
+
+test "a fault goes once it has cleared and been acknowledged, in either order" with scenarios {
+  with_daemon(() => {
+    start_controller("0 0x3\n0 0x2\n")
+    expect ack(1) == "ok 1"
+    expect ack(2) == "ok 2"
+    expect faults() == ["2 critical overheat acknowledged"]
+
+    stream("0 0x0\n")
+    expect faults() == []
+  })
+}
+
+test "an acknowledgment can be repeated, and never counts for a later latch" with scenarios {
+  with_daemon(() => {
+    expect ack(1) == "error unknown-id 1"
+    start_controller("0 0x1\n0 0x0\n")
+    expect faults() == ["1 minor fan_slow cleared"]
+    expect ack(1) == "ok 1"
+
+    stream("0 0x1\n0 0x0\n")
+    expect ack(1) == "ok 1"
+    expect faults() == ["2 minor fan_slow cleared"]
+  })
+}
+
+test "each latch, acknowledgment and unlatch is logged once" with scenarios {
+  with_daemon(() => {
+    since = checkpoint()
+    start_controller("0 0x2\n0 0x0\n0 0x2\n")
+    for _ in 0..2 { _ = ack(1) }
+    stream("0 0x0\n")
+    expect since.log_lines().filter(line => line.contains("overheat")) == [
+      `info: latched id=1 fault="overheat" severity="critical"`,
+      `info: acknowledged id=1 fault="overheat" severity="critical" operator="ann"`,
+      `info: unlatched id=1 fault="overheat" severity="critical"`,
+    ]
+  })
+}
+
+test "panels that acknowledge at once, as the bit clears, are all confirmed" with scenarios {
+  with_daemon(() => {
+    start_controller("0 0x3\n")
+    since = checkpoint()
+    (_, received) = simulate(
+      only: [],
+      () => tasks.all(
+        () => stream("0 0x1\n"),
+        () => tasks.map_index(3, i => send("panel-{i}", "ack 2 operator-{i}\n")),
+      ),
+    )
+
+    expect received.all(text => text.lines().has("ok 2"))
+    expect faults() == ["1 minor fan_slow active"]
+    expect since.log_lines().count(line => line.contains("acknowledged")) == 1
   })
 }

@@ -1,5 +1,6 @@
 // The lines that the daemon reads, and its replies. README.md describes them.
 import streams { LineReader }
+import ./latches { LatchId }
 import ./registers { Reading, Register }
 
 pub const max_line_size = 1024
@@ -20,19 +21,22 @@ pub fn parse_reading(line: [u8]) -> Reading? {
   }
 }
 
-pub type Request = list
+pub type Request = list | ack(id: LatchId, operator: Text)
 
 pub fn parse_request(line: [u8]) -> Request? {
   match (try line.utf8()).words().list() {
     ["list"] => :list
+    ["ack", id, operator] => :ack(try LatchId.of(try id.parse_digits(10)), operator)
     else => none
   }
 }
 
-pub type Reply = bad_request
+pub type Reply = acknowledged(LatchId) | unknown_id(LatchId) | bad_request
 
 pub fn Reply.line(self) -> Text {
   match self {
+    :acknowledged(id) => "ok {id}\n"
+    :unknown_id(id) => "error unknown-id {id}\n"
     :bad_request => "error bad-request\n"
   }
 }

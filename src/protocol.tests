@@ -9,3 +9,10 @@ test "a line that isn't exactly a register and a word is refused" {
     each("", "1", "1 10", "1 0x", "1 0x-1", "1 0x1 2", "-1 0x1", "256 0x1", "1 0x10000000000000000")
   expect parse_reading(line) is none
 }
+
+expect parse_request("ack 7 ann") == :ack(7, "ann")
+
+test "an acknowledgment needs an id and an operator" {
+  expect parse_request(each("ack", "ack 7", "ack 0 ann", "ack -1 ann", "ack x ann", "ack 7 a b"))
+    is none
+}

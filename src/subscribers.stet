@@ -3,7 +3,7 @@ import conns { Conns }
 import net
 import streams { LineReader }
 import ./daemon { Peer }
-import ./protocol { Reply }
+import ./protocol { Reply, Request }
 
 pub const max_subscribers = 256
 
@@ -28,26 +28,31 @@ pub fn Subscribers.admit(edit self, edit connections: Conns<Peer>, take connecti
   @by_number[number] = Subscriber { lines: LineReader.new(protocol.max_line_size) }
 }
 
-// Carries out the requests that `bytes` completes.
-pub fn Subscribers.receive(edit self, number: Int, take bytes: List<u8>) {
-  edit subscriber = @by_number.get(number) else panic("a subscriber is kept until it has closed")
-  while subscriber.stage is :open {
-    line = protocol.next_line(edit subscriber.lines, edit bytes) else return
-    match protocol.parse_request(line) {
-      some(:list) => subscriber.needs_list = true
-      none => subscriber.reject()
-    }
-  }
+fn Subscribers.at(self, number: Int) -> edit Subscriber {
+  @by_number.get(number) else panic("a subscriber is kept until it has closed")
 }
 
-// Nothing after a bad line is read, since it may be the body of a request from a web page.
-fn Subscriber.reject(edit self) {
-  @replies.push(:bad_request)
-  @stage = :leaving
+// Returns the requests that `bytes` completes, with none for a bad line. Nothing after a bad line
+// is read, since it may be the body of a request from a web page.
+pub fn Subscribers.receive(edit self, number: Int, take bytes: List<u8>) -> List<Request?> {
+  edit subscriber = @at(number)
+  var requests = List<Request?>()
+  while subscriber.stage is :open {
+    line = protocol.next_line(edit subscriber.lines, edit bytes) else break
+    request = protocol.parse_request(line)
+    if request is none { subscriber.stage = :leaving }
+    requests.push(request)
+  }
+
+  requests
 }
+
+pub fn Subscribers.reply(edit self, number: Int, reply: Reply) { @at(number).replies.push(reply) }
+
+pub fn Subscribers.resend_list(edit self, number: Int) { @at(number).needs_list = true }
 
 pub fn Subscribers.dismiss(edit self, number: Int) {
-  edit subscriber = @by_number.get(number) else panic("a subscriber is kept until it has closed")
+  edit subscriber = @at(number)
   if subscriber.stage is :open { subscriber.stage = :leaving }
 }
 
