@@ -1,11 +1,12 @@
-// The event loop, which owns all of the daemon's state. Each round handles what has arrived, and
-// then tells the subscribers.
+// The event loop, which owns all of the daemon's state. Each round handles what has arrived, saves
+// it, and only then tells the subscribers.
 import conns { Conns }
 import logging
 import net
 import settings
 import tasks
 import ./controller { Controller }
+import ./journal { Journal }
 import ./latches { Change, LatchId, Latches }
 import ./listing { Health }
 import ./protocol { Reply, Request }
@@ -29,24 +30,26 @@ pub type Daemon {
   listener: net.Conn,
   map: RegisterMap,
   controller: Controller,
-  latches: Latches = Latches(),
+  journal: Journal,
+  latches: Latches,
   connections: Conns<Peer> = Conns<Peer>.new(limits),
   subscribers: Subscribers = Subscribers(),
   list: Text = "",  // as last published
   is_list_stale: Bool = true,
-  first_unpublished_id: LatchId = 1,
 }
 
 pub fn Daemon.new(
   take listener: net.Conn,
   take map: RegisterMap,
   take controller: Controller,
+  data_folder: Path,
 ) -> Daemon {
-  Daemon { listener, map, controller }
+  (opened, restored) = journal.open(data_folder)
+  Daemon { listener, map, controller, journal: opened, latches: restored }
 }
 
-// Serves until the task is canceled.
-pub fn Daemon.run(edit self, controller_address: settings.Peer) {
+// Serves until the task is canceled. Returns whether every change has been saved.
+pub fn Daemon.run(edit self, controller_address: settings.Peer) -> Bool {
   var is_redial = false
   while not tasks.is_canceled() {
     // Dialing can take seconds, so the subscribers are served meanwhile.
@@ -64,27 +67,35 @@ pub fn Daemon.run(edit self, controller_address: settings.Peer) {
     is_redial = true
   }
 
+  if not @journal.is_up_to_date { @journal.save(@latches) }
   @drain()
+  @journal.is_up_to_date
 }
 
 fn Daemon.run_round(edit self) {
   health_before = @health()
-  tasks.limit_waits(@controller.time_left(), () => @connections.wait_and_accept([@listener.id()]))
+  timeout = min(@controller.time_left(), @journal.time_until_save())
+  tasks.limit_waits(timeout, () => @connections.wait_and_accept([@listener.id()]))
   while @connections.next() is some(event) { @handle(event) }
   if @controller.time_left() <= 0s { @connections.abort(:controller) }
+  if @journal.time_until_save() <= 0s { @journal.save(@latches) }
 
   if @is_list_stale or @health() != health_before {
     @list = listing.text(@latches, @map, @health())
     @is_list_stale = false
-    @first_unpublished_id = @latches.next_id
     @subscribers.note_new_list()
   }
 
-  @subscribers.flush(edit @connections, @list)
+  @subscribers.flush(edit @connections, @list, @journal.is_up_to_date)
 }
 
 fn Daemon.health(self) -> Health {
-  Health { is_controller_up: @controller.is_up(), unreadable_lines: @controller.unreadable_lines }
+  Health {
+    is_controller_up: @controller.is_up(),
+    unreadable_lines: @controller.unreadable_lines,
+    is_saved: @journal.is_up_to_date,
+    first_unsaved_id: @journal.first_unsaved_id,
+  }
 }
 
 fn Daemon.handle(edit self, take event: conns.Event<Peer>) {
@@ -113,10 +124,10 @@ fn Daemon.answer(edit self, number: Int, request: Request?) {
   }
 }
 
-// A published id that's no longer latched has been acknowledged before, so it's confirmed again.
-// That makes it safe to repeat a request whose reply was lost.
+// An id that was shown and is no longer latched has been acknowledged before, so it's confirmed
+// again. That makes it safe to repeat a request whose reply was lost.
 fn Daemon.acknowledge(edit self, id: LatchId, operator: Str) -> Reply {
-  if id >= @first_unpublished_id { return :unknown_id(id) }
+  if id >= @journal.first_unsaved_id { return :unknown_id(id) }
 
   with Log = logging.ExtraFields { fields: [("operator", "{operator}")] } {
     @record(@latches.acknowledge(id))
@@ -128,6 +139,7 @@ fn Daemon.acknowledge(edit self, id: LatchId, operator: Str) -> Reply {
 fn Daemon.record(edit self, changes: [Change]) {
   for change in changes {
     @is_list_stale = true
+    @journal.note_change()
     message: LogLine = match change.kind {
       :latched => "latched"
       :acknowledged => "acknowledged"

@@ -1,4 +1,5 @@
 // The rules for latching and unlatching. Other modules can't change a latch.
+import bytes { Bytes }
 import ./registers { Bit, Position, Reading, word_size }
 
 // Ids count up and are never used again, so they give the order of latching even if the clock is
@@ -15,9 +16,12 @@ pub data Latch { id: LatchId, latched_at: Moment, state: State }
 
 pub type Latches { pub readonly by_bit: Map<Bit, Latch>, pub readonly next_id: LatchId }
   claim every _, latch in @by_bit { latch.id < @next_id }
+  // allow(slow-guard): there are at most 256 × 64 latches, and they're read once, at startup
   claim every bit, latch in @by_bit {
     every other_bit, other in @by_bit { bit == other_bit or latch.id != other.id }
   }
+
+pub Latches is Bytes
 
 pub fn Latches.new() -> Latches { Latches { by_bit: Map(), next_id: 1 } }
 

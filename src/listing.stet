@@ -1,5 +1,5 @@
 // The list of faults that subscribers are sent, and its order.
-import ./latches { Latch, Latches }
+import ./latches { Latch, LatchId, Latches }
 import ./register_map { Fault, RegisterMap, Severity }
 import ./registers { Bit }
 
@@ -36,15 +36,24 @@ pub fn entries(latches: Latches, map: RegisterMap) -> List<Entry> {
 }
 
 // What a subscriber needs to judge how far it can trust the list.
-pub data Health { is_controller_up: Bool, unreadable_lines: Int }
+pub data Health {
+  is_controller_up: Bool,
+  unreadable_lines: Int,
+  is_saved: Bool,
+  first_unsaved_id: LatchId,
+}
 
 pub fn text(latches: Latches, map: RegisterMap, health: Health) -> Text {
   listed = entries(latches, map)
   controller = if health.is_controller_up { "up" } else { "down" }
-  var lines = "faults {listed.size} controller={controller} unreadable={health.unreadable_lines}\n"
+  disk = if health.is_saved { "ok" } else { "failing" }
+  var lines = "faults {listed.size} controller={controller} disk={disk}"
+  lines.add(" unreadable={health.unreadable_lines}\n")
+
   for Entry { fault, latch, .. } in listed {
-    lines.add("{latch.id} {fault.severity().name} {fault.name()} {latch.state.name}")
-    lines.add(" {latch.latched_at}\n")
+    // An id is withheld until it's saved, since a crash could give it to another fault.
+    lines.add(if latch.id < health.first_unsaved_id { "{latch.id}" } else { "-" })
+    lines.add(" {fault.severity().name} {fault.name()} {latch.state.name} {latch.latched_at}\n")
   }
 
   lines

@@ -1,7 +1,12 @@
 import ./register_map { Definition }
 import ./registers { Reading }
 
-const healthy = Health { is_controller_up: true, unreadable_lines: 0 }
+const healthy = Health {
+  is_controller_up: true,
+  unreadable_lines: 0,
+  is_saved: true,
+  first_unsaved_id: 100,
+}
 
 fn sample_map() -> RegisterMap {
   RegisterMap([
@@ -24,13 +29,13 @@ fn latches_after(words: [(u64, Int)]) -> Latches {
 }
 
 test "an empty list is only its header" {
-  expect text(Latches(), sample_map(), healthy) == "faults 0 controller=up unreadable=0\n"
+  expect text(Latches(), sample_map(), healthy) == "faults 0 controller=up disk=ok unreadable=0\n"
 }
 
 test "faults are listed by severity, and then by when they latched" {
   latches = latches_after([(0b1_0111, 1), (0b10_0000, 2), (0b1001, 3)])
   expect text(latches, sample_map(), healthy) == """
-    faults 6 controller=up unreadable=0
+    faults 6 controller=up disk=ok unreadable=0
     4 critical overheat cleared 1970-01-01T00:00:01.000Z
     5 critical unknown:0:5 cleared 1970-01-01T00:00:02.000Z
     6 critical door_open active 1970-01-01T00:00:03.000Z

@@ -1,6 +1,7 @@
 // Latches the faults in a controller's status registers, and serves them to panels and loggers.
 // README.md describes the protocols.
 import cli
+import error
 import net
 import serving
 import settings
@@ -16,6 +17,7 @@ data Options is cli.Cli {
   listen: net.Address,        // where panels and loggers connect
   controller: settings.Peer,  // where the controller streams its registers
   map: cli.File,              // the register map, in JSON
+  data: cli.File,             // the folder that keeps the latches
   silence: Duration = 10s,    // how long the controller may go without sending a word
 }
 
@@ -31,12 +33,13 @@ fn main() {
   map = load_map(options.map)
 
   _serving = serving.begin()
-  _ = sockets.until_signal([:term, :int], shutdown_timeout, () => {
+  (is_saved, _) = sockets.until_signal([:term, :int], shutdown_timeout, () => {
     listener = net.listen(options.listen.host, options.listen.port)
     port = LocalPort.of_conn(listener) else panic("a TCP listener has a port")
+    var running = Daemon(listener, map, Controller(options.silence), options.data.path())
     Console.line("listening on {options.listen.line_with_port(port)}")
-
-    var running = Daemon(listener, map, Controller(options.silence))
     running.run(options.controller)
   })
+
+  if not is_saved { fail error.other("stopped with changes that weren't saved") }
 }

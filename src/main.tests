@@ -1,6 +1,9 @@
 // These tests run the real main on a simulated network, disk and clock.
 import tasks
-import server/scenarios { checkpoint, close, listen_at, send_sigterm, start, wait, write_bytes }
+import server/scenarios {
+  checkpoint, close, connect_to, kill, listen_at, power_loss, send_sigterm, set_disk_fault, start,
+  wait, write_bytes, write_bytes_until,
+}
 
 const sample_map = `
   [
@@ -13,9 +16,10 @@ const arguments: List<Text> = [
   "--listen=127.0.0.1:8090",
   "--controller=127.0.0.1:9000",
   "--map=map.json",
+  "--data=data",
 ]
 
-const no_controller = "faults 0 controller=down unreadable=0\n"
+const no_controller = "faults 0 controller=down disk=ok unreadable=0\n"
 
 fn with_daemon(scenario: fn()) {
   scenarios.run(main, autostart: false, files: [("map.json", sample_map)], () => {
@@ -90,7 +94,7 @@ test "each change is pushed to every subscriber, and a repeated word isn't" with
     start_controller("0 0x1\n0 0x2\n7 0x100\n")
     for name in ["panel", "logger"] {
       expect last_list(receive(name)) == [
-        "faults 3 controller=up unreadable=0",
+        "faults 3 controller=up disk=ok unreadable=0",
         "2 critical overheat active",
         "3 critical unknown:7:8 active",
         "1 minor fan_slow cleared",
@@ -105,7 +109,7 @@ test "each change is pushed to every subscriber, and a repeated word isn't" with
 test "an unreadable line is counted, and the words around it are kept" with scenarios {
   with_daemon(() => {
     start_controller("0 0x1\n0 oops\n{"0".repeat(5000)}\n1 0x1\n")
-    expect header() == "faults 2 controller=up unreadable=2"
+    expect header() == "faults 2 controller=up disk=ok unreadable=2"
     expect faults() == ["2 critical unknown:1:0 active", "1 minor fan_slow active"]
   })
 }
@@ -114,10 +118,10 @@ test "losing the controller clears no bit, even in the middle of a word" with sc
   with_daemon(() => {
     start_controller("0 0x02\n0 0x0")
     close("controller")
-    expect header() == "faults 1 controller=down unreadable=0"
+    expect header() == "faults 1 controller=down disk=ok unreadable=0"
 
     start_controller("\n1 0x0\n")
-    expect header() == "faults 1 controller=up unreadable=1"
+    expect header() == "faults 1 controller=up disk=ok unreadable=1"
     expect faults() == ["1 critical overheat active"]
   })
 }
@@ -129,10 +133,10 @@ test "a controller that sends no word for ten seconds is shown as down" with sce
     stream("0 0x0\n")
     wait(8s)
     stream("noise\n")
-    expect header() == "faults 0 controller=up unreadable=1"
+    expect header() == "faults 0 controller=up disk=ok unreadable=1"
 
     wait(2s)
-    expect last_list(receive("viewer")) == ["faults 0 controller=down unreadable=1"]
+    expect last_list(receive("viewer")) == ["faults 0 controller=down disk=ok unreadable=1"]
   })
 }
 
@@ -145,11 +149,18 @@ test "the daemon refuses a bad register map" with scenarios {
 
 // ## Acknowledging
 
-fn ack(id: Int) -> Text {
-  copy send("panel", "ack {id} ann\n").lines().first_where(is_reply) else ""
+// Returns the reply, which may come after some lists.
+fn ack(id: Int, panel: Str = "panel") -> Text {
+  received = write_bytes_until(
+    panel,
+    "ack {id} ann\n",
+    5s,
+    so_far => so_far.bytes().utf8_lossy().lines().any(is_reply),
+  )
+  copy received.bytes().utf8_lossy().lines().first_where(is_reply) else ""
 }
 
-fn is_reply(line: Str) -> Bool { not line.starts_with("faults ") and not line[0].is_digit() }
+fn is_reply(line: Str) -> Bool { line.cut(' ').0 is "ok" | "unsaved" | "error" }
 
 test "a fault goes once it has cleared and been acknowledged, in either order" with scenarios {
   with_daemon(() => {
@@ -194,16 +205,135 @@ test "panels that acknowledge at once, as the bit clears, are all confirmed" wit
   with_daemon(() => {
     start_controller("0 0x3\n")
     since = checkpoint()
-    (_, received) = simulate(
+    (_, replies) = simulate(
       only: [],
-      () => tasks.all(
-        () => stream("0 0x1\n"),
-        () => tasks.map_index(3, i => send("panel-{i}", "ack 2 operator-{i}\n")),
-      ),
+      () => tasks.all(() => stream("0 0x1\n"), () => tasks.map_index(3, i => ack(2, "panel-{i}"))),
     )
 
-    expect received.all(text => text.lines().has("ok 2"))
+    expect replies == ["ok 2", "ok 2", "ok 2"]
     expect faults() == ["1 minor fan_slow active"]
     expect since.log_lines().count(line => line.contains("acknowledged")) == 1
+  })
+}
+
+// ## Restarts and the disk
+
+fn start_again() {
+  for name in ["panel", "viewer"] { connect_to(name, 8090) }
+  start(arguments)
+}
+
+test "latches, their times and their acknowledgments outlast the daemon" with scenarios {
+  with_daemon(() => {
+    start_controller("0 0x3\n0 0x2\n1 0x3\n1 0x1\n")
+    expect ack(2) == "ok 2" and ack(4) == "ok 4"
+    before = copy send("late", "").lines()[1..].join("\n")
+
+    match each(:sigterm, :kill, Stop.power_loss) {
+      :sigterm => send_sigterm()
+      :kill => kill()
+      :power_loss => power_loss()
+    }
+
+    start_again()
+    expect receive("viewer") == "faults 3 controller=down disk=ok unreadable=0\n{before}\n"
+
+    // The acknowledged fault cleared meanwhile, and the id 4 isn't used again.
+    start_controller("0 0x0\n1 0x3\n")
+    expect faults() == [
+      "3 critical unknown:1:0 active",
+      "5 critical unknown:1:1 active",
+      "1 minor fan_slow cleared",
+    ]
+  })
+}
+
+type Stop = sigterm | kill | power_loss
+
+test "a failing disk hides no fault, and the daemon catches up when it recovers" with scenarios {
+  with_daemon(() => {
+    start_controller("0 0x1\n")
+    set_disk_fault(each(:full, :error))
+    stream("0 0x3\n0 0x1\n")
+    expect ack(1) == "unsaved 1"
+    expect ack(2) == "error unknown-id 2"
+    expect current_list() == [
+      "faults 2 controller=up disk=failing unreadable=0",
+      "- critical overheat cleared",
+      "1 minor fan_slow acknowledged",
+    ]
+
+    set_disk_fault(:ok)
+    wait(2s)
+    saved: List<Text> = ["2 critical overheat cleared", "1 minor fan_slow acknowledged"]
+    pushed = last_list(receive("viewer"))
+    expect pushed[0] == "faults 2 controller=up disk=ok unreadable=0" and pushed[1..] == saved
+    expect ack(1) == "ok 1"
+
+    power_loss()
+    start_again()
+    expect faults() == saved
+  })
+}
+
+test "a daemon that starts on a full disk still shows its latches" with scenarios {
+  with_daemon(() => {
+    start_controller("0 0x1\n")
+    kill()
+    set_disk_fault(:full)
+    start_again()
+    start_controller("0 0x3\n")
+    expect faults() == ["- critical overheat active", "1 minor fan_slow active"]
+
+    set_disk_fault(:ok)
+    wait(2s)
+    expect faults() == ["2 critical overheat active", "1 minor fan_slow active"]
+  })
+}
+
+test "stopping with changes that can't be saved is a failure" with scenarios {
+  with_daemon(() => {
+    set_disk_fault(:full)
+    start_controller("0 0x1\n")
+    since = checkpoint()
+    send_sigterm()
+    expect since.exit_codes() == [1]
+    expect since.was_logged("stopped with changes that weren't saved")
+  })
+}
+
+test "whatever fails, what was shown as saved is kept" with scenarios {
+  with_daemon(() => {
+    start_controller("0 0x1\n0 0x0\n1 0x1\n1 0x0\n")
+    (reply, shown) = simulate(() => {
+      stream("0 0x2\n0 0x0\n")
+      (ack(1), current_list())
+    })
+
+    power_loss()
+    start_again()
+    kept = faults()
+    expect kept.has("2 critical unknown:1:0 cleared")
+    if reply == "ok 1" { expect not kept.any(line => line.contains("fan_slow")) }
+    if shown.any(line => line.starts_with("3 ")) {
+      expect kept.any(line => line.starts_with("3 critical overheat "))
+    }
+  })
+}
+
+test "after a crash in the middle of a save, ids wait until the disk has room" with scenarios {
+  with_daemon(() => {
+    start_controller("0 0x1\n")
+    set_disk_fault(:slow(5s))
+    stream("0 0x3\n")
+    kill()
+    set_disk_fault(:full)
+    start_again()
+    expect header() == "faults 2 controller=down disk=failing unreadable=0"
+    expect faults() == ["- critical overheat active", "- minor fan_slow active"]
+
+    set_disk_fault(:ok)
+    wait(1m)
+    expect faults() == ["2 critical overheat active", "1 minor fan_slow active"]
   })
 }

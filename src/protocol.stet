@@ -33,9 +33,10 @@ pub fn parse_request(line: [u8]) -> Request? {
 
 pub type Reply = acknowledged(LatchId) | unknown_id(LatchId) | bad_request
 
-pub fn Reply.line(self) -> Text {
+// `is_saved` says whether every change so far is on disk.
+pub fn Reply.line(self, is_saved: Bool) -> Text {
   match self {
-    :acknowledged(id) => "ok {id}\n"
+    :acknowledged(id) => if is_saved { "ok {id}\n" } else { "unsaved {id}\n" }
     :unknown_id(id) => "error unknown-id {id}\n"
     :bad_request => "error bad-request\n"
   }

@@ -64,15 +64,21 @@ pub fn Subscribers.note_new_list(edit self) {
 
 // Sends each subscriber its replies, and then `list` if it needs one. What doesn't fit is held back
 // for a later flush.
-pub fn Subscribers.flush(edit self, edit connections: Conns<Peer>, list: Str) {
+pub fn Subscribers.flush(edit self, edit connections: Conns<Peer>, list: Str, is_saved: Bool) {
   for number, edit subscriber in @by_number {
-    subscriber.flush(edit connections, :subscriber(number), list)
+    subscriber.flush(edit connections, :subscriber(number), list, is_saved)
   }
 }
 
-fn Subscriber.flush(edit self, edit connections: Conns<Peer>, peer: Peer, list: Str) {
+fn Subscriber.flush(
+  edit self,
+  edit connections: Conns<Peer>,
+  peer: Peer,
+  list: Str,
+  is_saved: Bool,
+) {
   if not @replies.is_empty() {
-    text = @replies.map(reply => reply.line()).join("")
+    text = @replies.map(reply => reply.line(is_saved)).join("")
     if connections.send(peer, text) is :full { return }
     @replies.clear()
   }

@@ -15,6 +15,8 @@ fn main() {
     "127.0.0.1:{port.number() + 1}",
     "--map",
     "map.json",
+    "--data",
+    "data",
   ])
   :started(daemon) = exec.start(command, exec.Start { output: :pipe, error: :inherit })
     else panic("the daemon didn't start")
