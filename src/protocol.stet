@@ -31,6 +31,9 @@ pub fn parse_request(line: [u8]) -> Request? {
   }
 }
 
+// All that a subscriber is sent if there's no room for it.
+pub const refusal = "error too-many-subscribers\n"
+
 pub type Reply = acknowledged(LatchId) | unknown_id(LatchId) | bad_request
 
 // `is_saved` says whether every change so far is on disk.

@@ -22,6 +22,11 @@ pub type Subscribers { by_number: Map<Int, Subscriber>, next_number: Int }
 pub fn Subscribers.new() -> Subscribers { Subscribers { by_number: Map(), next_number: 0 } }
 
 pub fn Subscribers.admit(edit self, edit connections: Conns<Peer>, take connection: net.Conn) {
+  if @by_number.size >= max_subscribers {
+    _ = Net.write_some(connection, protocol.refusal)  // It's closed whether or not this gets there.
+    return
+  }
+
   number = @next_number
   @next_number += 1
   if not connections.add(:subscriber(number), connection) { panic("there's room for a subscriber") }
@@ -63,7 +68,7 @@ pub fn Subscribers.note_new_list(edit self) {
 }
 
 // Sends each subscriber its replies, and then `list` if it needs one. What doesn't fit is held back
-// for a later flush.
+// for a later flush, so a subscriber that falls behind skips to the latest list.
 pub fn Subscribers.flush(edit self, edit connections: Conns<Peer>, list: Str, is_saved: Bool) {
   for number, edit subscriber in @by_number {
     subscriber.flush(edit connections, :subscriber(number), list, is_saved)
@@ -79,7 +84,11 @@ fn Subscriber.flush(
 ) {
   if not @replies.is_empty() {
     text = @replies.map(reply => reply.line(is_saved)).join("")
-    if connections.send(peer, text) is :full { return }
+    is_held_back = connections.send(peer, text) is :full
+
+    // Its requests wait until it has read its replies, so that they can't pile up here.
+    connections.pause(peer, is_held_back)
+    if is_held_back { return }
     @replies.clear()
   }
 

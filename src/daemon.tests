@@ -1,0 +1,109 @@
+// These tests run the event loop against scripted peers, which keep exact times and can read
+// slowly.
+import fake_net
+import system { FakeDisk }
+import test_peers { Client, Server, Step, send, with_peers }
+import ./register_map { Definition }
+
+with fake_net, Fs, Disk, FileInfo, FileControl = FakeDisk.new()
+
+const controller_port = 9000
+const dial = Step { after_ms: 10, action: :dial(8090) }
+const stop_reading = Step { action: :limit_reads(0, 1000) }
+
+fn run_daemon() -> Bool {
+  map = RegisterMap([
+    Definition { register: 0, bit: 0, name: "fan_slow", severity: :minor },
+    Definition { register: 0, bit: 1, name: "overheat", severity: :critical },
+    Definition { register: 1, bit: 0, name: "coolant_low", severity: :minor },
+  ])
+  var running = Daemon(net.listen("127.0.0.1", 8090), map, Controller(forever), "data")
+  running.run(settings.parse_peer("127.0.0.1:9000") else panic("that's an address"))
+}
+
+// What each peer received, by its name. A final ".\n" stands for the connection's end.
+type Transcripts = Map<Text, Text>
+
+// The controller follows `script` once the daemon has connected to it, at `opens_at_ms` or soon
+// after.
+fn play(time: Duration, script: [Step], clients: [Client], opens_at_ms: Int = 0) -> Transcripts {
+  var transcripts = Transcripts()
+  outcome = with_peers(
+    time,
+    [Server { port: controller_port, opens_at_ms }],
+    clients,
+    (event, received) => {
+      if event.port == controller_port {
+        return if event.kind is :opened { copy script } else { [] }
+      }
+
+      edit transcript = transcripts.get_or_insert(event.peer, "")
+      transcript.add(received.utf8_lossy())
+      received.clear()
+      if event.kind is :ended | :reset { transcript.add(".\n") }
+      []
+    },
+    () => run_daemon() catch e { panic("the daemon failed: {e}") },
+  )
+  expect outcome.unfinished_steps.is_empty()
+  transcripts
+}
+
+// Returns the faults in each list, with no times.
+fn lists_in(transcript: Str) -> List<List<Text>> {
+  var lists = List<List<Text>>()
+  for line in transcript.lines() {
+    if line.starts_with("faults ") { lists.push([]) }
+    if line[0].is_digit() { lists[lists.size - 1].push(line.cut_last(' ').0) }
+  }
+
+  lists
+}
+
+// Fills eight registers, and then flaps one bit 100 times, which makes over 3 MB of lists.
+fn busy_script() -> List<Step> {
+  var script = List.filled_by(8, i => send(100, "{i + 2} 0xffffffffffffffff\n"))
+  for flap in 1..=100 { script.push(send(10, "0 0x{flap % 2 * 2}\n")) }
+  script
+}
+
+test "a subscriber that stalls delays nobody, and then skips to the latest list" {
+  resume = Step { after_ms: 1000, action: :limit_reads(1 << 20, 1) }
+  transcripts = play(10s, busy_script(), [
+    Client { name: "quick", steps: [dial] },
+    Client { name: "slow", steps: [dial, stop_reading, send(3000, "ack 513 ann\n"), resume] },
+  ])
+
+  quick = lists_in(transcripts["quick"])
+  slow = lists_in(transcripts["slow"])
+  expect quick.count(list => list.size == 513) == 100
+  expect slow.size < 20 and not transcripts["slow"].ends_with(".\n")
+  expect transcripts["slow"].lines().count(line => line == "ok 513") == 1
+  expect quick.last()?.size == 512 and slow.last() == quick.last()
+}
+
+test "a subscriber that never reads is dropped after a minute" {
+  resume = Step { after_ms: 70_000, action: :limit_reads(1 << 20, 1) }
+  transcripts =
+    play(80s, busy_script(), [Client { name: "stuck", steps: [dial, stop_reading, resume] }])
+  expect transcripts["stuck"].ends_with(".\n")
+}
+
+test "a panel that has finished sending still gets its reply" {
+  steps: List<Step> = [dial, send(500, "ack 1 ann\n"), Step { action: :shutdown }]
+  transcripts = play(5s, [send(100, "0 0x1\n")], [Client { name: "panel", steps }])
+  expect transcripts["panel"].lines().has("ok 1") and transcripts["panel"].ends_with(".\n")
+}
+
+test "a crowd of subscribers can't keep the controller out" {
+  var clients = List.filled_by(256, i => Client { name: "panel-{i}", steps: [dial] })
+  clients[0].steps.push(Step { after_ms: 4000, action: :close })
+  clients.push(Client { name: "extra", steps: [Step { ..dial, after_ms: 500 }] })
+  clients.push(Client { name: "later", steps: [Step { ..dial, after_ms: 4500 }] })
+
+  transcripts = play(5s, [send(0, "0 0x2\n")], clients, opens_at_ms: 1500)
+  expect transcripts["extra"] == "error too-many-subscribers\n.\n"
+  for name in ["panel-255", "later"] {
+    expect lists_in(transcripts[name]).last() == ["1 critical overheat active"]
+  }
+}
