@@ -1,4 +1,5 @@
 // These tests run the real main on a simulated network, disk and clock.
+import sim
 import tasks
 import server/scenarios {
   checkpoint, close, connect_to, kill, listen_at, power_loss, send_sigterm, set_disk_fault, start,
@@ -205,6 +206,7 @@ test "panels that acknowledge at once, as the bit clears, are all confirmed" wit
   with_daemon(() => {
     start_controller("0 0x3\n")
     since = checkpoint()
+    sim.set_max_delay(50ms)  // Otherwise a sync can take many seconds, which is a stalled disk.
     (_, replies) = simulate(
       only: [],
       () => tasks.all(() => stream("0 0x1\n"), () => tasks.map_index(3, i => ack(2, "panel-{i}"))),
