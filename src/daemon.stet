@@ -24,6 +24,10 @@ const limits = conns.Limits {
   write_timeout: 60s,
 }
 
+// How long a new fault may be kept from the subscribers while it's saved.
+const save_patience = 500ms
+const last_save_patience = 5s
+
 // How long a shutdown waits for the subscribers to take what they've been sent.
 const drain_timeout = 2s
 
@@ -43,10 +47,9 @@ pub fn Daemon.new(
   take listener: net.Conn,
   take map: RegisterMap,
   take controller: Controller,
-  data_folder: Path,
+  take restored: Latches,
 ) -> Daemon {
-  (opened, restored) = journal.open(data_folder)
-  Daemon { listener, map, controller, journal: opened, latches: restored }
+  Daemon { listener, map, controller, journal: Journal(restored), latches: restored }
 }
 
 // Serves until the task is canceled. Returns whether every change has been saved.
@@ -68,9 +71,9 @@ pub fn Daemon.run(edit self, controller_address: settings.Peer) -> Bool {
     is_redial = true
   }
 
-  if not @journal.is_up_to_date { @journal.save(@latches) }
+  @journal.save(@latches, last_save_patience)
   @drain()
-  @journal.is_up_to_date
+  @journal.is_up_to_date()
 }
 
 fn Daemon.run_round(edit self) {
@@ -79,7 +82,7 @@ fn Daemon.run_round(edit self) {
   tasks.limit_waits(timeout, () => @connections.wait_and_accept([@listener.id()]))
   while @connections.next() is some(event) { @handle(event) }
   if @controller.time_left() <= 0s { @connections.abort(:controller) }
-  if @journal.time_until_save() <= 0s { @journal.save(@latches) }
+  if @journal.time_until_save() <= 0s { @journal.save(@latches, save_patience) }
 
   if @is_list_stale or @health() != health_before {
     @list = listing.text(@latches, @map, @health())
@@ -87,14 +90,14 @@ fn Daemon.run_round(edit self) {
     @subscribers.note_new_list()
   }
 
-  @subscribers.flush(edit @connections, @list, @journal.is_up_to_date)
+  @subscribers.flush(edit @connections, @list, @journal.is_up_to_date())
 }
 
 fn Daemon.health(self) -> Health {
   Health {
     is_controller_up: @controller.is_up(),
     unreadable_lines: @controller.unreadable_lines,
-    is_saved: @journal.is_up_to_date,
+    is_saved: @journal.is_up_to_date(),
     first_unsaved_id: @journal.first_unsaved_id,
   }
 }

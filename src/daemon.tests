@@ -3,6 +3,7 @@
 import fake_net
 import system { FakeDisk }
 import test_peers { Client, Server, Step, send, with_peers }
+import server/wal
 import ./register_map { Definition }
 
 with fake_net, Fs, Disk, FileInfo, FileControl = FakeDisk.new()
@@ -17,8 +18,12 @@ fn run_daemon() -> Bool {
     Definition { register: 0, bit: 1, name: "overheat", severity: :critical },
     Definition { register: 1, bit: 0, name: "coolant_low", severity: :minor },
   ])
-  var running = Daemon(net.listen("127.0.0.1", 8090), map, Controller(forever), "data")
-  running.run(settings.parse_peer("127.0.0.1:9000") else panic("that's an address"))
+  address = settings.parse_peer("127.0.0.1:9000") else panic("that's an address")
+  (writer, newest, restored) = journal.open("data")
+  with wal.Wal = take writer, journal.Newest = take newest {
+    var running = Daemon(net.listen("127.0.0.1", 8090), map, Controller(forever), restored)
+    tasks.cancel_when(() => running.run(address), journal.run_writer)
+  }
 }
 
 // What each peer received, by its name. A final ".\n" stands for the connection's end.

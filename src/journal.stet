@@ -9,41 +9,67 @@ import ./latches { LatchId, Latches }
 
 const retry_delay = 1s
 
-pub unique type Journal {
-  log: wal.BlockingLog,
-  pub readonly is_up_to_date: Bool,
-  pub readonly first_unsaved_id: LatchId,  // After a crash, ids from here on may be used again.
-  retry_at: MonotonicTime? = none,         // It's set while saves are failing.
-}
+// The last record that was written, which is all that a checkpoint needs.
+pub shared port Newest = NewestRecord { get, set }
+pub type NewestRecord { record: List<u8> }
 
-pub fn open(folder: Path) -> (Journal, Latches) {
-  var last_record = bytes.encode(Latches())
-  log = wal.open_blocking(folder, "latches", record => {
-    last_record = copy record
+fn NewestRecord.get(self) -> List<u8> { @record }
+
+fn NewestRecord.set(edit self, take record: List<u8>) { @record = record }
+
+// Returns the providers of wal.Wal and Newest, and the latches that were saved.
+pub fn open(folder: Path) -> (wal.Writer, NewestRecord, Latches) {
+  var newest = NewestRecord { record: bytes.encode(Latches()) }
+  writer = wal.open(folder, "latches", record => {
+    newest.set(record)
     true
   })
 
-  restored = bytes.try_decode<Latches>(last_record)
+  restored = bytes.try_decode<Latches>(newest.record)
     else fail error.failed("the saved latches can't be read", :damaged, :store)
-
-  // After a crash in the middle of a save, what was just read is only durable once the log has been
-  // copied, which a full disk prevents.
-  is_durable = log.is_ok()
-  first_unsaved_id = if is_durable { restored.next_id } else { 1 }
-  (Journal { log, is_up_to_date: is_durable, first_unsaved_id }, restored)
+  (writer, newest, restored)
 }
 
-pub fn Journal.note_change(edit self) { @is_up_to_date = false }
+// Syncs the log and makes its checkpoints. It has to run for as long as a Journal is in use.
+pub fn run_writer() {
+  wal.run_writer(
+    checkpoint => {
+      checkpoint.put(Newest.get())
+      true
+    },
+    _ => true,  // as in `open`, which decodes only the last record
+  )
+}
+
+// A record that's in the log, but may not survive a power cut yet.
+type Unsynced { number: Int, next_id: LatchId }
+
+pub type Journal {
+  has_unwritten_changes: Bool = false,
+  unsynced: Unsynced?,
+  retry_at: MonotonicTime? = none,             // It's set while saves are failing.
+  pub readonly first_unsaved_id: LatchId = 1,  // After a crash, ids from here on may be used again.
+}
+
+// After a crash, even what was restored may not be durable, so the first save confirms it.
+pub fn Journal.new(restored: Latches) -> Journal {
+  Journal { unsynced: Unsynced { number: wal.last_seq(), next_id: restored.next_id } }
+}
+
+pub fn Journal.note_change(edit self) { @has_unwritten_changes = true }
+
+pub fn Journal.is_up_to_date(self) -> Bool { not @has_unwritten_changes and @unsynced is none }
 
 pub fn Journal.time_until_save(self) -> Duration {
-  if @is_up_to_date { return forever }
+  if @is_up_to_date() { return forever }
   if @retry_at is some(time) { time - Clock.monotonic() } else { 0s }
 }
 
-// A failure is logged, and leaves `is_up_to_date` false.
-pub fn Journal.save(edit self, current: Latches) {
-  // The last round's changes have to be saved too, and it runs after a cancel.
-  tasks.uncanceled(forever, () => @write(bytes.encode(current))) catch e {
+// If the disk fails, or takes longer than `patience`, that's logged and `is_up_to_date` stays
+// false.
+pub fn Journal.save(edit self, current: Latches, patience: Duration) {
+  // A round's changes have to be saved even if a cancel ended its wait.
+  tasks.uncanceled(patience, () => @catch_up(current)) catch e {
     if @retry_at is none { logging.error("can't save the latches", [("reason", "{e}")]) }
     @retry_at = Clock.monotonic() + retry_delay
     return
@@ -51,12 +77,22 @@ pub fn Journal.save(edit self, current: Latches) {
 
   if @retry_at is not none { logging.info("the latches are saved again") }
   @retry_at = none
-  @is_up_to_date = true
-  @first_unsaved_id = current.next_id
 }
 
-fn Journal.write(edit self, record: [u8]) {
-  if not @log.repair() { fail error.other("the disk isn't accepting the log") }
-  @log.append(record)
-  @log.checkpoint_if_due(put => put(record))
+fn Journal.catch_up(edit self, current: Latches) {
+  @wait_for_sync()  // so that records don't pile up behind a stalled disk
+  if not @has_unwritten_changes { return }
+
+  record = bytes.encode(current)
+  @unsynced = Unsynced { number: wal.write(record), next_id: current.next_id }
+  @has_unwritten_changes = false
+  Newest.set(record)
+  @wait_for_sync()
+}
+
+fn Journal.wait_for_sync(edit self) {
+  Unsynced { number, next_id } = @unsynced else return
+  if not wal.wait_synced(number) { fail error.other("the disk hasn't confirmed them") }
+  @first_unsaved_id = next_id
+  @unsynced = none
 }

@@ -339,3 +339,34 @@ test "after a crash in the middle of a save, ids wait until the disk has room" w
     expect faults() == ["2 critical overheat active", "1 minor fan_slow active"]
   })
 }
+
+test "a stalled disk holds a new fault back for less than a second" with scenarios {
+  with_daemon(() => {
+    start_controller("0 0x1\n")
+    _ = receive("viewer")
+    set_disk_fault(:slow(5s))
+    stream("0 0x3\n")
+    wait(500ms)
+    expect last_list(receive("viewer")) == [
+      "faults 2 controller=up disk=failing unreadable=0",
+      "- critical overheat active",
+      "1 minor fan_slow active",
+    ]
+
+    wait(6s)
+    expect last_list(receive("viewer")).has("2 critical overheat active")
+  })
+}
+
+test "the latches and the next id outlast a checkpoint" with scenarios {
+  with_daemon(() => {
+    start_controller("0 0x3\n0 0x0\n")
+    expect ack(2) == "ok 2"
+    wait(2h)  // The log makes a checkpoint within an hour of a write.
+    power_loss()
+
+    start_again()
+    start_controller("0 0x2\n")
+    expect faults() == ["3 critical overheat active", "1 minor fan_slow cleared"]
+  })
+}
