@@ -1,28 +1,87 @@
-// Tries the built daemon over real sockets. PROGRAM is its path, and PORT is a free port.
+// Tries the built daemon over real sockets, at its largest: every bit of every register latched,
+// and as many subscribers as it allows. PROGRAM is its path, and PORT and the next port are free.
 import exec
 import io
 import net
 import settings
+import streams { LineReader }
+import tasks
+
+const fault_count = 256 * 64
+
+type Panel { connection: net.Conn, lines: LineReader }
+
+fn Panel.new(port: net.Port) -> Panel {
+  Panel { connection: net.connect("127.0.0.1", port), lines: LineReader.new(1024) }
+}
+
+fn Panel.next_line(edit self) -> Text {
+  if not tasks.limit_waits(60s, () => @connection.next_line(edit @lines)) {
+    panic("the daemon hung up")
+  }
+
+  @lines.line().utf8_lossy()
+}
+
+fn Panel.skip_to(edit self, prefix: Str) {
+  while not @next_line().starts_with(prefix) {}
+}
+
+// Reads the full list, in which the named fault is last and the unknown ones are in latching order.
+fn Panel.check_full_list(edit self, state: Str) {
+  for id in 2..=fault_count {
+    expected = "{id} critical unknown:{(id - 1) / 64}:{(id - 1) % 64} {state} "
+    if not @next_line().starts_with(expected) { panic("fault {id} is wrong") }
+  }
+
+  if not @next_line().starts_with("1 minor fan_slow {state} ") { panic("fault 1 is wrong") }
+}
+
+fn start_daemon(port: net.Port, controller_port: net.Port) -> exec.Child {
+  program = Env.get("PROGRAM") else panic("PROGRAM isn't set")
+  command = exec.any_program(program, [
+    "--listen=127.0.0.1:{port}",
+    "--controller=127.0.0.1:{controller_port}",
+    "--map=map.json",
+    "--data=data",
+    "--silence=10m",
+  ])
+  :started(daemon) =
+    exec.start(command, exec.Start { output: :pipe }) else panic("the daemon didn't start")
+  if Exec.stream(daemon, :output)?.next() is none { panic("the daemon didn't listen") }
+  daemon
+}
+
+fn send_every_register(controller_listener: net.Conn, word: Str) -> net.Conn {
+  :ok(controller) = Net.accept(controller_listener) else panic("the daemon didn't dial")
+  controller.add(List.filled_by(256, register => "{register} {word}\n").join(""))
+  controller
+}
 
 fn main() {
-  program = Env.get("PROGRAM") else panic("PROGRAM isn't set")
   port = settings.port("PORT") else panic("PORT isn't set")
-  io.save("map.json", "[]")
-  command = exec.any_program(program, [
-    "--listen",
-    "127.0.0.1:{port}",
-    "--controller",
-    "127.0.0.1:{port.number() + 1}",
-    "--map",
-    "map.json",
-    "--data",
-    "data",
-  ])
-  :started(daemon) = exec.start(command, exec.Start { output: :pipe, error: :inherit })
-    else panic("the daemon didn't start")
-  if Exec.stream(daemon, :output)?.next() is none { panic("the daemon didn't start") }
+  controller_port = net.Port.of(port.number() + 1) else panic("PORT is too high")
+  controller_listener = net.listen("127.0.0.1", controller_port)
+  io.save("map.json", `[{"register": 0, "bit": 0, "name": "fan_slow", "severity": "minor"}]`)
 
-  panel = net.connect("127.0.0.1", port)
-  if not (panel.next() else []).starts_with("faults 0") { panic("no list was sent") }
+  first_daemon = start_daemon(port, controller_port)
+  var panels = List<Panel>()
+  for _ in 0..256 { panels.push(Panel(port)) }
+  _first_controller = send_every_register(controller_listener, "0xffffffffffffffff")
+  for edit panel in panels {
+    panel.skip_to("faults {fault_count} controller=up disk=ok")
+    panel.check_full_list("active")
+  }
+
+  _ = exec.stop(first_daemon, :kill, 10s)
+  daemon = start_daemon(port, controller_port)
+  var panel = Panel(port)
+  panel.skip_to("faults {fault_count} controller=down disk=ok")
+  panel.check_full_list("active")
+
+  _controller = send_every_register(controller_listener, "0x0")
+  panel.connection.add(List.filled_by(fault_count, i => "ack {i + 1} ann\n").join(""))
+  panel.skip_to("faults 0 controller=up disk=ok")
+
   if exec.stop(daemon, :term, 10s) is not :exited(0) { panic("the daemon didn't stop cleanly") }
 }
