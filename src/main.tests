@@ -142,9 +142,14 @@ test "a controller that sends no word for ten seconds is shown as down" with sce
 }
 
 test "the daemon refuses a bad register map" with scenarios {
-  (from, to) = each((`"bit": 1`, `"bit": 0`), (`"bit": 1`, `"bit": 64`), ("minor", "mild"))
+  (from, to, complaint) = each(
+    (`"bit": 1`, `"bit": 0`, "bit 0 of register 0 is defined twice"),
+    (`"bit": 1`, `"bit": 64`, "bit must be 0 to 63"),
+    ("minor", "mild", "severity"),
+  )
   scenarios.run(main, autostart: false, files: [("map.json", sample_map.replace(from, to))], () => {
-    expect scenarios.run_command(arguments.join(" ")).exit_code == 2
+    outcome = scenarios.run_command(arguments.join(" "))
+    expect outcome.exit_code == 2 and outcome.stderr.contains(complaint)
   })
 }
 

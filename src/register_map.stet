@@ -30,6 +30,8 @@ pub fn Fault.name(self) -> Text {
 }
 
 pub fn Fault.severity(self) -> Severity {
+  claim if self is :named(_, severity) { result == severity }
+
   match self {
     :named(_, severity) => severity
     :unknown(_) => :critical  // Nobody has said that it's harmless.
@@ -55,6 +57,15 @@ pub fn RegisterMap.new(definitions: [Definition]) -> RegisterMap {
     every definition in definitions {
       result.fault_at(Bit { register: definition.register, position: definition.bit })
         == :named(definition.name, definition.severity)
+    }
+  }
+
+  // No other bit has a name.
+  claim if succeeds {
+    every bit, _ in result.definitions {
+      definitions.any(
+        definition => definition.register == bit.register and definition.bit == bit.position
+      )
     }
   }
 
