@@ -12,3 +12,14 @@
 4. The list has the most severe fault first, and within a severity, the one that latched first.
 5. A restart or a power cut loses no latch that the daemon showed as saved, and no acknowledgment that it confirmed.
 6. No panel or logger can keep the others from seeing a fault by being slow or broken.
+
+## Other rules
+- A bit that sets again before its fault is acknowledged keeps the same latch, with its id and time, and has to clear again.
+- Faults in one word latch from the lowest bit up. The order of latching doesn't depend on the clock.
+- Only a word from the controller clears a bit. Losing the controller or restarting doesn't, and a cleared fault can be acknowledged meanwhile.
+- What a bit does while the daemon isn't connected is never seen. So an acknowledged fault that clears and sets again in that time stays acknowledged.
+- An unreadable line from the controller is skipped and counted, and only the first on each connection is logged. A line that's cut off by a disconnect is dropped.
+- A latch belongs to its bit. If the map is edited, the latch takes the new name and severity at the next start.
+- Changes that arrive together are sent as one list, and a subscriber that falls behind skips to the latest. The log has every latch, but drops lines if nothing reads it in time.
+- A subscriber that takes nothing for a minute, while there's something to send it, is dropped. One that shuts down its sending side gets its replies, and is then closed.
+- A disk that takes over half a second to save counts as failing. The daemon tries again each second.
