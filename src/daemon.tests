@@ -9,6 +9,10 @@ import ./register_map { Definition }
 with fake_net, Fs, Disk, FileInfo, FileControl = FakeDisk.new()
 
 const controller_port = 9000
+
+// The network can split a line and delay its end. Moves that arrive together would share a list.
+const move_gap_ms = 200
+
 const dial = Step { after_ms: 10, action: :dial(8090) }
 const stop_reading = Step { action: :limit_reads(0, 1000) }
 
@@ -68,15 +72,15 @@ fn lists_in(transcript: Str) -> List<List<Text>> {
 // Fills eight registers, and then flaps one bit 100 times, which makes over 3 MB of lists.
 fn busy_script() -> List<Step> {
   var script = List.filled_by(8, i => send(100, "{i + 2} 0xffffffffffffffff\n"))
-  for flap in 1..=100 { script.push(send(10, "0 0x{flap % 2 * 2}\n")) }
+  for flap in 1..=100 { script.push(send(move_gap_ms, "0 0x{flap % 2 * 2}\n")) }
   script
 }
 
 test "a subscriber that stalls delays nobody, and then skips to the latest list" {
   resume = Step { after_ms: 1000, action: :limit_reads(1 << 20, 1) }
-  transcripts = play(10s, busy_script(), [
+  transcripts = play(30s, busy_script(), [
     Client { name: "quick", steps: [dial] },
-    Client { name: "slow", steps: [dial, stop_reading, send(3000, "ack 513 ann\n"), resume] },
+    Client { name: "slow", steps: [dial, stop_reading, send(22_000, "ack 513 ann\n"), resume] },
   ])
 
   quick = lists_in(transcripts["quick"])
@@ -175,10 +179,10 @@ test "with bits that flap and panels that acknowledge early, a logger sees what 
   var expected_lists: List<List<Text>> = [[]], expected_replies = Map<Text, List<Text>>()
   for move in moves {
     match move {
-      :word(register, word) => script.push(send(10, "{register} 0x{word}\n"))
+      :word(register, word) => script.push(send(move_gap_ms, "{register} 0x{word}\n"))
       :ack(id, from_second_panel) => {
         peer = if from_second_panel { "second" } else { "first" }
-        script.push(Step { ..send(10, "ack {id} ann\n"), peer })
+        script.push(Step { ..send(move_gap_ms, "ack {id} ann\n"), peer })
         reply = if id <= model.latch_count { "ok {id}" } else { "error unknown-id {id}" }
         expected_replies.get_or_insert(peer, []).push(reply)
       }
@@ -189,7 +193,7 @@ test "with bits that flap and panels that acknowledge early, a logger sees what 
   }
 
   clients = ["first", "second", "logger"].map(name => Client { name, steps: [dial] })
-  transcripts = play(1s + 10ms * moves.size, script, clients)
+  transcripts = play(1s + 1ms * move_gap_ms * moves.size, script, clients)
 
   var lists = lists_in(transcripts["logger"])
   lists.dedup()

@@ -107,6 +107,17 @@ test "each change is pushed to every subscriber, and a repeated word isn't" with
   })
 }
 
+test "a word whose end arrives with the next word is kept, and they share a list" with scenarios {
+  with_daemon(() => {
+    start_controller("0 0x1\n1 0")
+    _ = receive("logger")
+    stream("x1\n0 0x0\n")
+    received = receive("logger")
+    expect received.lines().size == 3
+    expect last_list(received)[1..] == ["2 critical unknown:1:0 active", "1 minor fan_slow cleared"]
+  })
+}
+
 test "an unreadable line is counted, and the words around it are kept" with scenarios {
   with_daemon(() => {
     start_controller("0 0x1\n0 oops\n{"0".repeat(5000)}\n1 0x1\n")
