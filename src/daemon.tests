@@ -1,9 +1,11 @@
 // These tests run the event loop against scripted peers, which keep exact times and can read
 // slowly.
 import fake_net
+import json
 import system { FakeDisk }
 import test_peers { Client, Server, Step, send, with_peers }
 import server/wal
+import ./model { Model, SmallId, SmallRegister, SmallWord }
 import ./register_map { Definition }
 
 with fake_net, Fs, Disk, FileInfo, FileControl = FakeDisk.new()
@@ -17,11 +19,7 @@ const dial = Step { after_ms: 10, action: :dial(8090) }
 const stop_reading = Step { action: :limit_reads(0, 1000) }
 
 fn run_daemon() -> Bool {
-  map = RegisterMap([
-    Definition { register: 0, bit: 0, name: "fan_slow", severity: :minor },
-    Definition { register: 0, bit: 1, name: "overheat", severity: :critical },
-    Definition { register: 1, bit: 0, name: "coolant_low", severity: :minor },
-  ])
+  map = RegisterMap(json.decode<List<Definition>>(model.map_json))
   address = settings.parse_peer("127.0.0.1:9000") else panic("that's an address")
   (writer, newest, restored) = journal.open("data")
   with wal.Wal = take writer, journal.Newest = take newest {
@@ -117,79 +115,31 @@ test "a crowd of subscribers can't keep the controller out" {
   }
 }
 
-// ## A model
-// It's written from the spec's words, and calls none of the daemon's code.
+// ## Against the model
 
-// The numbers are small, so that moves often meet the same bit or latch.
-type SmallRegister = Int where 0 <= it <= 1
-type SmallWord = Int where 0 <= it <= 7
-type SmallId = Int where 1 <= it <= 9
 type Move = word(SmallRegister, SmallWord) | ack(SmallId, from_second_panel: Bool)
-
-data ModelFault { id: Int, register: Int, position: Int, is_set: Bool, is_acknowledged: Bool }
-
-type Model { faults: List<ModelFault> = [], latch_count: Int = 0 }
-
-fn Model.make(edit self, move: Move) {
-  match move {
-    :word(register, word) => for position, value in [1, 2, 4] {
-      is_set = (word & value) != 0
-      if @faults.find_where(f => f.register == register and f.position == position) is some(at) {
-        @faults[at].is_set = is_set
-      } else if is_set {
-        @latch_count += 1
-        @faults.push(ModelFault {
-          id: @latch_count,
-          register,
-          position,
-          is_set,
-          is_acknowledged: false,
-        })
-      }
-    }
-    :ack(id, _) => for edit fault in @faults {
-      if fault.id == id { fault.is_acknowledged = true }
-    }
-  }
-
-  @faults.retain(fault => fault.is_set or not fault.is_acknowledged)
-}
-
-fn ModelFault.line(self) -> Text {
-  description: Text = match (@register, @position) {
-    (0, 0) => "minor fan_slow"
-    (0, 1) => "critical overheat"
-    (1, 0) => "minor coolant_low"
-    else => "critical unknown:{@register}:{@position}"
-  }
-
-  state = if @is_acknowledged { "acknowledged" } else if @is_set { "active" } else { "cleared" }
-  "{@id} {description} {state}"
-}
-
-fn Model.list(self) -> List<Text> {
-  lines = @faults.map(fault => fault.line())
-  lines.filter(line => line.contains("critical")) + lines.filter(line => line.contains("minor"))
-}
 
 test "with bits that flap and panels that acknowledge early, a logger sees what the model does" (
   moves: List<Move>,
 ) {
-  var model = Model {}, script: List<Step> = [Step { after_ms: 100, action: :wake }]
+  var expected = Model {}, script: List<Step> = [Step { after_ms: 100, action: :wake }]
   var expected_lists: List<List<Text>> = [[]], expected_replies = Map<Text, List<Text>>()
   for move in moves {
     match move {
-      :word(register, word) => script.push(send(move_gap_ms, "{register} 0x{word}\n"))
+      :word(register, word) => {
+        script.push(send(move_gap_ms, "{register} 0x{word}\n"))
+        expected.observe(register, word)
+      }
       :ack(id, from_second_panel) => {
         peer = if from_second_panel { "second" } else { "first" }
         script.push(Step { ..send(move_gap_ms, "ack {id} ann\n"), peer })
-        reply = if id <= model.latch_count { "ok {id}" } else { "error unknown-id {id}" }
+        reply = if id <= expected.latch_count { "ok {id}" } else { "error unknown-id {id}" }
         expected_replies.get_or_insert(peer, []).push(reply)
+        expected.acknowledge(id)
       }
     }
 
-    model.make(move)
-    expected_lists.push(model.list())
+    expected_lists.push(expected.list())
   }
 
   clients = ["first", "second", "logger"].map(name => Client { name, steps: [dial] })

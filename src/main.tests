@@ -5,6 +5,7 @@ import server/scenarios {
   checkpoint, close, connect_to, kill, listen_at, power_loss, send_sigterm, set_disk_fault, start,
   wait, write_bytes, write_bytes_until,
 }
+import ./model { Model, SmallId, SmallRegister, SmallWord }
 
 const sample_map = `
   [
@@ -236,9 +237,19 @@ test "panels that acknowledge at once, as the bit clears, are all confirmed" wit
 
 // ## Restarts and the disk
 
-fn start_again() {
+type Stop = sigterm | kill | power_loss
+
+fn stop(how: Stop) {
+  match how {
+    :sigterm => send_sigterm()
+    :kill => kill()
+    :power_loss => power_loss()
+  }
+}
+
+fn start_again(options: [Text] = []) {
   for name in ["panel", "viewer"] { connect_to(name, 8090) }
-  start(arguments)
+  start(arguments + options)
 }
 
 test "latches, their times and their acknowledgments outlast the daemon" with scenarios {
@@ -247,12 +258,7 @@ test "latches, their times and their acknowledgments outlast the daemon" with sc
     expect ack(2) == "ok 2" and ack(4) == "ok 4"
     before = copy send("late", "").lines()[1..].join("\n")
 
-    match each(:sigterm, :kill, Stop.power_loss) {
-      :sigterm => send_sigterm()
-      :kill => kill()
-      :power_loss => power_loss()
-    }
-
+    stop(each(Stop.all))
     start_again()
     expect receive("viewer") == "faults 3 controller=down disk=ok unreadable=0\n{before}\n"
 
@@ -266,7 +272,17 @@ test "latches, their times and their acknowledgments outlast the daemon" with sc
   })
 }
 
-type Stop = sigterm | kill | power_loss
+test "a bit that set again is still set after a restart, so its fault stays" with scenarios {
+  with_daemon(() => {
+    start_controller("0 0x1\n")
+    for word in ["0 0x0\n", "0 0x1\n"] { stream(word) }  // Each is saved by itself.
+    stop(each(Stop.all))
+    start_again()
+    expect faults() == ["1 minor fan_slow active"]
+    expect ack(1) == "ok 1"
+    expect faults() == ["1 minor fan_slow acknowledged"]
+  })
+}
 
 test "a failing disk hides no fault, and the daemon catches up when it recovers" with scenarios {
   with_daemon(() => {
@@ -384,5 +400,77 @@ test "the latches and the next id outlast a checkpoint" with scenarios {
     start_again()
     start_controller("0 0x2\n")
     expect faults() == ["3 critical overheat active", "1 minor fan_slow cleared"]
+  })
+}
+
+// ## Against the model
+
+const patient = "--silence=1h"  // Many moves may pass with no word from the controller.
+
+type Move = word(SmallRegister, SmallWord) | ack(SmallId) | fill_disk | free_disk | restart(Stop)
+type Moves = List<Move> where it.size <= 24
+
+// The model's faults, and those that a restart would bring back.
+type Rig {
+  current: Model = Model {},
+  saved: Model = Model {},
+  is_disk_full: Bool = false,
+  is_saved: Bool = true,
+}
+
+// Makes the move in both the daemon and the model, and compares their lists.
+fn Rig.make(edit self, move: Move) {
+  before = @current
+  match move {
+    :word(register, word) => {
+      stream("{register} 0x{word}\n")
+      @current.observe(register, word)
+    }
+    :ack(id) => if id <= @saved.latch_count {
+      @current.acknowledge(id)
+      is_kept = @is_saved and (@current == before or not @is_disk_full)
+      expect ack(id) == if is_kept { "ok {id}" } else { "unsaved {id}" }
+    } else {
+      expect ack(id) == "error unknown-id {id}"
+    }
+    :fill_disk => {
+      set_disk_fault(:full, optional: true)
+      @is_disk_full = true
+    }
+    :free_disk => {
+      set_disk_fault(:ok)
+      wait(2s)
+      @is_disk_full = false
+    }
+    :restart(how) => {
+      since = checkpoint()
+      stop(how)
+      if how is :sigterm {
+        expect since.exit_codes() == [if @is_saved { 0 } else { 1 }]
+      }
+
+      set_disk_fault(:ok)
+      start_again([patient])
+      start_controller("")
+      self = Rig { current: @saved, saved: @saved }
+    }
+  }
+
+  @is_saved = not @is_disk_full or (@is_saved and @current == before)
+  if @is_saved { @saved = @current }
+  list = current_list()
+  expect list[0].contains(if @is_saved { " disk=ok " } else { " disk=failing " })
+  expect list[1..] == @current.list(last_shown_id: @saved.latch_count)
+}
+
+test "through restarts and a full disk, a panel sees what the model does" (moves: Moves)
+    with scenarios {
+  scenarios.run(main, autostart: false, files: [("map.json", model.map_json)], () => {
+    start(arguments + [patient])
+    start_controller("")
+    var rig = Rig {}
+    for move in moves { rig.make(move) }
+
+    rig.make(:restart(:power_loss))
   })
 }

@@ -1,0 +1,70 @@
+// A model of the fault list. It's written from the spec's words, and calls none of the daemon's
+// code.
+
+// The numbers are small, so that moves often meet the same bit or latch.
+pub type SmallRegister = Int where 0 <= it <= 1
+pub type SmallWord = Int where 0 <= it <= 7
+pub type SmallId = Int where 1 <= it <= 9
+
+// The register map that the model assumes.
+pub const map_json = `
+  [
+    {"register": 0, "bit": 0, "name": "fan_slow", "severity": "minor"},
+    {"register": 0, "bit": 1, "name": "overheat", "severity": "critical"},
+    {"register": 1, "bit": 0, "name": "coolant_low", "severity": "minor"}
+  ]
+  `
+
+pub data ModelFault { id: Int, register: Int, position: Int, is_set: Bool, is_acknowledged: Bool }
+
+pub data Model { faults: List<ModelFault> = [], latch_count: Int = 0 }
+
+pub fn Model.observe(edit self, register: SmallRegister, word: SmallWord) {
+  for position, value in [1, 2, 4] {
+    is_set = (word & value) != 0
+    if @faults.find_where(f => f.register == register and f.position == position) is some(at) {
+      @faults[at].is_set = is_set
+    } else if is_set {
+      @latch_count += 1
+      @faults.push(ModelFault {
+        id: @latch_count,
+        register,
+        position,
+        is_set,
+        is_acknowledged: false,
+      })
+    }
+  }
+
+  @unlatch()
+}
+
+pub fn Model.acknowledge(edit self, id: Int) {
+  for edit fault in @faults {
+    if fault.id == id { fault.is_acknowledged = true }
+  }
+
+  @unlatch()
+}
+
+fn Model.unlatch(edit self) {
+  @faults.retain(fault => fault.is_set or not fault.is_acknowledged)
+}
+
+fn ModelFault.line(self, last_shown_id: Int) -> Text {
+  description: Text = match (@register, @position) {
+    (0, 0) => "minor fan_slow"
+    (0, 1) => "critical overheat"
+    (1, 0) => "minor coolant_low"
+    else => "critical unknown:{@register}:{@position}"
+  }
+
+  state = if @is_acknowledged { "acknowledged" } else if @is_set { "active" } else { "cleared" }
+  if @id <= last_shown_id { "{@id} {description} {state}" } else { "- {description} {state}" }
+}
+
+// The list's lines, with no header or times.
+pub fn Model.list(self, last_shown_id: Int = Int.max_value()) -> List<Text> {
+  lines = @faults.map(fault => fault.line(last_shown_id))
+  lines.filter(line => line.contains("critical")) + lines.filter(line => line.contains("minor"))
+}
