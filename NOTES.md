@@ -22,4 +22,4 @@
 - A latch belongs to its bit. If the map is edited, the latch takes the new name and severity at the next start.
 - Changes that arrive together are sent as one list, and a subscriber that falls behind skips to the latest. The log has every latch, but drops lines if nothing reads it in time.
 - A subscriber that takes nothing for a minute, while there's something to send it, is dropped. One that shuts down its sending side gets its replies, and is then closed.
-- A disk that takes over half a second to save counts as failing. The daemon tries again each second.
+- A disk that takes over half a second to save counts as failing. The daemon tries again each second, and for up to 5 seconds when it's told to stop.

@@ -71,7 +71,7 @@ pub fn Daemon.run(edit self, controller_address: settings.Peer) -> Bool {
     is_redial = true
   }
 
-  @journal.save(@latches, last_save_patience)
+  @journal.save_with_retries(@latches, last_save_patience)
   @drain()
   @journal.is_up_to_date()
 }

@@ -79,6 +79,17 @@ pub fn Journal.save(edit self, current: Latches, patience: Duration) {
   @retry_at = none
 }
 
+// Keeps trying for up to `patience`, even after a cancel. One try isn't enough, since the log
+// refuses records for a moment after a failure, though the disk may have recovered.
+pub fn Journal.save_with_retries(edit self, current: Latches, patience: Duration) {
+  deadline = Clock.monotonic() + patience
+  loop {
+    @save(current, deadline - Clock.monotonic())
+    if @is_up_to_date() or Clock.monotonic() + retry_delay >= deadline { return }
+    _ = tasks.uncanceled(patience, () => tasks.sleep(retry_delay))
+  }
+}
+
 fn Journal.catch_up(edit self, current: Latches) {
   @wait_for_sync()  // so that records don't pile up behind a stalled disk
   if not @has_unwritten_changes { return }

@@ -1,10 +1,13 @@
 // These tests run the real main on a simulated network, disk and clock.
+import bytes { Bytes }
 import sim
 import tasks
 import server/scenarios {
   checkpoint, close, connect_to, kill, listen_at, power_loss, send_sigterm, set_disk_fault, start,
   wait, write_bytes, write_bytes_until,
 }
+import ./latches { Latch, LatchId }
+import ./registers { Bit }
 import ./model { Model, SmallId, SmallRegister, SmallWord }
 
 const sample_map = `
@@ -158,9 +161,10 @@ test "the daemon refuses a bad register map" with scenarios {
     (`"bit": 1`, `"bit": 0`, "bit 0 of register 0 is defined twice"),
     (`"bit": 1`, `"bit": 64`, "bit must be 0 to 63"),
     ("minor", "mild", "severity"),
+    ("overheat", "fan_slow", "is used twice"),
   )
   scenarios.run(main, autostart: false, files: [("map.json", sample_map.replace(from, to))], () => {
-    outcome = scenarios.run_command(arguments.join(" "))
+    outcome = run_to_end()
     expect outcome.exit_code == 2 and outcome.stderr.contains(complaint)
   })
 }
@@ -336,6 +340,23 @@ test "stopping with changes that can't be saved is a failure" with scenarios {
   })
 }
 
+test "stopping just after the disk has recovered saves what was waiting" with scenarios {
+  with_daemon(() => {
+    start_controller("0 0x1\n")
+    set_disk_fault(each(:full, :error))
+    stream("0 0x3\n")
+    wait(100ms * each(0..20))  // The stop comes at any point between two of the daemon's tries.
+    set_disk_fault(:ok)
+    since = checkpoint()
+    send_sigterm()
+    expect since.exit_codes() == [0]
+
+    power_loss()
+    start_again()
+    expect faults() == ["2 critical overheat active", "1 minor fan_slow active"]
+  })
+}
+
 test "whatever fails, what was shown as saved is kept" with scenarios {
   with_daemon(() => {
     start_controller("0 0x1\n0 0x0\n1 0x1\n1 0x0\n")
@@ -400,6 +421,102 @@ test "the latches and the next id outlast a checkpoint" with scenarios {
     start_again()
     start_controller("0 0x2\n")
     expect faults() == ["3 critical overheat active", "1 minor fan_slow cleared"]
+  })
+}
+
+// ## Refusing to start
+
+fn run_to_end(options: [Text] = arguments) -> scenarios.CommandResult {
+  scenarios.run_command(options.join(" "))
+}
+
+test "the daemon refuses to wait no time at all for the controller" with scenarios {
+  scenarios.run(main, autostart: false, files: [("map.json", sample_map)], () => {
+    outcome = run_to_end(arguments + ["--silence=0s"])
+    expect outcome.exit_code == 2 and outcome.stderr.contains("--silence")
+  })
+}
+
+test "a second daemon on the same data exits with 3, and the first carries on" with scenarios {
+  with_daemon(() => {
+    start_controller("0 0x1\n")
+    expect run_to_end(arguments.map(option => option.replace("8090", "8091"))).exit_code == 3
+    expect ack(1) == "ok 1"
+    expect faults() == ["1 minor fan_slow acknowledged"]
+  })
+}
+
+// Adds a record to the daemon's log, which is sound as far as the log can tell.
+fn append_record(record: [u8]) -> u8 {
+  var log = wal.open_blocking("data", "latches", _ => true) catch _ { return 1 }
+  log.append(record) catch _ { return 1 }
+  0
+}
+
+// These have the same layout as the saved latches, and none of their rules.
+data ForgedLatches is Bytes { by_bit: Map<Bit, Latch>, next_id: Int }
+
+fn forged_record(ids: [LatchId], next_id: Int) -> List<u8> {
+  var by_bit = Map<Bit, Latch>()
+  for position, id in ids {
+    by_bit[Bit { register: 0, position }] = Latch { id, latched_at: Moment.epoch(), state: :active }
+  }
+
+  bytes.encode(ForgedLatches { by_bit, next_id })
+}
+
+// Runs `scenario` once a daemon has latched a fault and stopped, and `record` has been added.
+fn with_last_record(record: [u8], scenario: fn()) {
+  files: List<(Str, [u8])> = [("map.json", sample_map)]
+  scenarios.run(
+    main,
+    autostart: false,
+    files: files,
+    other_programs: _ => append_record(record),
+    () => {
+      start(arguments)
+      start_controller("0 0x1\n")
+      send_sigterm()
+      expect scenarios.run_command("", program: "append").exit_code == 0
+      scenario()
+    },
+  )
+}
+
+test "the last record is the whole state" with scenarios {
+  with_last_record(forged_record([4, 7], next_id: 8), () => {
+    start_again()
+    expect faults() == ["7 critical overheat active", "4 minor fan_slow active"]
+  })
+}
+
+test "if the last record can't be read, the daemon exits with 4 every time" with scenarios {
+  record = each(
+    copy "nonsense".bytes,
+    copy forged_record([4, 7], next_id: 8)[..10],
+    forged_record([4, 4], next_id: 8),
+    forged_record([4, 7], next_id: 7),
+  )
+  with_last_record(
+    record,
+    () => for _ in 0..2 {
+      outcome = run_to_end()
+      expect outcome.exit_code == 4 and outcome.stderr.contains("the saved latches can't be read")
+    },
+  )
+}
+
+test "if the log is damaged or cut short, the daemon exits with 4" with scenarios {
+  with_daemon(() => {
+    start_controller("0 0x1\n")
+    stream("0 0x3\n")
+    send_sigterm()
+
+    var log = scenarios.read_file_bytes("data/latches.0") else panic("the log is there")
+    middle = (log.find_last_where(byte => byte != 0) else 0) / 2  // The file is padded with zeros.
+    if each(true, false) { log[middle] ^= 1 } else { log.truncate(middle) }
+    scenarios.write_file("data/latches.0", log)
+    expect run_to_end().exit_code == 4
   })
 }
 
