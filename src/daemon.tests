@@ -67,6 +67,12 @@ fn lists_in(transcript: Str) -> List<List<Text>> {
   lists
 }
 
+fn replies_in(transcript: Str) -> List<Text> {
+  transcript.lines()
+    .filter(line => line.cut(' ').0 is "ok" | "unsaved" | "error")
+    .map(line => copy line)
+}
+
 // Fills eight registers, and then flaps one bit 100 times, which makes over 3 MB of lists.
 fn busy_script() -> List<Step> {
   var script = List.filled_by(8, i => send(100, "{i + 2} 0xffffffffffffffff\n"))
@@ -94,6 +100,31 @@ test "a subscriber that never reads is dropped after a minute" {
   transcripts =
     play(80s, busy_script(), [Client { name: "stuck", steps: [dial, stop_reading, resume] }])
   expect transcripts["stuck"].ends_with(".\n")
+}
+
+test "a panel's requests wait while it doesn't read, and then each is answered in order" {
+  flood_size = 30_000  // Its replies are far more than the buffers on the way can hold.
+  flood = send(500, "ack 9 ann\n".repeat(flood_size) + "ack 1 ann\n")
+  resume = Step { after_ms: 10_000, action: :limit_reads(1 << 20, 1) }
+  transcripts = play(
+    20s,
+    [send(100, "0 0x1\n"), send(8000, "0 0x3\n")],
+    [
+      Client { name: "logger", steps: [dial] },
+      Client { name: "panel", steps: [dial, stop_reading, flood, resume] },
+    ],
+  )
+
+  // The last request was sent long before the second fault, but isn't read until after it.
+  expect lists_in(transcripts["logger"]).last_items(3) == [
+    ["1 minor fan_slow active"],
+    ["2 critical overheat active", "1 minor fan_slow active"],
+    ["2 critical overheat active", "1 minor fan_slow acknowledged"],
+  ]
+  replies = replies_in(transcripts["panel"])
+  expect replies.size == flood_size + 1 and replies.last() == "ok 1"
+  expect replies.count(reply => reply == "error unknown-id 9") == flood_size
+  expect lists_in(transcripts["panel"]).last() == lists_in(transcripts["logger"]).last()
 }
 
 test "a panel that has finished sending still gets its reply" {
@@ -149,8 +180,5 @@ test "with bits that flap and panels that acknowledge early, a logger sees what 
   lists.dedup()
   expected_lists.dedup()
   expect lists == expected_lists
-  for peer, replies in expected_replies {
-    received = transcripts[peer].lines()
-    expect received.filter(line => line.cut(' ').0 is "ok" | "error").join(",") == replies.join(",")
-  }
+  for peer, replies in expected_replies { expect replies_in(transcripts[peer]) == replies }
 }
