@@ -4,6 +4,7 @@
 - **What does the controller speak?** The spec doesn't say. The daemon connects to it over TCP, and reads lines that each hold a register's number and its whole word.
 - **How severe is an unknown bit?** It's `critical`, since nobody has said that it's harmless.
 - **Who counts as an operator?** The spec has no sign-in, so anyone who can reach the port can acknowledge a fault. The name that they give is logged, and isn't checked.
+- **Who gives way when all 256 places are taken?** A leaked connection can't be told from a quiet logger, so a newcomer takes a place from the address that holds the most (README.md). A quiet subscriber that joins on the leaking machine during the leak can be reset in its turn, and then has to reconnect.
 
 ## What must always hold
 1. Every set bit shows up as exactly one fault: the one that the register map names, or an unknown-bit fault that names its register and position.
@@ -22,4 +23,5 @@
 - A latch belongs to its bit. If the map is edited, the latch takes the new name and severity at the next start.
 - Changes that arrive together are sent as one list, and a subscriber that falls behind skips to the latest. The log has every latch, but drops lines if nothing reads it in time.
 - A subscriber that takes nothing for a minute, while there's something to send it, is dropped. One that shuts down its sending side gets its replies, and is then closed.
+- Dropping subscribers to make room is logged once, and not again until a newcomer has found a free place. An IPv6 /64 counts as one address.
 - A disk that takes over half a second to save counts as failing. The daemon tries again each second, and for up to 5 seconds when it's told to stop.

@@ -18,7 +18,7 @@ pub type Peer = controller | subscriber(Int)
 
 const limits = conns.Limits {
   max_unsent_bytes: 64 << 10,
-  // One more is the controller's, and another lets a newcomer be accepted in order to be refused.
+  // One more is the controller's, and another lets a newcomer be accepted while all are taken.
   max_connections: subscribers.max_subscribers + 2,
   idle_timeout: forever,  // A healthy rig is quiet for days. TCP keepalive finds a dead subscriber.
   write_timeout: 60s,

@@ -133,8 +133,13 @@ test "a panel that has finished sending still gets its reply" {
   expect transcripts["panel"].lines().has("ok 1") and transcripts["panel"].ends_with(".\n")
 }
 
+fn dial_from(address: Str, at_ms: Int) -> List<Step> {
+  [Step { action: :set_source(address) }, Step { ..dial, after_ms: at_ms }]
+}
+
 test "a crowd of subscribers can't keep the controller out" {
-  var clients = List.filled_by(256, i => Client { name: "panel-{i}", steps: [dial] })
+  var clients =
+    List.filled_by(256, i => Client { name: "panel-{i}", steps: dial_from("10.0.1.{i}", 10) })
   clients[0].steps.push(Step { after_ms: 4000, action: :close })
   clients.push(Client { name: "extra", steps: [Step { ..dial, after_ms: 500 }] })
   clients.push(Client { name: "later", steps: [Step { ..dial, after_ms: 4500 }] })
@@ -144,6 +149,52 @@ test "a crowd of subscribers can't keep the controller out" {
   for name in ["panel-255", "later"] {
     expect lists_in(transcripts[name]).last() == ["1 critical overheat active"]
   }
+}
+
+// ## Leaked connections
+
+const leaky_host = "10.0.0.1"
+
+// Connections that are opened from one second on, and never read or closed.
+fn leaks(count: Int, gap_ms: Int) -> List<Client> {
+  List.filled_by(count, i => Client {
+    name: "leak-{i}",
+    steps: dial_from(leaky_host, 1000 + i * gap_ms) + [stop_reading],
+  })
+}
+
+test "a new panel is served, though a logger has leaked every place" {
+  steps = dial_from(each(leaky_host, "10.0.0.2"), 2000) + [send(500, "ack 1 ann\n")]
+  clients = leaks(256, gap_ms: 0) + [Client { name: "panel", steps }]
+  transcripts = play(5s, [send(100, "0 0x1\n"), send(4000, "0 0x3\n")], clients)
+  expect replies_in(transcripts["panel"]) == ["ok 1"]
+  expect lists_in(transcripts["panel"]) == [
+    ["1 minor fan_slow active"],
+    ["1 minor fan_slow acknowledged"],
+    ["2 critical overheat active", "1 minor fan_slow acknowledged"],
+  ]
+}
+
+test "a leak that goes on drops nobody who came before it, is elsewhere or keeps asking" {
+  asking = dial_from(leaky_host, 4000) + List.filled(8, send(500, "list\n"))
+  others: List<Client> = [
+    Client { name: "before", steps: dial_from(leaky_host, 10) },
+    Client { name: "elsewhere", steps: dial_from("10.0.0.2", 4000) },
+    Client { name: "asking", steps: asking },
+  ]
+  transcripts = play(9s, [send(8500, "0 0x2\n")], leaks(700, gap_ms: 10) + others)
+  for Client { name, .. } in others {
+    expect lists_in(transcripts[name]).last() == ["1 critical overheat active"]
+    expect not transcripts[name].ends_with(".\n")
+  }
+}
+
+test "newcomers that arrive together each take one place, and leave the controller's" {
+  clients = List.filled_by(400, i => Client { name: "panel-{i}", steps: [dial] })
+  transcripts = play(5s, [send(0, "0 0x2\n")], clients, opens_at_ms: each(0, 1500))
+  expect transcripts.count((_, text) => text.ends_with(".\n")) == 400 - 256
+  expect transcripts.count((_, text) => text.contains("overheat")) >= 256
+  expect not transcripts.any((_, text) => text.contains("too-many-subscribers"))
 }
 
 // ## Against the model

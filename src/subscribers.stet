@@ -1,8 +1,10 @@
 // The panels and loggers that are connected, and what each has yet to be sent.
 import conns { Conns }
+import logging
 import net
 import streams { LineReader }
 import ./daemon { Peer }
+import ./places { Place }
 import ./protocol { Reply, Request }
 
 pub const max_subscribers = 256
@@ -11,26 +13,50 @@ pub const max_subscribers = 256
 type Stage = open | leaving | closing
 
 type Subscriber {
+  place: Place,
   lines: LineReader,
   replies: List<Reply> = [],
   needs_list: Bool = true,
   stage: Stage = :open,
 }
 
-pub type Subscribers { by_number: Map<Int, Subscriber>, next_number: Int }
+pub type Subscribers { by_number: Map<Int, Subscriber>, next_number: Int, has_warned: Bool = false }
 
 pub fn Subscribers.new() -> Subscribers { Subscribers { by_number: Map(), next_number: 0 } }
 
 pub fn Subscribers.admit(edit self, edit connections: Conns<Peer>, take connection: net.Conn) {
-  if @by_number.size >= max_subscribers {
+  if not @make_room(edit connections) {
     _ = Net.write_some(connection, protocol.refusal)  // It's closed whether or not this gets there.
     return
   }
 
   number = @next_number
   @next_number += 1
+  address = Net.peer_key(connection)?.subnet
   if not connections.add(:subscriber(number), connection) { panic("there's room for a subscriber") }
-  @by_number[number] = Subscriber { lines: LineReader.new(protocol.max_line_size) }
+  @by_number[number] = Subscriber {
+    place: Place { number, address, heard_at: Clock.monotonic() },
+    lines: LineReader.new(protocol.max_line_size),
+  }
+}
+
+// Returns false if there's no room for a newcomer, and nobody has to give way.
+fn Subscribers.make_room(edit self, edit connections: Conns<Peer>) -> Bool {
+  if @by_number.size < max_subscribers {
+    @has_warned = false
+    return true
+  }
+
+  taken = @by_number.map((_, subscriber) => subscriber.place).sorted_by(place => place.number)
+  place = places.to_give_up(taken) else return false
+  if not @has_warned {  // A leak that goes on would flood the log.
+    logging.warn("too many subscribers, so some are being dropped")
+    @has_warned = true
+  }
+
+  // Its :closed event comes before the next newcomer's :accepted, and frees the place.
+  connections.abort(:subscriber(place.number))
+  true
 }
 
 fn Subscribers.at(self, number: Int) -> edit Subscriber {
@@ -49,6 +75,7 @@ pub fn Subscribers.receive(edit self, number: Int, take bytes: List<u8>) -> List
     requests.push(request)
   }
 
+  if not requests.is_empty() { subscriber.place.heard_at = Clock.monotonic() }
   requests
 }
 

@@ -75,6 +75,7 @@ fn main() {
 
   _ = exec.stop(first_daemon, :kill, 10s)
   daemon = start_daemon(port, controller_port)
+  _leaked = List.filled_by(256, _ => Panel(port))  // These take every place, and never read.
   var panel = Panel(port)
   panel.skip_to("faults {fault_count} controller=down disk=ok")
   panel.check_full_list("active")
