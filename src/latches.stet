@@ -50,6 +50,20 @@ spec fn follows_bit(
   }
 }
 
+// How a word's effect on one bit's latch has to be reported.
+spec fn change_between(bit: Bit, before: Latch?, after: Latch?) -> Change? {
+  match (before, after) {
+    (none, none) => none
+    (none, some(new)) => Change { kind: :latched, bit, id: new.id }
+    (some(gone), none) => Change { kind: :unlatched, bit, id: gone.id }
+    (some(was), some(latch)) => if was == latch {
+      none
+    } else {
+      Change { kind: if latch.state is :cleared { :cleared } else { :set_again }, bit, id: was.id }
+    }
+  }
+}
+
 // Returns what changed. The new faults in one word latch from its lowest bit up.
 pub fn Latches.observe(edit self, reading: Reading, now: Moment) -> List<Change> {
   claim every bit: Bit {
@@ -84,6 +98,20 @@ pub fn Latches.observe(edit self, reading: Reading, now: Moment) -> List<Change>
   // The daemon saves and publishes the latches only when it's told of a change.
   claim if result.is_empty() { identical(self, old self) }
 
+  // Each change is reported, as what it was, and nothing else is.
+  claim every bit: Bit {
+    if change_between(bit, (old @by_bit).get(bit), @by_bit.get(bit)) is some(change) {
+      result.has(change)
+    }
+  }
+
+  claim every change in result {
+    change == change_between(change.bit, (old @by_bit).get(change.bit), @by_bit.get(change.bit))
+  }
+
+  // None is reported twice.
+  claim every i in 1..result.size { result[i - 1].bit.position < result[i].bit.position }
+
   var changes = List<Change>()
   for position in 0..word_size {
     invariant @next_id >= old @next_id
@@ -101,6 +129,20 @@ pub fn Latches.observe(edit self, reading: Reading, now: Moment) -> List<Change>
         @by_bit.get(bit) == (old @by_bit).get(bit)
       }
     }
+
+    invariant every bit: Bit {
+      if change_between(bit, (old @by_bit).get(bit), @by_bit.get(bit)) is some(change) {
+        changes.has(change)
+      }
+    }
+
+    invariant every change in changes {
+      change.bit.position < position
+        and change
+          == change_between(change.bit, (old @by_bit).get(change.bit), @by_bit.get(change.bit))
+    }
+
+    invariant every i in 1..changes.size { changes[i - 1].bit.position < changes[i].bit.position }
 
     bit = Bit { register: reading.register, position }
     change = if reading.is_set(position) { @set_bit(bit, now) } else { @clear_bit(bit) }
@@ -160,6 +202,20 @@ pub fn Latches.acknowledge(edit self, id: LatchId) -> List<Change> {
   }
 
   claim if result.is_empty() { identical(self, old self) }
+
+  // It reports the acknowledgment, and any unlatching, exactly when they happen.
+  claim every bit, latch in old @by_bit {
+    if latch.id == id {
+      match latch.state {
+        :acknowledged => result.is_empty()
+        :active => result == [Change { kind: :acknowledged, bit, id }]
+        :cleared =>
+          result == [Change { kind: :acknowledged, bit, id }, Change { kind: :unlatched, bit, id }]
+      }
+    }
+  }
+
+  claim result.is_empty() or any _, latch in old @by_bit { latch.id == id }
 
   bit = @bit_of(id) else return []
   latch = @by_bit[bit]
