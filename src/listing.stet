@@ -43,14 +43,37 @@ pub data Health {
   first_unsaved_id: LatchId,
 }
 
+// The list's lines, as README.md gives them.
+spec fn header_line(count: Int, health: Health) -> [u8] {
+  "faults {count}".bytes
+    + (if health.is_controller_up { " controller=up" } else { " controller=down" }).bytes
+    + (if health.is_saved { " disk=ok" } else { " disk=failing" }).bytes
+    + " unreadable={health.unreadable_lines}\n".bytes
+}
+
+spec fn fault_line(entry: Entry, first_unsaved_id: LatchId) -> [u8] {
+  (if entry.latch.id >= first_unsaved_id { "-".bytes } else { "{entry.latch.id}".bytes })
+    + " {entry.fault.severity().name} {entry.fault.name()}".bytes
+    + " {entry.latch.state.name} {entry.latch.latched_at}\n".bytes
+}
+
 pub fn text(latches: Latches, map: RegisterMap, health: Health) -> Text {
+  // It's a header that counts the latches, and then a line for each entry, in their order.
+  claim result.bytes
+    == header_line(latches.by_bit.size, health)
+      + entries(latches, map).flat_map(entry => fault_line(entry, health.first_unsaved_id))
+
   listed = entries(latches, map)
   controller = if health.is_controller_up { "up" } else { "down" }
   disk = if health.is_saved { "ok" } else { "failing" }
   var lines = "faults {listed.size} controller={controller} disk={disk}"
   lines.add(" unreadable={health.unreadable_lines}\n")
 
-  for Entry { fault, latch, .. } in listed {
+  for at, Entry { fault, latch, .. } in listed {
+    invariant lines.bytes
+      == header_line(listed.size, health)
+        + listed[..at].flat_map(entry => fault_line(entry, health.first_unsaved_id))
+
     // An id is withheld until it's saved, since a crash could give it to another fault.
     lines.add(if latch.id < health.first_unsaved_id { "{latch.id}" } else { "-" })
     lines.add(" {fault.severity().name} {fault.name()} {latch.state.name} {latch.latched_at}\n")

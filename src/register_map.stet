@@ -23,6 +23,9 @@ pub data Definition is Json { register: Register, bit: Position, name: Name, sev
 pub type Fault = named(name: Name, severity: Severity) | unknown(Bit)
 
 pub fn Fault.name(self) -> Text {
+  claim if self is :named(name, _) { result == name }
+  claim if self is :unknown(bit) { result == "unknown:{bit.register}:{bit.position}" }
+
   match self {
     :named(name, _) => name
     :unknown(bit) => "unknown:{bit.register}:{bit.position}"
@@ -31,6 +34,7 @@ pub fn Fault.name(self) -> Text {
 
 pub fn Fault.severity(self) -> Severity {
   claim if self is :named(_, severity) { result == severity }
+  claim if self is :unknown(_) { result is :critical }
 
   match self {
     :named(_, severity) => severity
@@ -51,7 +55,16 @@ Conflict is Shown {
   }
 }
 
+spec fn clash(a: Definition, b: Definition) -> Bool {
+  a.name == b.name or (a.register == b.register and a.bit == b.bit)
+}
+
 pub fn RegisterMap.new(definitions: [Definition]) -> RegisterMap {
+  // It's refused exactly when a bit or a name is repeated.
+  claim succeeds == every later in 0..definitions.size {
+    every earlier in 0..later { not clash(definitions[earlier], definitions[later]) }
+  }
+
   // No definition is left out, or replaced by another.
   claim if succeeds {
     every definition in definitions {
@@ -70,8 +83,32 @@ pub fn RegisterMap.new(definitions: [Definition]) -> RegisterMap {
   }
 
   var by_bit = Map<Bit, Definition>(), names = Set<Text>()
-  for definition in definitions {
+  for at, definition in definitions {
+    invariant every name in names {
+      any i in 0..at { definitions[i].name == name }
+    }
+
+    invariant every bit, _ in by_bit {
+      any i in 0..at {
+        definitions[i].register == bit.register and definitions[i].bit == bit.position
+      }
+    }
+
+    invariant every i in 0..at {
+      names.has(definitions[i].name)
+        and by_bit.get(Bit { register: definitions[i].register, position: definitions[i].bit })
+          == definitions[i]
+    }
+
+    invariant every later in 0..at {
+      every earlier in 0..later { not clash(definitions[earlier], definitions[later]) }
+    }
+
     bit = Bit { register: definition.register, position: definition.bit }
+    prove if by_bit.has(bit) or names.has(definition.name) {
+      any earlier in 0..at { clash(definitions[earlier], definitions[at]) }
+    }
+
     if by_bit.has(bit) { fail Conflict.bit_defined_twice(bit) }
     if not names.add(definition.name) { fail Conflict.name_used_twice(definition.name) }
     by_bit[bit] = definition
