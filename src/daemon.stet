@@ -31,6 +31,8 @@ const last_save_patience = 5s
 // How long a shutdown waits for the subscribers to take what they've been sent.
 const drain_timeout = 2s
 
+type Published { list: Text, health: Health }
+
 pub type Daemon {
   listener: net.Conn,
   map: RegisterMap,
@@ -39,9 +41,13 @@ pub type Daemon {
   latches: Latches,
   connections: Conns<Peer> = Conns<Peer>.new(limits),
   subscribers: Subscribers = Subscribers(),
-  list: Text = "",  // as last published
-  is_list_stale: Bool = true,
+  published: Published? = none,  // It's none once the latches have changed.
 }
+  // No change to the latches can be made without the journal's knowing.
+  claim @journal.tracks(@latches)
+
+  // Nor can one leave an old list in use.
+  claim if @published is some(last) { last.list == listing.text(@latches, @map, last.health) }
 
 pub fn Daemon.new(
   take listener: net.Conn,
@@ -77,20 +83,23 @@ pub fn Daemon.run(edit self, controller_address: settings.Peer) -> Bool {
 }
 
 fn Daemon.run_round(edit self) {
-  health_before = @health()
   timeout = min(@controller.time_left(), @journal.time_until_save())
   tasks.limit_waits(timeout, () => @connections.wait_and_accept([@listener.id()]))
   while @connections.next() is some(event) { @handle(event) }
   if @controller.time_left() <= 0s { @connections.abort(:controller) }
   if @journal.time_until_save() <= 0s { @journal.save(@latches, save_patience) }
+  @publish()
+}
 
-  if @is_list_stale or @health() != health_before {
-    @list = listing.text(@latches, @map, @health())
-    @is_list_stale = false
+fn Daemon.publish(edit self) {
+  health = @health()
+  if @published?.health != health {
+    @published = Published { list: listing.text(@latches, @map, health), health }
     @subscribers.note_new_list()
   }
 
-  @subscribers.flush(edit @connections, @list, @journal.is_up_to_date())
+  published = @published else panic("there's a list by now")
+  @subscribers.flush(edit @connections, published.list, health.is_saved)
 }
 
 fn Daemon.health(self) -> Health {
@@ -106,7 +115,10 @@ fn Daemon.handle(edit self, take event: conns.Event<Peer>) {
   match take event {
     :data(:controller, bytes) => {
       now = Clock.now()
-      for reading in @controller.receive(bytes) { @record(@latches.observe(reading, now)) }
+      for reading in @controller.receive(bytes) {
+        changes = @latches.observe(reading, now)
+        record(changes, @map, edit @journal, edit @published)
+      }
     }
     :read_closed(:controller) => @connections.abort(:controller)
     :closed(:controller, _) => @controller.disconnect()
@@ -133,17 +145,21 @@ fn Daemon.answer(edit self, number: Int, request: Request?) {
 fn Daemon.acknowledge(edit self, id: LatchId, operator: Str) -> Reply {
   if id >= @journal.first_unsaved_id { return :unknown_id(id) }
 
+  changes = @latches.acknowledge(id)
   with Log = logging.ExtraFields { fields: [("operator", "{operator}")] } {
-    @record(@latches.acknowledge(id))
+    record(changes, @map, edit @journal, edit @published)
   }
 
   :acknowledged(id)
 }
 
-fn Daemon.record(edit self, changes: [Change]) {
+// This can't be a method, since the daemon's claims don't hold between a change and this call.
+fn record(changes: [Change], map: RegisterMap, edit journal: Journal, edit published: Published?) {
+  if changes.is_empty() { return }
+  journal.note_change()
+  published = none
+
   for change in changes {
-    @is_list_stale = true
-    @journal.note_change()
     message: LogLine = match change.kind {
       :latched => "latched"
       :acknowledged => "acknowledged"
@@ -151,7 +167,7 @@ fn Daemon.record(edit self, changes: [Change]) {
       :cleared | :set_again => continue  // A bit that flaps would flood the log.
     }
 
-    fault = @map.fault_at(change.bit)
+    fault = map.fault_at(change.bit)
     logging.info(message, [
       ("id", "{change.id}"),
       ("fault", "{fault.name()}"),
