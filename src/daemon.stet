@@ -5,6 +5,7 @@ import logging
 import net
 import settings
 import tasks
+import server/wal
 import ./controller { Controller }
 import ./journal { Journal }
 import ./latches { Change, LatchId, Latches }
@@ -60,6 +61,17 @@ pub fn Daemon.new(
 
 // Serves until the task is canceled. Returns whether every change has been saved.
 pub fn Daemon.run(edit self, controller_address: settings.Peer) -> Bool {
+  // These are the only ways to acknowledge, to save and to send, so their claims cover the loop.
+  claim never uses Latches.acknowledge except [Daemon.acknowledge]
+  claim never uses wal.write except [Journal.save]
+  claim never uses Subscribers.flush except [Daemon.publish]
+  claim never uses Conns.send except [Subscribers.flush]
+
+  // It only reports a clean stop if the log's last record holds the latches, and has been synced.
+  claim if result {
+    @journal.is_up_to_date() and identical(@journal.written, @latches)
+  }
+
   var is_redial = false
   while not tasks.is_canceled() {
     // Dialing can take seconds, so the subscribers are served meanwhile.
@@ -83,6 +95,8 @@ pub fn Daemon.run(edit self, controller_address: settings.Peer) -> Bool {
 }
 
 fn Daemon.run_round(edit self) {
+  claim Daemon.publish called
+
   timeout = min(@controller.time_left(), @journal.time_until_save())
   tasks.limit_waits(timeout, () => @connections.wait_and_accept([@listener.id()]))
   while @connections.next() is some(event) { @handle(event) }
@@ -92,6 +106,20 @@ fn Daemon.run_round(edit self) {
 }
 
 fn Daemon.publish(edit self) {
+  // The subscribers are given the list of the latches as they are now. It and their replies say
+  // that all is saved only if the log's last record holds those latches, and has been synced.
+  claim Subscribers.flush called
+  claim before Subscribers.flush(_, _, list, is_saved) {
+    list == listing.text(old @latches, old @map, (old self).health())
+      and is_saved == (old @journal).is_up_to_date()
+      and (not is_saved or identical(old @journal.written, old @latches))
+  }
+
+  // A list that's new is owed to all of them.
+  claim before Subscribers.flush(_, _, list, _) {
+    (old @published)?.list == list or Subscribers.note_new_list called
+  }
+
   health = @health()
   if @published?.health != health {
     @published = Published { list: listing.text(@latches, @map, health), health }
@@ -103,6 +131,10 @@ fn Daemon.publish(edit self) {
 }
 
 fn Daemon.health(self) -> Health {
+  // The ids that a list shows are the ones that `acknowledge` accepts.
+  claim result.first_unsaved_id == @journal.first_unsaved_id
+  claim result.is_saved == @journal.is_up_to_date()
+
   Health {
     is_controller_up: @controller.is_up(),
     unreadable_lines: @controller.unreadable_lines,
@@ -143,6 +175,24 @@ fn Daemon.answer(edit self, number: Int, request: Request?) {
 // An id that was shown and is no longer latched has been acknowledged before, so it's confirmed
 // again. That makes it safe to repeat a request whose reply was lost.
 fn Daemon.acknowledge(edit self, id: LatchId, operator: Str) -> Reply {
+  // An id is accepted exactly when a list may show it, and any other changes nothing.
+  claim if id < old @journal.first_unsaved_id {
+    result == :acknowledged(id)
+  } else {
+    result == :unknown_id(id) and identical(@latches, old @latches)
+  }
+
+  // Once it's accepted, no latch with that id is waiting for an operator, and no later one gets it.
+  claim if result is :acknowledged(_) {
+    id < @latches.next_id
+      and every _, latch in @latches.by_bit { latch.id != id or latch.state is :acknowledged }
+  }
+
+  // No other fault is touched.
+  claim every bit, latch in old @latches.by_bit {
+    latch.id == id or @latches.by_bit.get(bit) == latch
+  }
+
   if id >= @journal.first_unsaved_id { return :unknown_id(id) }
 
   changes = @latches.acknowledge(id)

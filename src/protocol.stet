@@ -38,9 +38,18 @@ pub type Reply = acknowledged(LatchId) | unknown_id(LatchId) | bad_request
 
 // `is_saved` says whether every change so far is on disk.
 pub fn Reply.line(self, is_saved: Bool) -> Text {
+  // Only an acknowledgment that's on disk gets "ok".
+  claim result.bytes.starts_with("ok") == (self is :acknowledged(_) and is_saved)
+
   match self {
     :acknowledged(id) => if is_saved { "ok {id}\n" } else { "unsaved {id}\n" }
     :unknown_id(id) => "error unknown-id {id}\n"
     :bad_request => "error bad-request\n"
   }
+}
+
+pub fn reply_lines(replies: [Reply], is_saved: Bool) -> Text {
+  claim result.bytes == replies.flat_map(reply => reply.line(is_saved).bytes)
+
+  replies.map(reply => reply.line(is_saved)).join("")
 }

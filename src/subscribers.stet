@@ -91,12 +91,20 @@ pub fn Subscribers.dismiss(edit self, number: Int) {
 pub fn Subscribers.forget(edit self, number: Int) { _ = @by_number.swap_remove(number) }
 
 pub fn Subscribers.note_new_list(edit self) {
+  claim every _, subscriber in @by_number { subscriber.needs_list }
+
   for _, edit subscriber in @by_number { subscriber.needs_list = true }
 }
 
 // Sends each subscriber its replies, and then `list` if it needs one. What doesn't fit is held back
 // for a later flush, so a subscriber that falls behind skips to the latest list.
 pub fn Subscribers.flush(edit self, edit connections: Conns<Peer>, list: Str, is_saved: Bool) {
+  claim before Subscriber.flush(_, _, _, passed_list, passed_is_saved) {
+    passed_list == list and passed_is_saved == is_saved
+  }
+
+  claim Subscriber.flush.calls.size == old @by_number.size
+
   for number, edit subscriber in @by_number {
     subscriber.flush(edit connections, :subscriber(number), list, is_saved)
   }
@@ -109,9 +117,30 @@ fn Subscriber.flush(
   list: Str,
   is_saved: Bool,
 ) {
+  // It's sent nothing but its own replies and the whole list.
+  claim before Conns<Peer>.send(_, to, bytes) {
+    to == peer
+      and (bytes == list.bytes or bytes == protocol.reply_lines(old @replies, is_saved).bytes)
+  }
+
+  // It's owed the list until its connection has taken it, and is only kept waiting by a full one.
+  claim if old @needs_list and not @needs_list {
+    any Conns<Peer>.send(_, _, bytes) returned outcome {
+      bytes == list.bytes and outcome is not :full
+    }
+  }
+
+  claim if @needs_list or not @replies.is_empty() { Conns<Peer>.send returned :full }
+
+  // While it's owed replies, its requests aren't read. They are again once it isn't.
+  claim if not (old @replies).is_empty() {
+    any Conns<Peer>.pause(_, paused, is_paused) returned _ {
+      paused == peer and is_paused == not @replies.is_empty()
+    }
+  }
+
   if not @replies.is_empty() {
-    text = @replies.map(reply => reply.line(is_saved)).join("")
-    is_held_back = connections.send(peer, text) is :full
+    is_held_back = connections.send(peer, protocol.reply_lines(@replies, is_saved)) is :full
 
     // Its requests wait until it has read its replies, so that they can't pile up here.
     connections.pause(peer, is_held_back)
