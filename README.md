@@ -47,7 +47,7 @@ Each fault has an id, a severity, a name, a state and the time when it latched. 
 | | `error unknown-id ID` | No fault has been listed with that id. Nothing changed |
 | anything else | `error bad-request` | The connection is then closed |
 
-OPERATOR is one word, and a line is at most 1,024 bytes. A list may arrive before a reply, but replies keep their order.
+OPERATOR is one word, and a line is at most 1,024 bytes, with its ending. A list may arrive before a reply, but replies keep their order.
 
 There are 256 places for subscribers. When all are taken, a newcomer gets one from the address that holds the most, so a logger that leaks connections can't lock the panels out. Among the newer half of that address's connections, the one that has gone longest without a request is reset. A subscriber should reconnect if that happens, and sending `list` now and then makes it less likely. Only if 256 different addresses hold the places does the newcomer get `error too-many-subscribers`.
 

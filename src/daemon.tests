@@ -151,6 +151,22 @@ test "a crowd of subscribers can't keep the controller out" {
   }
 }
 
+test "a controller that keeps hanging up is dialed once a second" {
+  var dial_count = 0
+  _ = with_peers(
+    4500ms,
+    [Server { port: controller_port }],
+    [],
+    (event, _) => {
+      if event.kind is not :opened { return [] }
+      dial_count += 1
+      [Step { after_ms: 10, action: :close }]
+    },
+    () => run_daemon() catch e { panic("the daemon failed: {e}") },
+  )
+  expect dial_count == 5
+}
+
 // ## Leaked connections
 
 const leaky_host = "10.0.0.1"

@@ -2,6 +2,7 @@
 import bytes { Bytes }
 import sim
 import tasks
+import time
 import server/scenarios {
   checkpoint, close, connect_to, kill, listen_at, power_loss, send_sigterm, set_disk_fault, start,
   wait, write_bytes, write_bytes_until,
@@ -91,7 +92,74 @@ test "SIGTERM stops the daemon cleanly, though a subscriber is connected" with s
   })
 }
 
+test "a request may be 1,024 bytes with its line ending, and no more" with scenarios {
+  with_daemon(() => {
+    _ = receive("panel")
+    expect send("panel", "list".pad_end(1023) + "\n") == no_controller
+    expect send("panel", "list".pad_end(1024) + "\n") == "error bad-request\n"
+  })
+}
+
+test "a logger that has been quiet for days is still told of a fault" with scenarios {
+  with_daemon(() => {
+    _ = receive("logger")
+    wait(72h)
+    expect not write_bytes("logger", "", 1s).is_closed()
+    start_controller("0 0x1\n")
+    expect last_list(receive("logger"))[1..] == ["1 minor fan_slow active"]
+  })
+}
+
+test "a subscriber that's behind gets the rest of its list as the daemon stops" with scenarios {
+  with_daemon(() => {
+    _ = receive("slow")
+    start_controller(List.filled_by(64, register => "{register} 0xffffffffffffffff\n").join(""))
+    (_, reply) = tasks.all(
+      () => send_sigterm(),
+      () => {
+        wait(500ms)
+        write_bytes_until("slow", "", 5s, so_far => so_far.is_closed())
+      },
+    )
+
+    expect last_list(reply.bytes().utf8_lossy()).size == 1 + 64 * 64
+  })
+}
+
+test "dropping subscribers is logged once each time that the places fill up" with scenarios {
+  with_daemon(
+    () => for round in 0..2 {
+      since = checkpoint()
+      names = List.filled_by(260, i => "leak-{round}-{i}")
+      for name in names { _ = write_bytes(name, "", 10ms) }
+      expect since.log_lines().count(line => line.contains("too many subscribers")) == 1
+      for name in names { close(name) }
+      wait(3s)
+    }
+  )
+}
+
 // ## The controller
+
+test "a fault has the time when its bit first set" with scenarios {
+  with_daemon(() => {
+    start_controller("")
+    before = checkpoint().at
+    stream("0 0x1\n")
+    after = checkpoint().at
+    for word in ["0 0x0\n", "0 0x1\n"] { stream(word) }
+    shown = receive("panel").trim().cut_last(' ').1 else ""
+    expect time.parse(shown) is some(latched_at) and before <= latched_at.ms() <= after
+  })
+}
+
+test "a bit that's set in just one word of a long burst is latched" with scenarios {
+  with_daemon(() => {
+    quiet = "0 0x0\n".repeat(20_000)
+    start_controller("{quiet}0 0x2\n{quiet}")
+    expect faults() == ["1 critical overheat cleared"]
+  })
+}
 
 test "each change is pushed to every subscriber, and a repeated word isn't" with scenarios {
   with_daemon(() => {
@@ -124,8 +192,10 @@ test "a word whose end arrives with the next word is kept, and they share a list
 
 test "an unreadable line is counted, and the words around it are kept" with scenarios {
   with_daemon(() => {
+    since = checkpoint()
     start_controller("0 0x1\n0 oops\n{"0".repeat(5000)}\n1 0x1\n")
     expect header() == "faults 2 controller=up disk=ok unreadable=2"
+    expect since.log_lines().count(line => line.contains("unreadable line")) == 1
     expect faults() == ["2 critical unknown:1:0 active", "1 minor fan_slow active"]
   })
 }

@@ -7,7 +7,7 @@
 pub type Address = u64
 
 pub data Place {
-  number: Int,
+  number: Int,  // It counts up in the order of connecting.
   address: Address?,
   heard_at: MonotonicTime,  // when it last sent a request, or else connected
 }
@@ -18,9 +18,11 @@ spec fn held_by(places: [Place], address: Address?) -> [Place] {
 
 spec fn newer_half(places: [Place]) -> [Place] { places[places.size / 2..] }
 
-// `places` are in the order of connecting. The older half of an address's are kept, so that a leak
-// doesn't push out the subscribers on the same machine that were there before it.
+// The older half of an address's places are kept, so that a leak doesn't push out the subscribers
+// on the same machine that were there before it.
 pub fn to_give_up(places: [Place]) -> Place? {
+  proved require every i in 1..places.size { places[i - 1].number <= places[i].number }
+
   // Nobody can keep a newcomer out by holding more than one place.
   claim (result is none) == every place in places { held_by(places, place.address).size == 1 }
 
