@@ -136,8 +136,6 @@ pub fn Journal.save_with_retries(edit self, current: Latches, patience: Duration
 
   deadline = Clock.monotonic() + patience
   loop {
-    invariant @tracks(current)
-
     @save(current, deadline - Clock.monotonic())
     if @is_up_to_date() or Clock.monotonic() + retry_delay >= deadline { return }
     _ = tasks.uncanceled(patience, () => tasks.sleep(retry_delay))

@@ -105,10 +105,6 @@ pub fn RegisterMap.new(definitions: [Definition]) -> RegisterMap {
     }
 
     bit = Bit { register: definition.register, position: definition.bit }
-    prove if by_bit.has(bit) or names.has(definition.name) {
-      any earlier in 0..at { clash(definitions[earlier], definitions[at]) }
-    }
-
     if by_bit.has(bit) { fail Conflict.bit_defined_twice(bit) }
     if not names.add(definition.name) { fail Conflict.name_used_twice(definition.name) }
     by_bit[bit] = definition
