@@ -20,6 +20,7 @@
 - Only a word from the controller clears a bit. Losing the controller or restarting doesn't, and a cleared fault can be acknowledged meanwhile.
 - What a bit does while the daemon isn't connected is never seen. So an acknowledged fault that clears and sets again in that time stays acknowledged.
 - An unreadable line from the controller is skipped and counted, and only the first on each connection is logged. A line that's cut off by a disconnect is dropped.
+- Ids start again from 1 if the data folder is emptied or lost, so a panel shouldn't keep an id from before that.
 - A latch belongs to its bit. If the map is edited, the latch takes the new name and severity at the next start.
 - Changes that arrive together are sent as one list, and a subscriber that falls behind skips to the latest. The log has every latch, but drops lines if nothing reads it in time.
 - A subscriber that takes nothing for a minute, while there's something to send it, is dropped. One that shuts down its sending side gets its replies, and is then closed.

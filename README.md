@@ -44,7 +44,7 @@ Each fault has an id, a severity, a name, a state and the time when it latched. 
 | `list` | the list | A panel can use this to check that the daemon is alive |
 | `ack ID OPERATOR` | `ok ID` | It's acknowledged, and that's on disk. It's safe to send again |
 | | `unsaved ID` | It's acknowledged, but the disk is failing, so a restart could bring it back |
-| | `error unknown-id ID` | No fault has been listed with that id. Nothing changed |
+| | `error unknown-id ID` | That id hasn't been given out, or is still withheld as `-`. Nothing changed |
 | anything else | `error bad-request` | The connection is then closed |
 
 OPERATOR is one word, and a line is at most 1,024 bytes, with its ending. A list may arrive before a reply, but replies keep their order.
@@ -52,12 +52,22 @@ OPERATOR is one word, and a line is at most 1,024 bytes, with its ending. A list
 There are 256 places for subscribers. When all are taken, a newcomer gets one from the address that holds the most, so a logger that leaks connections can't lock the panels out. Among the newer half of that address's connections, the one that has gone longest without a request is reset. A subscriber should reconnect if that happens, and sending `list` now and then makes it less likely. Only if 256 different addresses hold the places does the newcomer get `error too-many-subscribers`.
 
 ## What's proved
-These are about the functions in latches.stet, register_map.stet and listing.stet.
-- After a word is applied, each of its set bits has a latch that isn't marked cleared. No clear bit gets a new one, and other registers' latches are left alone.
-- A word removes a latch exactly when its bit is clear and it has been acknowledged. An acknowledgment removes one exactly when it has that id and its bit has cleared, and changes no other.
-- No two latches share an id, and a new latch's id is higher than any before it.
-- In a map that was accepted, each bit decodes to the name and severity that it was given, or else to an unknown fault with its register and position.
-- The list's entries hold each latch once, by severity and then in the order of latching.
+The numbers are those of the rules in NOTES.md. The proofs assume that memory doesn't run out, that a call isn't canceled partway, and that the log keeps what it says it has synced.
+
+**Decoding (1).** A map is refused for a clash exactly when it repeats a bit or a name. In one that was accepted, each bit decodes to the name and severity that it was given, or else to a critical fault named for its register and position. After a word is applied, each of its set bits has a latch that isn't marked cleared. No clear bit gets a new one, and other registers' latches are left alone. Reading the map's file, and getting each word from the stream to the latches, are only tested.
+
+**Latching (2).** A word removes a latch exactly when its bit is clear and it has been acknowledged. An acknowledgment removes one exactly when it has that id and its bit has cleared, and changes no other. Each change is reported once, as what it was, to the code that logs it. The log's lines are only tested.
+
+**Ids (3).** No two latches share an id, and a new latch's id is higher than any before it. The list shows an id, and the daemon accepts it, exactly when it's below the first unsaved id, which only moves when the log confirms a record. An accepted id is never given to a later latch in that run, and any other id changes nothing. That this lasts across a restart is only tested, and so is getting each request to the latches and its reply back to the right panel.
+
+**The list (4).** Its text is a header that counts the faults, and then one line for each latch, by severity and then in the order of latching. Each round of the loop hands the subscribers the list of the latches as they are then, and a new list is owed to all of them. A subscriber with a place is sent only whole lists and its replies, and only a full connection holds them back. The header's `controller` and `unreadable`, the sockets, and when the rounds run are only tested.
+
+**Saving (5).** Every change to the latches is either in the log's last record or marked as waiting for one. `disk=ok`, the word `ok` in a reply, and the loop's report of a clean stop each need a synced record of the latches as they are then. That a save is ever tried, checkpoints, and reading the record back at a start are only tested.
+
+**Slow and broken subscribers (6).** A subscriber's connection is paused when its replies are held back, and resumed when they go. When all places are taken, one is chosen to give way unless no address holds two. It's the quietest in the newer half of an address that holds the most. Telling addresses apart, closing that connection, serving the newcomer, and every limit on time are only tested.
+
+## What's checked at run time
+At a start, the log tests its checksums, and the restored latches are tested for ids that are repeated or not below the next id. The daemon exits with 4 if either test fails. After a kill or a power cut, the log may take damage to its last sync for a torn write. It then logs that, and goes back to the record before.
 
 ## What's only tested
-Everything around those rules: reading lines, printing the list, refusing a bad map, logging, reconnecting, slow subscribers, and keeping latches, acknowledgments and ids through kills, power cuts and a failing disk. The whole loop is compared with a model on random words and acknowledgments, and the built daemon is run with all 16,384 bits latched and 256 subscribers.
+Besides what's named above: reconnecting, the exit codes, the retries of a last save, and keeping latches, acknowledgments and ids through kills, power cuts and a failing disk. The whole daemon is compared with a model on random words, acknowledgments, restarts and a full disk. The built daemon is run with all 16,384 bits latched, with 256 subscribers, and with 256 leaked connections.

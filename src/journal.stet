@@ -75,7 +75,12 @@ pub fn Journal.new(restored: Latches) -> Journal {
 
 pub fn Journal.note_change(edit self) { @has_unwritten_changes = true }
 
-pub fn Journal.is_up_to_date(self) -> Bool { not @has_unwritten_changes and @unsynced is none }
+pub fn Journal.is_up_to_date(self) -> Bool {
+  // Other claims use this to mean that all is on disk, so it mustn't drift from that.
+  claim if result { not @has_unwritten_changes and @unsynced is none }
+
+  not @has_unwritten_changes and @unsynced is none
+}
 
 pub fn Journal.time_until_save(self) -> Duration {
   if @is_up_to_date() { return forever }
