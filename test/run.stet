@@ -58,6 +58,25 @@ fn send_every_register(controller_listener: net.Conn, word: Str) -> net.Conn {
   controller
 }
 
+// Every place but the logger's is taken by a panel that repeats an acknowledgment, as fast as it
+// can. A bit clears meanwhile, and the logger has to be told. That takes well under a second.
+fn check_flood(port: net.Port, controller: net.Conn) {
+  fan_line = "{fault_count + 1} minor fan_slow"
+  var logger = Panel(port)
+  logger.skip_to("faults {fault_count} controller=up disk=ok")
+  var flooders = List.filled_by(255, _ => Panel(port))
+  for edit flooder in flooders { flooder.skip_to(fan_line) }
+
+  started_at = Clock.monotonic()
+  flood = "ack {fault_count} x\n".repeat(10_000)
+  for flooder in flooders { flooder.connection.add(flood) }
+  controller.add("0 0xfffffffffffffffe\n")
+  logger.skip_to("{fan_line} cleared ")
+
+  delay = Clock.monotonic() - started_at
+  if delay > 5s { panic("a flood of requests hid a change for {delay}") }
+}
+
 fn main() {
   port = settings.port("PORT") else panic("PORT isn't set")
   controller_port = net.Port.of(port.number() + 1) else panic("PORT is too high")
@@ -85,4 +104,8 @@ fn main() {
   panel.skip_to("faults 0 controller=up disk=ok")
 
   if exec.stop(daemon, :term, 10s) is not :exited(0) { panic("the daemon didn't stop cleanly") }
+
+  last_daemon = start_daemon(port, controller_port)
+  check_flood(port, send_every_register(controller_listener, "0xffffffffffffffff"))
+  _ = take last_daemon
 }
