@@ -15,16 +15,48 @@ pub type State =
 
 pub data Latch { id: LatchId, latched_at: Moment, state: State }
 
-pub type Latches { pub readonly by_bit: Map<Bit, Latch>, pub readonly next_id: LatchId }
+pub type Latches {
+  pub readonly by_bit: Map<Bit, Latch>,
+  pub readonly next_id: LatchId,
+  bit_by_id: Map<LatchId, Bit>,
+}
   claim every _, latch in @by_bit { latch.id < @next_id }
-  // allow(slow-guard): there are at most 256 × 64 latches, and they're read once, at startup
   claim every bit, latch in @by_bit {
     every other_bit, other in @by_bit { bit == other_bit or latch.id != other.id }
   }
 
+  // The index has each latch, and nothing else.
+  claim every bit, latch in @by_bit { @bit_by_id.get(latch.id) == bit }
+  claim every id, bit in @bit_by_id { @by_bit.get(bit)?.id == id }
+
+pub fn Latches.new() -> Latches { Latches { by_bit: Map(), next_id: 1, bit_by_id: Map() } }
+
+// What's saved of the latches. Their index is made again when they're read.
+pub data SavedLatches { by_bit: Map<Bit, Latch>, next_id: LatchId }
+
 pub Latches is Bytes
 
-pub fn Latches.new() -> Latches { Latches { by_bit: Map(), next_id: 1 } }
+pub Latches is StandIn {
+  fn stand_in(self) -> SavedLatches {
+    claim result.by_bit == @by_bit and result.next_id == @next_id
+
+    SavedLatches { by_bit: @by_bit, next_id: @next_id }
+  }
+
+  fn from_stand_in(take saved: SavedLatches) -> Latches? {
+    claim if result is some(restored) {
+      restored.by_bit == saved.by_bit and restored.next_id == saved.next_id
+    }
+
+    var bit_by_id = Map<LatchId, Bit>()
+    for bit, latch in saved.by_bit {
+      if latch.id >= saved.next_id or bit_by_id.has(latch.id) { return none }
+      bit_by_id[latch.id] = bit
+    }
+
+    Latches { by_bit: saved.by_bit, next_id: saved.next_id, bit_by_id }
+  }
+}
 
 pub type ChangeKind = latched | cleared | set_again | acknowledged | unlatched
 pub data Change { kind: ChangeKind, bit: Bit, id: LatchId }
@@ -163,6 +195,7 @@ fn Latches.set_bit(edit self, bit: Bit, now: Moment) -> Change? {
   id = @next_id
   @next_id += 1
   @by_bit[bit] = Latch { id, latched_at: now, state: :active }
+  @bit_by_id[id] = bit
   Change { kind: :latched, bit, id }
 }
 
@@ -175,6 +208,7 @@ fn Latches.clear_bit(edit self, bit: Bit) -> Change? {
       Change { kind: :cleared, bit, id: latch.id }
     }
     :acknowledged => {
+      _ = @bit_by_id.swap_remove(latch.id)
       _ = @by_bit.swap_remove(bit)
       Change { kind: :unlatched, bit, id: latch.id }
     }
@@ -221,7 +255,7 @@ pub fn Latches.acknowledge(edit self, id: LatchId) -> List<Change> {
   // A panel can repeat a request without end, so its work mustn't grow with the latches.
   claim cost.steps() <= 100
 
-  bit = @bit_of(id) else return []
+  bit = @bit_by_id.get(id) else return []
   latch = @by_bit[bit]
   match latch.state {
     :acknowledged => []
@@ -230,16 +264,9 @@ pub fn Latches.acknowledge(edit self, id: LatchId) -> List<Change> {
       [Change { kind: :acknowledged, bit, id }]
     }
     :cleared => {
+      _ = @bit_by_id.swap_remove(id)
       _ = @by_bit.swap_remove(bit)
       [Change { kind: :acknowledged, bit, id }, Change { kind: :unlatched, bit, id }]
     }
   }
-}
-
-fn Latches.bit_of(self, id: LatchId) -> Bit? {
-  for bit, latch in @by_bit {
-    if latch.id == id { return bit }
-  }
-
-  none
 }
