@@ -481,6 +481,29 @@ test "a stalled disk holds a new fault back for less than a second" with scenari
   })
 }
 
+// Words in which one bit chatters, so that each read has something to save.
+fn chatter(kilobytes: Int) -> Text {
+  ("1 0x1\n1 0x0\n" + "2 0x0000000000000000\n".repeat(48)).repeat(kilobytes)
+}
+
+// Streams `words` and then a moment's overheating. Returns whether a viewer sees that in time.
+fn is_overheat_shown(words: Str, limit: Duration) -> Bool {
+  _ = receive("viewer")
+  (_, received) = tasks.all(
+    () => _ = write_bytes("controller", "{words}0 0x2\n0 0x0\n", limit),
+    () => write_bytes_until("viewer", "", limit, so_far => so_far.bytes().contains("overheat")),
+  )
+  received.bytes().contains("overheat")
+}
+
+test "a slow disk doesn't leave the daemon behind a busy controller" with scenarios {
+  with_daemon(() => {
+    start_controller("")
+    set_disk_fault(:slow(400ms))
+    expect is_overheat_shown(chatter(1000), 2s)
+  })
+}
+
 test "the latches and the next id outlast a checkpoint" with scenarios {
   with_daemon(() => {
     start_controller("0 0x3\n0 0x0\n")
