@@ -504,6 +504,15 @@ test "a slow disk doesn't leave the daemon behind a busy controller" with scenar
   })
 }
 
+test "whatever the disk's speed and the backlog, a fault waits two saves at most" with scenarios {
+  with_daemon(() => {
+    start_controller("")
+    sync_time = each(10ms, 200ms, 490ms, 700ms, 5s)
+    set_disk_fault(:slow(sync_time))
+    expect is_overheat_shown(chatter(each(1, 64, 200, 1500)), min(sync_time, 500ms) * 2 + 200ms)
+  })
+}
+
 test "the latches and the next id outlast a checkpoint" with scenarios {
   with_daemon(() => {
     start_controller("0 0x3\n0 0x0\n")
