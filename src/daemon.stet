@@ -25,6 +25,13 @@ const limits = conns.Limits {
   write_timeout: 60s,
 }
 
+// A read from the controller is at most 64 KB, and more is likely to follow one that's this large.
+const large_read_size = 32 << 10
+const next_read_patience = 10ms
+
+// A controller that's faster than the daemon mustn't put off saving and publishing for good.
+const max_reads_per_round = 32
+
 // How long a new fault may be kept from the subscribers while it's saved.
 const save_patience = 500ms
 const last_save_patience = 5s
@@ -98,11 +105,30 @@ fn Daemon.run_round(edit self) {
   claim Daemon.publish called
 
   timeout = min(@controller.time_left(), @journal.time_until_save())
-  tasks.limit_waits(timeout, () => @connections.wait_and_accept([@listener.id()]))
-  while @connections.next() is some(event) { @handle(event) }
+  @receive_backlog(timeout)
   if @controller.time_left() <= 0s { @connections.abort(:controller) }
   if @journal.time_until_save() <= 0s { @journal.save(@latches, save_patience) }
   @publish()
+}
+
+// Reads until the controller has no more waiting. With one read for each save, a slow disk would
+// leave the daemon further and further behind it.
+fn Daemon.receive_backlog(edit self, timeout: Duration) {
+  for count in 0..max_reads_per_round {
+    if @receive(if count == 0 { timeout } else { next_read_patience }) < large_read_size { return }
+  }
+}
+
+// Waits for events and handles them. Returns how many bytes came from the controller.
+fn Daemon.receive(edit self, timeout: Duration) -> Int {
+  tasks.limit_waits(timeout, () => @connections.wait_and_accept([@listener.id()]))
+  var size = 0
+  while @connections.next() is some(event) {
+    if event is :data(:controller, bytes) { size += bytes.size }
+    @handle(event)
+  }
+
+  size
 }
 
 fn Daemon.publish(edit self) {
@@ -156,6 +182,8 @@ fn Daemon.handle(edit self, take event: conns.Event<Peer>) {
     :closed(:controller, _) => @controller.disconnect()
     :accepted(connection, _) => @subscribers.admit(edit @connections, connection)
     :data(:subscriber(number), bytes) => {
+      // It's read once a round, so that it can't slow down the reading of the controller.
+      @connections.pause(:subscriber(number), true)
       for request in @subscribers.receive(number, bytes) { @answer(number, request) }
     }
     :read_closed(:subscriber(number)) => @subscribers.dismiss(number)

@@ -133,20 +133,17 @@ fn Subscriber.flush(
   claim if @needs_list or not @replies.is_empty() { Conns<Peer>.send returned :full }
 
   // While it's owed replies, its requests aren't read. They are again once it isn't.
-  claim if not (old @replies).is_empty() {
-    any Conns<Peer>.pause(_, paused, is_paused) returned _ {
-      paused == peer and is_paused == not @replies.is_empty()
-    }
+  claim any Conns<Peer>.pause(_, paused, is_paused) returned _ {
+    paused == peer and is_paused == not @replies.is_empty()
   }
 
-  if not @replies.is_empty() {
-    is_held_back = connections.send(peer, protocol.reply_lines(@replies, is_saved)) is :full
+  is_held_back = not @replies.is_empty()
+    and connections.send(peer, protocol.reply_lines(@replies, is_saved)) is :full
 
-    // Its requests wait until it has read its replies, so that they can't pile up here.
-    connections.pause(peer, is_held_back)
-    if is_held_back { return }
-    @replies.clear()
-  }
+  // Its requests wait until it has read its replies, so that they can't pile up here.
+  connections.pause(peer, is_held_back)
+  if is_held_back { return }
+  @replies.clear()
 
   if @needs_list {
     if connections.send(peer, list) is :full { return }
