@@ -2,6 +2,7 @@
 // slowly.
 import fake_net
 import json
+import sim
 import system { FakeDisk }
 import test_peers { Client, Server, Step, send, with_peers }
 import server/wal
@@ -18,12 +19,12 @@ const move_gap_ms = 200
 const dial = Step { after_ms: 10, action: :dial(8090) }
 const stop_reading = Step { action: :limit_reads(0, 1000) }
 
-fn run_daemon() -> Bool {
+fn run_daemon(silence: Duration = forever) -> Bool {
   map = RegisterMap(json.decode<List<Definition>>(model.map_json))
   address = settings.parse_peer("127.0.0.1:9000") else panic("that's an address")
   (writer, newest, restored) = journal.open("data")
   with wal.Wal = take writer, journal.Newest = take newest {
-    var running = Daemon(net.listen("127.0.0.1", 8090), map, Controller(forever), restored)
+    var running = Daemon(net.listen("127.0.0.1", 8090), map, Controller(silence), restored)
     tasks.cancel_when(() => running.run(address), journal.run_writer)
   }
 }
@@ -33,7 +34,13 @@ type Transcripts = Map<Text, Text>
 
 // The controller follows `script` once the daemon has connected to it, at `opens_at_ms` or soon
 // after.
-fn play(time: Duration, script: [Step], clients: [Client], opens_at_ms: Int = 0) -> Transcripts {
+fn play(
+  time: Duration,
+  script: [Step],
+  clients: [Client],
+  opens_at_ms: Int = 0,
+  silence: Duration = forever,
+) -> Transcripts {
   var transcripts = Transcripts()
   outcome = with_peers(
     time,
@@ -50,7 +57,7 @@ fn play(time: Duration, script: [Step], clients: [Client], opens_at_ms: Int = 0)
       if event.kind is :ended | :reset { transcript.add(".\n") }
       []
     },
-    () => run_daemon() catch e { panic("the daemon failed: {e}") },
+    () => run_daemon(silence) catch e { panic("the daemon failed: {e}") },
   )
   expect outcome.unfinished_steps.is_empty()
   transcripts
@@ -165,6 +172,28 @@ test "a controller that keeps hanging up is dialed once a second" {
     () => run_daemon() catch e { panic("the daemon failed: {e}") },
   )
   expect dial_count == 5
+}
+
+// Work takes no time in these tests. This makes the round that logs `message` take two seconds.
+data SlowRound { message: Text }
+
+SlowRound is Log {
+  forward is_enabled, line
+
+  fn record(self, record: system.LogRecord) {
+    if record.message == @message { sim.block_core(2s) }
+  }
+}
+
+test "a controller isn't taken for silent because the daemon was busy" {
+  words = List.filled(10, "0 0x1\n") + ["0 0x3\n"] + List.filled(40, "0 0x1\n")
+  clients: List<Client> = [Client { name: "panel", steps: [dial, send(450, "ack 1 ann\n")] }]
+  with Log = SlowRound { message: "acknowledged" } {
+    transcripts = play(5500ms, words.map(word => send(100, word)), clients, silence: 1s)
+    expect transcripts["panel"].count("controller=down") == 1  // before its first word
+    expect lists_in(transcripts["panel"]).last()
+      == ["2 critical overheat cleared", "1 minor fan_slow acknowledged"]
+  }
 }
 
 // ## Leaked connections
