@@ -186,13 +186,12 @@ SlowRound is Log {
 }
 
 test "a controller isn't taken for silent because the daemon was busy" {
-  words = List.filled(10, "0 0x1\n") + ["0 0x3\n"] + List.filled(40, "0 0x1\n")
+  words = List.filled(10, "0 0x1\n") + ["0 0x3\n"] + List.filled(85, "0 0x0\n")
   clients: List<Client> = [Client { name: "panel", steps: [dial, send(450, "ack 1 ann\n")] }]
-  with Log = SlowRound { message: "acknowledged" } {
-    transcripts = play(5500ms, words.map(word => send(100, word)), clients, silence: 1s)
+  with Log = SlowRound { message: each("acknowledged", "latched", "unlatched") } {
+    transcripts = play(10s, words.map(word => send(100, word)), clients, silence: 1s)
     expect transcripts["panel"].count("controller=down") == 1  // before its first word
-    expect lists_in(transcripts["panel"]).last()
-      == ["2 critical overheat cleared", "1 minor fan_slow acknowledged"]
+    expect lists_in(transcripts["panel"]).last() == ["2 critical overheat cleared"]
   }
 }
 
