@@ -55,6 +55,10 @@ pub fn Controller.time_left(self) -> Duration {
   if @link is some(link) { link.deadline - Clock.monotonic() } else { forever }
 }
 
+pub fn Controller.is_overdue_at(self, time: MonotonicTime) -> Bool {
+  @link is some(link) and link.deadline <= time
+}
+
 pub fn Controller.connect(edit self) {
   logging.info("connected to the controller")
   @link = Link {

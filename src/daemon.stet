@@ -106,7 +106,6 @@ fn Daemon.run_round(edit self) {
 
   timeout = min(@controller.time_left(), @journal.time_until_save())
   @receive_backlog(timeout)
-  if @controller.time_left() <= 0s { @connections.abort(:controller) }
   if @journal.time_until_save() <= 0s { @journal.save(@latches, save_patience) }
   @publish()
 }
@@ -122,12 +121,15 @@ fn Daemon.receive_backlog(edit self, timeout: Duration) {
 // Waits for events and handles them. Returns how many bytes came from the controller.
 fn Daemon.receive(edit self, timeout: Duration) -> Int {
   tasks.limit_waits(timeout, () => @connections.wait_and_accept([@listener.id()]))
+  read_at = Clock.monotonic()
   var size = 0
   while @connections.next() is some(event) {
     if event is :data(:controller, bytes) { size += bytes.size }
     @handle(event)
   }
 
+  // Words may have come while the events were handled, so that time doesn't count as silence.
+  if @controller.is_overdue_at(read_at) { @connections.abort(:controller) }
   size
 }
 
