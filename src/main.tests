@@ -427,6 +427,21 @@ test "stopping just after the disk has recovered saves what was waiting" with sc
   })
 }
 
+test "a fault that comes during a save is kept, though the daemon is then stopped" with scenarios {
+  with_daemon(() => {
+    start_controller("")
+    set_disk_fault(:slow(450ms))
+    for words in ["0 0x1\n", "0 0x3\n0 0x1\n"] { _ = write_bytes("controller", words, 50ms) }
+    since = checkpoint()
+    send_sigterm()
+    expect since.exit_codes() == [0]
+
+    set_disk_fault(:ok)
+    start_again()
+    expect faults() == ["2 critical overheat cleared", "1 minor fan_slow active"]
+  })
+}
+
 test "whatever fails, what was shown as saved is kept" with scenarios {
   with_daemon(() => {
     start_controller("0 0x1\n0 0x0\n1 0x1\n1 0x0\n")
