@@ -442,6 +442,26 @@ test "a fault that comes during a save is kept, though the daemon is then stoppe
   })
 }
 
+test "a clean stop keeps every fault that the controller had sent" with scenarios {
+  with_daemon(() => {
+    start_controller("")
+    set_disk_fault(:slow(each(10ms, 200ms, 450ms, 1s)))
+    backlog = chatter(each(0, 50))
+    fault_count = each(1..=8)  // The stop comes at any point in the saves that these cause.
+    for i in 0..fault_count {
+      _ = write_bytes("controller", "{backlog}{10 + i} 0x1\n{10 + i} 0x0\n", 70ms)
+    }
+
+    since = checkpoint()
+    send_sigterm()
+    expect since.exit_codes() == [0]
+
+    set_disk_fault(:ok)
+    start_again()
+    expect faults().count(line => not line.contains("unknown:1:0")) == fault_count
+  })
+}
+
 test "whatever fails, what was shown as saved is kept" with scenarios {
   with_daemon(() => {
     start_controller("0 0x1\n0 0x0\n1 0x1\n1 0x0\n")
