@@ -36,6 +36,9 @@ const max_reads_per_round = 32
 const save_patience = 500ms
 const last_save_patience = 5s
 
+// How long a shutdown goes on reading the controller, for words that were sent before it.
+const last_read_time = 250ms
+
 // How long a shutdown waits for the subscribers to take what they've been sent.
 const drain_timeout = 2s
 
@@ -96,6 +99,8 @@ pub fn Daemon.run(edit self, controller_address: settings.Peer) -> Bool {
     is_redial = true
   }
 
+  @subscribers.close_all(edit @connections)
+  @read_last_words()
   @journal.save_with_retries(@latches, last_save_patience)
   @drain()
   @journal.is_up_to_date()
@@ -256,9 +261,18 @@ fn record(changes: [Change], map: RegisterMap, edit journal: Journal, edit publi
   }
 }
 
-fn Daemon.drain(edit self) {
+fn Daemon.read_last_words(edit self) {
+  tasks.uncanceled(last_read_time, () => {
+    while @controller.is_connected() and tasks.may_wait() {
+      @connections.wait()
+      while @connections.next() is some(event) { @handle(event) }
+    }
+  })
+
   @connections.abort(:controller)
-  @subscribers.close_all(edit @connections)
+}
+
+fn Daemon.drain(edit self) {
   tasks.uncanceled(drain_timeout, () => {
     while not @connections.is_empty() and tasks.may_wait() {
       @connections.wait()
