@@ -177,6 +177,11 @@ fn Daemon.health(self) -> Health {
 }
 
 fn Daemon.handle(edit self, take event: conns.Event<Peer>) {
+  // A subscriber isn't read again until the round's flush, so it can't slow the controller's reads.
+  claim before Subscribers.receive(_, from, _) {
+    Conns<Peer>.pause(_, :subscriber(from), true) called
+  }
+
   match take event {
     :data(:controller, bytes) => {
       now = Clock.now()
@@ -189,7 +194,6 @@ fn Daemon.handle(edit self, take event: conns.Event<Peer>) {
     :closed(:controller, _) => @controller.disconnect()
     :accepted(connection, _) => @subscribers.admit(edit @connections, connection)
     :data(:subscriber(number), bytes) => {
-      // It's read once a round, so that it can't slow down the reading of the controller.
       @connections.pause(:subscriber(number), true)
       for request in @subscribers.receive(number, bytes) { @answer(number, request) }
     }
