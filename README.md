@@ -17,13 +17,13 @@ Then be a panel, in bash:
 
     exec 3<>/dev/tcp/127.0.0.1/7000; echo "ack 2 ann" >&3; timeout 1 cat <&3
 
-There's no sign-in or encryption, so listen only where every caller is trusted. Each latch, acknowledgment and unlatch is logged to standard error. SIGTERM stops the daemon. It exits with 2 for a bad option or map, 3 if another daemon has the data, 4 if the data is damaged, and 1 for any other failure, such as stopping with changes that it couldn't save.
+There's no sign-in or encryption, so listen only where every caller is trusted. Each latch, acknowledgment and unlatch is logged to standard error. The daemon needs about 270 open files. SIGTERM stops it, once it has read and saved what the controller had sent. It exits with 2 for a bad option or map, 3 if another daemon has the data, 4 if the data is damaged, and 1 for any other failure, such as stopping with changes that it couldn't save.
 
 ## The register map
 It's a JSON list like registers.json, and is read at startup. Each entry has a `register` (0 to 255), a `bit` (0 to 63, from the least significant), a `name` and a `severity`. From the highest, the severities are `critical`, `major`, `minor` and `info`. A name is up to 64 letters, digits, `_`, `-` or `.`, and no name or bit may be repeated. A bit that isn't in the map is a critical fault named `unknown:REGISTER:BIT`.
 
 ## The controller's stream
-The daemon connects over TCP, and tries again each second. Each line is a register's number and its whole word in hex, such as `0 0x3`. The controller has to keep sending words, changed or not. After 10 seconds with none (set by `--silence`), the daemon hangs up and connects again.
+The daemon connects over TCP, and tries again each second. Each line is a register's number (0 to 255) and its whole word in hex (up to 64 bits), such as `0 0x3`. Any other line is counted as unreadable, and latches nothing. The controller has to keep sending words, changed or not. After 10 seconds with none (set by `--silence`), the daemon hangs up and connects again.
 
 ## Panels and loggers
 A subscriber gets the whole list when it connects, and again whenever it changes:
@@ -47,7 +47,7 @@ Each fault has an id, a severity, a name, a state and the time when it latched. 
 | | `error unknown-id ID` | That id hasn't been given out, or is still withheld as `-`. Nothing changed |
 | anything else | `error bad-request` | The connection is then closed |
 
-OPERATOR is one word, and a line is at most 1,024 bytes, with its ending. A list may arrive before a reply, but replies keep their order.
+OPERATOR is one word, and a line is at most 1,024 bytes, with its ending. The replies to `ack` keep their order, but lists don't take turns with them. A list may arrive before or after a reply, and several `list` requests may share one.
 
 There are 256 places for subscribers. When all are taken, a newcomer gets one from the address that holds the most, so a logger that leaks connections can't lock the panels out. Among the newer half of that address's connections, the one that has gone longest without a request is reset. A subscriber should reconnect if that happens, and sending `list` now and then makes it less likely. Only if 256 different addresses hold the places does the newcomer get `error too-many-subscribers`.
 
@@ -56,18 +56,18 @@ The numbers are those of the rules in NOTES.md. The proofs assume that memory do
 
 **Decoding (1).** A map is refused for a clash exactly when it repeats a bit or a name. In one that was accepted, each bit decodes to the name and severity that it was given, or else to a critical fault named for its register and position. After a word is applied, each of its set bits has a latch that isn't marked cleared. No clear bit gets a new one, and other registers' latches are left alone. Reading the map's file, and getting each word from the stream to the latches, are only tested.
 
-**Latching (2).** A word removes a latch exactly when its bit is clear and it has been acknowledged. An acknowledgment removes one exactly when it has that id and its bit has cleared, and changes no other. Each change is reported once, as what it was, to the code that logs it. The log's lines are only tested.
+**Latching (2).** A word removes a latch exactly when its bit is clear and it has been acknowledged. An acknowledgment removes one exactly when it has that id and its bit has cleared, and changes no other. Both report each change once, as what it was. Logging those reports is only tested.
 
 **Ids (3).** No two latches share an id, and a new latch's id is higher than any before it. The list shows an id, and the daemon accepts it, exactly when it's below the first unsaved id, which only moves when the log confirms a record. An accepted id is never given to a later latch in that run, and any other id changes nothing. That this lasts across a restart is only tested, and so is getting each request to the latches and its reply back to the right panel.
 
 **The list (4).** Its text is a header that counts the faults, and then one line for each latch, by severity and then in the order of latching. Each round of the loop hands the subscribers the list of the latches as they are then, and a new list is owed to all of them. A subscriber with a place is sent only whole lists and its replies, and only a full connection holds them back. The header's `controller` and `unreadable`, the sockets, and when the rounds run are only tested.
 
-**Saving (5).** Every change to the latches is either in the log's last record or marked as waiting for one. `disk=ok`, the word `ok` in a reply, and the loop's report of a clean stop each need a synced record of the latches as they are then. That a save is ever tried, checkpoints, and reading the record back at a start are only tested.
+**Saving (5).** Every change to the latches is either in the log's last record or marked as waiting for one. `disk=ok`, the word `ok` in a reply, and the loop's report of a clean stop each need a synced record of the latches as they are then. That a save is ever tried, checkpoints, reading the controller's last words at a stop, and reading the record back at a start are only tested.
 
-**Slow and broken subscribers (6).** A subscriber's connection is paused when its replies are held back, and resumed when they go. When all places are taken, one is chosen to give way unless no address holds two. It's the quietest in the newer half of an address that holds the most. Telling addresses apart, closing that connection, serving the newcomer, and every limit on time are only tested.
+**Slow and broken subscribers (6).** Finding and changing the latch for an acknowledgment takes a fixed number of steps, however many faults there are. A subscriber's connection is paused whenever it's read, and the end of the round resumes it unless its replies are held back. When all places are taken, one is chosen to give way unless no address holds two. It's the quietest in the newer half of an address that holds the most. Telling addresses apart, closing that connection, serving the newcomer, and every limit on time are only tested.
 
 ## What's checked at run time
-At a start, the log tests its checksums, and the restored latches are tested for ids that are repeated or not below the next id. The daemon exits with 4 if either test fails. After a kill or a power cut, the log may take damage to its last sync for a torn write. It then logs that, and goes back to the record before.
+At a start, the log tests its checksums, and the restored latches are tested for ids that are repeated or not below the next id. The daemon exits with 4 if either test fails. After a kill or a power cut, the log can't tell damage to its last sync from a torn write, nor a file that was cut short from one that ended there. The daemon then starts from the last record that's left, possibly with no warning, and gives out the later ids again.
 
 ## What's only tested
-Besides what's named above: reconnecting, the exit codes, the retries of a last save, and keeping latches, acknowledgments and ids through kills, power cuts and a failing disk. The whole daemon is compared with a model on random words, acknowledgments, restarts and a full disk. The built daemon is run with all 16,384 bits latched, with 256 subscribers, and with 256 leaked connections.
+Besides what's named above: reconnecting, the exit codes, the retries of a last save, and keeping latches, acknowledgments and ids through kills, power cuts and a failing disk. The whole daemon is compared with a model on random words, acknowledgments, restarts and a full disk. Keeping up with a busy controller is tested on disks from quick to stalled. The built daemon is run with all 16,384 bits latched, with 256 subscribers, with 256 leaked connections, and with 255 panels that flood it with acknowledgments.
