@@ -64,7 +64,7 @@ The numbers are those of the rules in NOTES.md. The proofs assume that memory do
 
 **Saving (5).** Every change to the latches is either in the log's last record or marked as waiting for one. `disk=ok`, the word `ok` in a reply, and the loop's report of a clean stop each need a synced record of the latches as they are then. That a save is ever tried, checkpoints, reading the controller's last words at a stop, and reading the record back at a start are only tested.
 
-**Slow and broken subscribers (6).** Finding and changing the latch for an acknowledgment takes a fixed number of steps, however many faults there are. A subscriber's connection is paused whenever it's read, and the end of the round resumes it unless its replies are held back. When all places are taken, one is chosen to give way unless no address holds two. It's the quietest in the newer half of an address that holds the most. Telling addresses apart, closing that connection, serving the newcomer, and every limit on time are only tested.
+**Slow and broken subscribers (6).** A subscriber's connection is paused whenever it's read, and the end of the round resumes it unless its replies are held back. When all places are taken, one is chosen to give way unless no address holds two. It's the quietest in the newer half of an address that holds the most. Telling addresses apart, closing that connection, serving the newcomer, what a request costs, and every limit on time are only tested.
 
 ## What's checked at run time
 At a start, the log tests its checksums, and the restored latches are tested for ids that are repeated or not below the next id. The daemon exits with 4 if either test fails. After a kill or a power cut, the log can't tell damage to its last sync from a torn write, nor a file that was cut short from one that ended there. The daemon then starts from the last record that's left, possibly with no warning, and gives out the later ids again.

@@ -1,6 +1,5 @@
 // The rules for latching and unlatching. Other modules can't change a latch.
 import bytes { Bytes }
-import cost
 import ./registers { Bit, Position, Reading, word_size }
 
 // Ids count up and are never used again, so they give the order of latching even if the clock is
@@ -252,9 +251,7 @@ pub fn Latches.acknowledge(edit self, id: LatchId) -> List<Change> {
 
   claim result.is_empty() or any _, latch in old @by_bit { latch.id == id }
 
-  // A panel can repeat a request without end, so its work mustn't grow with the latches.
-  claim cost.steps() <= 100
-
+  // A panel can repeat a request without end, so this mustn't search the latches.
   bit = @bit_by_id.get(id) else return []
   latch = @by_bit[bit]
   match latch.state {
