@@ -561,6 +561,97 @@ test "the latches and the next id outlast a checkpoint" with scenarios {
   })
 }
 
+// ## Parts of the stream that were missed
+
+const two_register_map = `
+  [
+    {"register": 0, "bit": 0, "name": "fan_slow", "severity": "minor"},
+    {"register": 0, "bit": 1, "name": "overtemperature", "severity": "critical"},
+    {"register": 0, "bit": 2, "name": "coolant_low", "severity": "major"},
+    {"register": 1, "bit": 0, "name": "door_interlock", "severity": "critical"},
+    {"register": 1, "bit": 7, "name": "service_due", "severity": "info"}
+  ]
+  `
+
+const impatient = "--silence=2s"
+const steady = "0 0x0\n1 0x0\n"
+
+// Runs `scenario` just after the daemon has started and connected to the controller.
+fn with_impatient_daemon(scenario: fn()) {
+  scenarios.run(main, autostart: false, files: [("map.json", two_register_map)], () => {
+    listen_at("controller", 9000)
+    start(arguments + [impatient])
+    scenario()
+  })
+}
+
+// Sends `lines` every 100 ms.
+fn keep_sending(lines: Str, duration: Duration) {
+  for _ in 0..duration.ms() / 100 { _ = write_bytes("controller", lines, 100ms) }
+}
+
+test "an unreadable line latches a fault, which is logged and kept like any other" with scenarios {
+  with_impatient_daemon(() => {
+    keep_sending(steady, 3s)
+    since = checkpoint()
+    stream("256 0x1\n")
+    expect current_list()
+      == ["faults 1 controller=up disk=ok unreadable=1", "1 critical unreadable:line active"]
+    expect since.was_logged("256 0x1")
+
+    keep_sending(steady, 1s)
+    expect faults() == ["1 critical unreadable:line active"]
+    keep_sending(steady, 2s)
+    expect faults() == ["1 critical unreadable:line cleared"]
+
+    before = copy receive("late").lines()[1]
+    kill()
+    start_again([impatient])
+    expect receive("viewer") == "faults 1 controller=down disk=ok unreadable=0\n{before}\n"
+    expect ack(1) == "ok 1"
+    expect faults() == []
+  })
+}
+
+test "unreadable lines that keep coming share one latch and one acknowledgment" with scenarios {
+  with_impatient_daemon(() => {
+    too_wide = "0 0x10000000000000001\n"
+    keep_sending(steady + too_wide, 1s)
+    expect faults() == ["1 critical unreadable:line active"]
+    expect ack(1) == "ok 1"
+    keep_sending(steady + too_wide, 5s)
+    expect faults() == ["1 critical unreadable:line acknowledged"]
+
+    keep_sending(steady, 3s)
+    expect faults() == []
+    stream(too_wide)
+    expect faults() == ["2 critical unreadable:line active"]
+  })
+}
+
+test "an unreadable line latches in its turn, and time alone doesn't clear it" with scenarios {
+  with_impatient_daemon(() => {
+    stream("0 0x1\njunk\n0 0x3\n")
+    expected: List<Text> = [
+      "2 critical unreadable:line active",
+      "3 critical overtemperature active",
+      "1 minor fan_slow active",
+    ]
+    expect faults() == expected
+
+    close("controller")
+    wait(5s)
+    expect faults() == expected
+  })
+}
+
+test "a blank line is counted, and latches nothing" with scenarios {
+  with_impatient_daemon(() => {
+    stream("{steady}\n  \n{steady}")
+    expect current_list() == ["faults 0 controller=up disk=ok unreadable=2"]
+  })
+}
+
 // ## Refusing to start
 
 fn run_to_end(options: [Text] = arguments) -> scenarios.CommandResult {
