@@ -6,7 +6,7 @@ import sim
 import system { FakeDisk }
 import test_peers { Client, Server, Step, send, with_peers }
 import server/wal
-import ./model { Model, SmallId, SmallRegister, SmallWord }
+import ./model { Model, SmallId, SmallRegister, SmallWord, TimedModel }
 import ./register_map { Definition }
 
 with fake_net, Fs, Disk, FileInfo, FileControl = FakeDisk.new()
@@ -276,4 +276,76 @@ test "with bits that flap and panels that acknowledge early, a logger sees what 
   expected_lists.dedup()
   expect lists == expected_lists
   for peer, replies in expected_replies { expect replies_in(transcripts[peer]) == replies }
+}
+
+type Length = short | over_the_limit
+
+type BadLine =
+  | high_register(u16)
+  | wide_word(u64)
+  | padded_word
+  | late_noise
+  | noise(List<u8>, Length)
+
+fn BadLine.bytes(self) -> List<u8> {
+  match self {
+    :high_register(excess) => concat(["{256 + Int(excess)} 0x1"])
+    :wide_word(low_bits) => concat(["0 0x1{low_bits.hex(16)}"])
+    :padded_word => concat(["0 0x1".pad_end(1024)])
+    :late_noise => concat([" ".repeat(2000), "?"])
+    :noise(bytes, length) =>
+      concat(["?".repeat(if length is :short { 1 } else { 2000 }), bytes.filter(b => b != '\n')])
+  }
+}
+
+type Turn =
+  | word(SmallRegister, SmallWord)
+  | bad_line(BadLine)
+  | empty_line
+  | spaces(Length)
+  | ack(SmallId)
+
+// Returns the step that takes this turn in the daemon, once it has been taken in the model.
+fn take_turn(edit expected: TimedModel, turn: Turn) -> Step {
+  match turn {
+    :word(register, word) => {
+      expected.hear_word(register, word)
+      send(0, "{register} 0x{word}\n")
+    }
+    :bad_line(line) => {
+      expected.hear_bad_line()
+      Step { action: :send(concat([line.bytes(), "\n"])) }
+    }
+    :empty_line => send(0, "\n")
+    :spaces(length) => send(0, " ".repeat(if length is :short { 2 } else { 2000 }) + "\r\n")
+    :ack(id) => {
+      expected.model.acknowledge(id)
+      Step { ..send(0, "ack {id} ann\n"), peer: "panel" }
+    }
+  }
+}
+
+test "whatever lines the controller sends, and when, a panel sees what the model does" (
+  turns: List<Turn>,
+) {
+  // A turn takes two seconds, and no limit runs out just as a line arrives.
+  var expected = TimedModel { silence: 4500ms }, script = List<Step>()
+  var expected_lists: List<List<Text>> = [[]]
+  for turn in turns {
+    expected.now += 1s
+    script.push(Step { ..take_turn(edit expected, turn), after_ms: 1000 })
+    expected_lists.push(expected.model.list())
+
+    // A register that the map doesn't name keeps the connection alive.
+    expected.now += 1s
+    script.push(send(1000, "9 0x0\n"))
+    expected.hear_word(9, 0)
+    expected_lists.push(expected.model.list())
+  }
+
+  clients: List<Client> = [Client { name: "panel", steps: [dial] }]
+  var lists = lists_in(play(expected.now + 1s, script, clients, silence: expected.silence)["panel"])
+  lists.dedup()
+  expected_lists.dedup()
+  expect lists == expected_lists
 }

@@ -752,7 +752,14 @@ test "if the log is damaged or cut short, the daemon exits with 4" with scenario
 
 const patient = "--silence=1h"  // Many moves may pass with no word from the controller.
 
-type Move = word(SmallRegister, SmallWord) | ack(SmallId) | fill_disk | free_disk | restart(Stop)
+type Move =
+  | word(SmallRegister, SmallWord)
+  | bad_line
+  | ack(SmallId)
+  | fill_disk
+  | free_disk
+  | restart(Stop)
+
 type Moves = List<Move> where it.size <= 24
 
 // The model's faults, and those that a restart would bring back.
@@ -770,6 +777,10 @@ fn Rig.make(edit self, move: Move) {
     :word(register, word) => {
       stream("{register} 0x{word}\n")
       @current.observe(register, word)
+    }
+    :bad_line => {
+      stream("junk\n")
+      @current.set(:bad_line, true)
     }
     :ack(id) => if id <= @saved.latch_count {
       @current.acknowledge(id)

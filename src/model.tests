@@ -15,25 +15,22 @@ pub const map_json = `
   ]
   `
 
-pub data ModelFault { id: Int, register: Int, position: Int, is_set: Bool, is_acknowledged: Bool }
+pub type Cause = bit(register: Int, position: Int) | bad_line
+
+pub data ModelFault { id: Int, cause: Cause, is_set: Bool, is_acknowledged: Bool }
 
 pub data Model { faults: List<ModelFault> = [], latch_count: Int = 0 }
 
-pub fn Model.observe(edit self, register: SmallRegister, word: SmallWord) {
-  for position, value in [1, 2, 4] {
-    is_set = (word & value) != 0
-    if @faults.find_where(f => f.register == register and f.position == position) is some(at) {
-      @faults[at].is_set = is_set
-    } else if is_set {
-      @latch_count += 1
-      @faults.push(ModelFault {
-        id: @latch_count,
-        register,
-        position,
-        is_set,
-        is_acknowledged: false,
-      })
-    }
+pub fn Model.observe(edit self, register: Int, word: SmallWord) {
+  for position, value in [1, 2, 4] { @set(:bit(register, position), (word & value) != 0) }
+}
+
+pub fn Model.set(edit self, cause: Cause, is_set: Bool) {
+  if @faults.find_where(fault => fault.cause == cause) is some(at) {
+    @faults[at].is_set = is_set
+  } else if is_set {
+    @latch_count += 1
+    @faults.push(ModelFault { id: @latch_count, cause, is_set, is_acknowledged: false })
   }
 
   @unlatch()
@@ -52,11 +49,12 @@ fn Model.unlatch(edit self) {
 }
 
 fn ModelFault.line(self, last_shown_id: Int) -> Text {
-  description: Text = match (@register, @position) {
-    (0, 0) => "minor fan_slow"
-    (0, 1) => "critical overheat"
-    (1, 0) => "minor coolant_low"
-    else => "critical unknown:{@register}:{@position}"
+  description: Text = match @cause {
+    :bit(0, 0) => "minor fan_slow"
+    :bit(0, 1) => "critical overheat"
+    :bit(1, 0) => "minor coolant_low"
+    :bit(register, position) => "critical unknown:{register}:{position}"
+    :bad_line => "critical unreadable:line"
   }
 
   state = if @is_acknowledged { "acknowledged" } else if @is_set { "active" } else { "cleared" }
@@ -67,4 +65,22 @@ fn ModelFault.line(self, last_shown_id: Int) -> Text {
 pub fn Model.list(self, last_shown_id: Int = Int.max_value()) -> List<Text> {
   lines = @faults.map(fault => fault.line(last_shown_id))
   lines.filter(line => line.contains("critical")) + lines.filter(line => line.contains("minor"))
+}
+
+// The faults on one connection, as time passes. Its times count from the daemon's start.
+pub data TimedModel {
+  silence: Duration,
+  model: Model = Model {},
+  now: Duration = 0s,
+  bad_line_at: Duration = 0s,
+}
+
+pub fn TimedModel.hear_word(edit self, register: Int, word: SmallWord) {
+  if @now >= @bad_line_at + @silence { @model.set(:bad_line, false) }
+  @model.observe(register, word)
+}
+
+pub fn TimedModel.hear_bad_line(edit self) {
+  @bad_line_at = @now
+  @model.set(:bad_line, true)
 }
