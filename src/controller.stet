@@ -2,9 +2,8 @@
 import logging
 import net
 import settings
-import streams { LineReader }
 import tasks
-import ./protocol
+import ./decoder { Decoder }
 import ./registers { Reading }
 
 const redial_delay = 1s
@@ -31,7 +30,7 @@ pub fn dial(address: settings.Peer, is_redial: Bool) -> net.Conn? {
 // One connection's state. An unfinished line is dropped with it, since the start of a word would
 // read as another word, and could clear a bit that's set.
 type Link {
-  lines: LineReader,
+  decoder: Decoder = Decoder(),
   deadline: MonotonicTime,  // for the next word
   has_sent_word: Bool = false,
   has_warned: Bool = false,
@@ -61,10 +60,7 @@ pub fn Controller.is_overdue_at(self, time: MonotonicTime) -> Bool {
 
 pub fn Controller.connect(edit self) {
   logging.info("connected to the controller")
-  @link = Link {
-    lines: LineReader.new(protocol.max_line_size),
-    deadline: Clock.monotonic() + @silence_limit,
-  }
+  @link = Link { deadline: Clock.monotonic() + @silence_limit }
 }
 
 pub fn Controller.disconnect(edit self) {
@@ -74,18 +70,19 @@ pub fn Controller.disconnect(edit self) {
 
 // Returns the readings that `bytes` completes. A line that can't be read is counted, and the stream
 // goes on, since hanging up would lose the words that follow it.
-pub fn Controller.receive(edit self, take bytes: List<u8>) -> List<Reading> {
+pub fn Controller.receive(edit self, bytes: [u8]) -> List<Reading> {
   edit link = @link else panic("data only comes while there's a connection")
   var readings = List<Reading>()
-  while protocol.next_line(edit link.lines, edit bytes) is some(line) {
-    if protocol.parse_reading(line) is some(reading) {
+  for line in link.decoder.feed(bytes) {
+    if line is :word(reading) {
       readings.push(reading)
       continue
     }
 
     @unreadable_lines += 1
     if not link.has_warned {
-      logging.warn("the controller sent an unreadable line", [("line", "{line.utf8_lossy()}")])
+      text = if line is :unreadable(start) { start } else { "" }
+      logging.warn("the controller sent an unreadable line", [("line", "{text}")])
       link.has_warned = true
     }
   }

@@ -6,7 +6,7 @@ import ./registers { Reading, Register }
 pub const max_line_size = 1024
 
 // Takes the next whole line from `bytes`. One that's too long is returned as a placeholder, which
-// no parser here accepts.
+// isn't a request.
 pub fn next_line(edit lines: LineReader, edit bytes: List<u8>) -> List<u8>? {
   has_line = lines.next_from_buffer(edit bytes, false) catch _ { return copy "(too long)".bytes }
   if has_line { copy lines.line() } else { none }
