@@ -224,12 +224,12 @@ fn Daemon.acknowledge(edit self, id: LatchId, operator: Str) -> Reply {
   // Once it's accepted, no latch with that id is waiting for an operator, and no later one gets it.
   claim if result is :acknowledged(_) {
     id < @latches.next_id
-      and every _, latch in @latches.by_bit { latch.id != id or latch.state is :acknowledged }
+      and every _, latch in @latches.by_source { latch.id != id or latch.state is :acknowledged }
   }
 
   // No other fault is touched.
-  claim every bit, latch in old @latches.by_bit {
-    latch.id == id or @latches.by_bit.get(bit) == latch
+  claim every source, latch in old @latches.by_source {
+    latch.id == id or @latches.by_source.get(source) == latch
   }
 
   if id >= @journal.first_unsaved_id { return :unknown_id(id) }
@@ -256,7 +256,7 @@ fn record(changes: [Change], map: RegisterMap, edit journal: Journal, edit publi
       :cleared | :set_again => continue  // A bit that flaps would flood the log.
     }
 
-    fault = map.fault_at(change.bit)
+    fault = map.fault_of(change.source)
     logging.info(message, [
       ("id", "{change.id}"),
       ("fault", "{fault.name()}"),

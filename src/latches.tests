@@ -1,4 +1,4 @@
-const lowest_bit = Bit { register: 0, position: 0 }
+const lowest_bit = Source.bit(Bit { register: 0, position: 0 })
 
 fn Latches.report(edit self, word: u64) -> List<ChangeKind> {
   @observe(Reading { register: 0, word }, Moment.epoch()).map(change => change.kind)
@@ -14,7 +14,7 @@ test "a fault that clears stays until it's acknowledged" {
   expect latches.report(0) == [:cleared]
   expect latches.report(0) == []
   expect latches.ack(1) == [:acknowledged, :unlatched]
-  expect latches.by_bit.is_empty()
+  expect latches.by_source.is_empty()
 }
 
 test "a fault that's acknowledged stays until it clears" {
@@ -24,7 +24,7 @@ test "a fault that's acknowledged stays until it clears" {
   expect latches.ack(1) == []
   expect latches.report(1) == []
   expect latches.report(0) == [:unlatched]
-  expect latches.by_bit.is_empty()
+  expect latches.by_source.is_empty()
 }
 
 test "a bit that sets again has to clear again" {
@@ -32,7 +32,7 @@ test "a bit that sets again has to clear again" {
   for word in [u64(1), 0] { _ = latches.report(word) }
   expect latches.report(1) == [:set_again]
   expect latches.ack(1) == [:acknowledged]
-  expect latches.by_bit[lowest_bit].id == 1
+  expect latches.by_source[lowest_bit].id == 1
 }
 
 test "an acknowledgment that's early or late doesn't count for another latch" {
@@ -43,11 +43,14 @@ test "an acknowledgment that's early or late doesn't count for another latch" {
 
   for word in [u64(1), 0] { _ = latches.report(word) }
   expect latches.ack(1) == []
-  expect latches.by_bit[lowest_bit] == Latch { id: 2, latched_at: Moment.epoch(), state: :cleared }
+  expect latches.by_source[lowest_bit]
+    == Latch { id: 2, latched_at: Moment.epoch(), state: :cleared }
 }
 
 test "a full word latches every bit, from the lowest up" {
   var latches = Latches()
   expect latches.report(u64.max_value()).size == 64
-  for bit, latch in latches.by_bit { expect latch.id == bit.position + 1 }
+  for source, latch in latches.by_source {
+    expect source is :bit(bit) and latch.id == bit.position + 1
+  }
 }

@@ -1,9 +1,9 @@
 // The list of faults that subscribers are sent, and its order.
 import ./latches { Latch, LatchId, Latches }
 import ./register_map { Fault, RegisterMap, Severity }
-import ./registers { Bit }
+import ./registers { Source }
 
-pub data Entry { bit: Bit, fault: Fault, latch: Latch }
+pub data Entry { source: Source, fault: Fault, latch: Latch }
 
 // This is written apart from Severity's ranks, so that it checks them.
 spec fn is_more_severe(a: Severity, b: Severity) -> Bool {
@@ -21,17 +21,17 @@ spec fn may_precede(first: Entry, second: Entry) -> Bool {
 }
 
 pub fn entries(latches: Latches, map: RegisterMap) -> List<Entry> {
-  // Each latch is listed once, as the fault that its bit decodes to.
-  claim result.size == latches.by_bit.size
-  claim every bit, latch in latches.by_bit {
-    result.has(Entry { bit, fault: map.fault_at(bit), latch })
+  // Each latch is listed once, as the fault that its source decodes to.
+  claim result.size == latches.by_source.size
+  claim every source, latch in latches.by_source {
+    result.has(Entry { source, fault: map.fault_of(source), latch })
   }
 
   // The most severe fault comes first, and then the one that latched first.
   claim every i in 1..result.size { may_precede(result[i - 1], result[i]) }
 
-  latches.by_bit
-    .map((bit, latch) => Entry { bit, fault: map.fault_at(bit), latch })
+  latches.by_source
+    .map((source, latch) => Entry { source, fault: map.fault_of(source), latch })
     .sorted_by(entry => (entry.fault.severity().rank, entry.latch.id))
 }
 
@@ -60,7 +60,7 @@ spec fn fault_line(entry: Entry, first_unsaved_id: LatchId) -> [u8] {
 pub fn text(latches: Latches, map: RegisterMap, health: Health) -> Text {
   // It's a header that counts the latches, and then a line for each entry, in their order.
   claim result.bytes
-    == header_line(latches.by_bit.size, health)
+    == header_line(latches.by_source.size, health)
       + entries(latches, map).flat_map(entry => fault_line(entry, health.first_unsaved_id))
 
   listed = entries(latches, map)

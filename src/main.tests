@@ -1,5 +1,6 @@
 // These tests run the real main on a simulated network, disk and clock.
 import bytes { Bytes }
+import codec
 import sim
 import tasks
 import time
@@ -715,6 +716,26 @@ test "the last record is the whole state" with scenarios {
   with_last_record(forged_record([4, 7], next_id: 8), () => {
     start_again()
     expect faults() == ["7 critical overheat active", "4 minor fan_slow active"]
+  })
+}
+
+// The daemon wrote this before it had a latch for unreadable lines. Its next id is 5.
+fn earlier_record() -> List<u8> {
+  hex = "82e7280b3c6682a85c45dd000083c74ad85dd066c01af4011e387d046571640682a85c45dd000183c74ad85dd0"
+    + "66c0eed4021e387d046571640682a85c45dd18ff183f83c74ad85dd066c05a40041e00910c6871640605"
+  codec.from_hex(hex) else panic("that's hex")
+}
+
+test "an earlier daemon's data opens with every latch and id" with scenarios {
+  with_last_record(earlier_record(), () => {
+    start_again()
+    start_controller("1 0x1\n")
+    expect faults() == [
+      "2 critical overheat acknowledged",
+      "4 critical unknown:255:63 active",
+      "5 critical unknown:1:0 active",
+      "1 minor fan_slow cleared",
+    ]
   })
 }
 

@@ -1,6 +1,6 @@
 // The register map, which gives each bit's fault a name and a severity.
 import json { Json }
-import ./registers { Bit, Position, Register }
+import ./registers { Bit, Position, Register, Source }
 
 // A fault with a lower rank is reported first.
 pub table Severity | rank: Int {
@@ -10,7 +10,7 @@ pub table Severity | rank: Int {
   info             | 3
 }
 
-// A name is one word in the list. It has no colon, so it can't pass for an unknown bit's.
+// A name is one word in the list. It has no colon, so it can't pass for a built-in one.
 const name_bytes = ascii_set_where(c => c is 'a'..='z' | 'A'..='Z' | '0'..='9' | '_' | '-' | '.')
 
 pub type Name = Text
@@ -20,25 +20,27 @@ pub type Name = Text
 // One entry in the map's file.
 pub data Definition is Json { register: Register, bit: Position, name: Name, severity: Severity }
 
-pub type Fault = named(name: Name, severity: Severity) | unknown(Bit)
+pub type Fault = named(name: Name, severity: Severity) | unknown(Bit) | unreadable_line
 
 pub fn Fault.name(self) -> Text {
   claim if self is :named(name, _) { result == name }
   claim if self is :unknown(bit) { result == "unknown:{bit.register}:{bit.position}" }
+  claim if self is :unreadable_line { result == "unreadable:line" }
 
   match self {
     :named(name, _) => name
     :unknown(bit) => "unknown:{bit.register}:{bit.position}"
+    :unreadable_line => "unreadable:line"
   }
 }
 
 pub fn Fault.severity(self) -> Severity {
   claim if self is :named(_, severity) { result == severity }
-  claim if self is :unknown(_) { result is :critical }
+  claim if self is :unknown(_) | :unreadable_line { result is :critical }
 
   match self {
     :named(_, severity) => severity
-    :unknown(_) => :critical  // Nobody has said that it's harmless.
+    :unknown(_) | :unreadable_line => :critical  // Nobody has said that it's harmless.
   }
 }
 
@@ -118,4 +120,13 @@ pub fn RegisterMap.fault_at(self, bit: Bit) -> Fault {
 
   definition = @definitions.get(bit) else return :unknown(bit)
   :named(definition.name, definition.severity)
+}
+
+pub fn RegisterMap.fault_of(self, source: Source) -> Fault {
+  claim if source is :bit(bit) { result == @fault_at(bit) } else { result is :unreadable_line }
+
+  match source {
+    :bit(bit) => @fault_at(bit)
+    :unreadable_line => :unreadable_line
+  }
 }

@@ -9,6 +9,9 @@ pub type Position = Int where 0 <= it < word_size
 
 pub data Bit { register: Register, position: Position }
 
+// What a fault comes from. A line that can't be read may have held any bit.
+pub type Source = bit(Bit) | unreadable_line
+
 // The whole of one register, as the controller reported it.
 pub data Reading { register: Register, word: u64 }
 
