@@ -3,8 +3,7 @@ import logging
 import net
 import settings
 import tasks
-import ./decoder { Decoder }
-import ./registers { Reading }
+import ./decoder { Decoder, Line }
 
 const redial_delay = 1s
 
@@ -37,7 +36,7 @@ type Link {
 }
 
 pub type Controller {
-  silence_limit: Duration,
+  pub readonly silence_limit: Duration,
   link: Link? = none,
   pub readonly unreadable_lines: Int = 0,
 }
@@ -68,14 +67,15 @@ pub fn Controller.disconnect(edit self) {
   @link = none
 }
 
-// Returns the readings that `bytes` completes. A line that can't be read is counted, and the stream
+// Returns the lines that `bytes` completes. A line that can't be read is counted, and the stream
 // goes on, since hanging up would lose the words that follow it.
-pub fn Controller.receive(edit self, bytes: [u8]) -> List<Reading> {
+pub fn Controller.receive(edit self, bytes: [u8], read_at: MonotonicTime) -> List<Line> {
   edit link = @link else panic("data only comes while there's a connection")
-  var readings = List<Reading>()
-  for line in link.decoder.feed(bytes) {
-    if line is :word(reading) {
-      readings.push(reading)
+  lines = link.decoder.feed(bytes)
+  for line in lines {
+    if line is :word(_) {
+      link.has_sent_word = true
+      link.deadline = read_at + @silence_limit
       continue
     }
 
@@ -87,10 +87,5 @@ pub fn Controller.receive(edit self, bytes: [u8]) -> List<Reading> {
     }
   }
 
-  if not readings.is_empty() {
-    link.has_sent_word = true
-    link.deadline = Clock.monotonic() + @silence_limit
-  }
-
-  readings
+  lines
 }

@@ -7,11 +7,13 @@ import settings
 import tasks
 import server/wal
 import ./controller { Controller }
+import ./decoder { Line }
 import ./journal { Journal }
 import ./latches { Change, LatchId, Latches }
 import ./listing { Health }
 import ./protocol { Reply, Request }
 import ./register_map { RegisterMap }
+import ./registers { Bit, Position }
 import ./subscribers { Subscribers }
 
 // Whose connection it is.
@@ -50,6 +52,7 @@ pub type Daemon {
   controller: Controller,
   journal: Journal,
   latches: Latches,
+  unreadable_at: MonotonicTime,  // the last unreadable line, or else the start
   connections: Conns<Peer> = Conns<Peer>.new(limits),
   subscribers: Subscribers = Subscribers(),
   published: Published? = none,  // It's none once the latches have changed.
@@ -66,7 +69,14 @@ pub fn Daemon.new(
   take controller: Controller,
   take restored: Latches,
 ) -> Daemon {
-  Daemon { listener, map, controller, journal: Journal(restored), latches: restored }
+  Daemon {
+    listener,
+    map,
+    controller,
+    journal: Journal(restored),
+    latches: restored,
+    unreadable_at: Clock.monotonic(),
+  }
 }
 
 // Serves until the task is canceled. Returns whether every change has been saved.
@@ -130,7 +140,7 @@ fn Daemon.receive(edit self, timeout: Duration) -> Int {
   var size = 0
   while @connections.next() is some(event) {
     if event is :data(:controller, bytes) { size += bytes.size }
-    @handle(event)
+    @handle(event, read_at)
   }
 
   // Words may have come while the events were handled, so that time doesn't count as silence.
@@ -176,7 +186,7 @@ fn Daemon.health(self) -> Health {
   }
 }
 
-fn Daemon.handle(edit self, take event: conns.Event<Peer>) {
+fn Daemon.handle(edit self, take event: conns.Event<Peer>, read_at: MonotonicTime) {
   // A subscriber isn't read again until the round's flush, so it can't slow the controller's reads.
   claim before Subscribers.receive(_, from, _) {
     Conns<Peer>.pause(_, :subscriber(from), true) called
@@ -185,10 +195,7 @@ fn Daemon.handle(edit self, take event: conns.Event<Peer>) {
   match take event {
     :data(:controller, bytes) => {
       now = Clock.now()
-      for reading in @controller.receive(bytes) {
-        changes = @latches.observe(reading, now)
-        record(changes, @map, edit @journal, edit @published)
-      }
+      for line in @controller.receive(bytes, read_at) { @observe(line, read_at, now) }
     }
     :read_closed(:controller) => @connections.abort(:controller)
     :closed(:controller, _) => @controller.disconnect()
@@ -200,6 +207,53 @@ fn Daemon.handle(edit self, take event: conns.Event<Peer>) {
     :read_closed(:subscriber(number)) => @subscribers.dismiss(number)
     :closed(:subscriber(number), _) => @subscribers.forget(number)
     :writable(_) => {}  // The flush that ends this round sends what was held back.
+  }
+}
+
+fn Daemon.observe(edit self, line: Line, read_at: MonotonicTime, now: Moment) {
+  // A line that isn't blank leaves a fault for each bit that it sets, or else one for itself.
+  claim match line {
+    :word(reading) => every position: Position {
+      if reading.is_set(position) {
+        @latches.shows_as_set(:bit(Bit { register: reading.register, position }))
+      }
+    }
+    :unreadable(_) => @latches.shows_as_set(:unreadable_line)
+    :blank => identical(@latches, old @latches)
+  }
+
+  // A word clears that one if it comes long enough after the last such line, and nothing else does.
+  claim @unreadable_at == if line is :unreadable(_) { read_at } else { old @unreadable_at }
+  claim if line is :word(_) {
+    if read_at - old @unreadable_at >= old @controller.silence_limit {
+      not @latches.shows_as_set(:unreadable_line)
+    } else {
+      @latches.by_source.get(:unreadable_line) == (old @latches.by_source).get(:unreadable_line)
+    }
+  }
+
+  // No line can remove a fault that nobody has acknowledged.
+  claim every source, latch in old @latches.by_source {
+    if latch.state is not :acknowledged { @latches.by_source.get(source)?.id == latch.id }
+  }
+
+  match line {
+    :word(reading) => {
+      if read_at - @unreadable_at >= @controller.silence_limit {
+        record(@latches.observe_unreadable(false, now), @map, edit @journal, edit @published)
+      }
+
+      record(@latches.observe(reading, now), @map, edit @journal, edit @published)
+    }
+    :unreadable(start) => {
+      @unreadable_at = read_at
+      changes = @latches.observe_unreadable(true, now)
+      if changes.is_empty() { return }  // A flood of these needn't each be made ready for the log.
+      with Log = logging.ExtraFields { fields: [("line", "{start}")] } {
+        record(changes, @map, edit @journal, edit @published)
+      }
+    }
+    :blank => {}
   }
 }
 
@@ -269,7 +323,8 @@ fn Daemon.read_last_words(edit self) {
   tasks.uncanceled(last_read_time, () => {
     while @controller.is_connected() and tasks.may_wait() {
       @connections.wait()
-      while @connections.next() is some(event) { @handle(event) }
+      read_at = Clock.monotonic()
+      while @connections.next() is some(event) { @handle(event, read_at) }
     }
   })
 

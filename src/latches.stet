@@ -32,6 +32,10 @@ pub fn Latches.new() -> Latches {
   Latches { by_source: Map(), next_id: 1, source_by_id: Map() }
 }
 
+pub spec fn Latches.shows_as_set(self, source: Source) -> Bool {
+  @by_source.get(source) is some(latch) and latch.state is not :cleared
+}
+
 // What's saved of the latches. Their index is made again when they're read.
 pub data SavedLatches { by_bit: Map<Bit, Latch>, next_id: LatchId, unreadable_line: Latch? = none }
 
@@ -220,6 +224,20 @@ pub fn Latches.observe(edit self, reading: Reading, now: Moment) -> List<Change>
   }
 
   changes
+}
+
+// Sets or clears the unreadable line's fault, as a word does a bit's. Returns what changed.
+pub fn Latches.observe_unreadable(edit self, is_set: Bool, now: Moment) -> List<Change> {
+  spec before = (old @by_source).get(:unreadable_line)
+  claim follows_source(before, @by_source.get(:unreadable_line), is_set, old @next_id, now)
+  claim every bit: Bit { @by_source.get(:bit(bit)) == (old @by_source).get(:bit(bit)) }
+  claim @next_id >= old @next_id
+  claim if result.is_empty() { identical(self, old self) }
+  claim result.size <= 1
+    and result.first() == change_between(:unreadable_line, before, @by_source.get(:unreadable_line))
+
+  change = if is_set { @set(:unreadable_line, now) } else { @clear(:unreadable_line) }
+  if change is some(made) { [made] } else { [] }
 }
 
 fn Latches.set(edit self, source: Source, now: Moment) -> Change? {

@@ -195,9 +195,13 @@ test "an unreadable line is counted, and the words around it are kept" with scen
   with_daemon(() => {
     since = checkpoint()
     start_controller("0 0x1\n0 oops\n{"0".repeat(5000)}\n1 0x1\n")
-    expect header() == "faults 2 controller=up disk=ok unreadable=2"
+    expect header() == "faults 3 controller=up disk=ok unreadable=2"
     expect since.log_lines().count(line => line.contains("unreadable line")) == 1
-    expect faults() == ["2 critical unknown:1:0 active", "1 minor fan_slow active"]
+    expect faults() == [
+      "2 critical unreadable:line active",
+      "3 critical unknown:1:0 active",
+      "1 minor fan_slow active",
+    ]
   })
 }
 
@@ -220,10 +224,11 @@ test "a controller that sends no word for ten seconds is shown as down" with sce
     stream("0 0x0\n")
     wait(8s)
     stream("noise\n")
-    expect header() == "faults 0 controller=up disk=ok unreadable=1"
+    expect header() == "faults 1 controller=up disk=ok unreadable=1"
 
     wait(2s)
-    expect last_list(receive("viewer")) == ["faults 0 controller=down disk=ok unreadable=1"]
+    expect last_list(receive("viewer"))
+      == ["faults 1 controller=down disk=ok unreadable=1", "1 critical unreadable:line active"]
   })
 }
 
@@ -650,6 +655,62 @@ test "a blank line is counted, and latches nothing" with scenarios {
   with_impatient_daemon(() => {
     stream("{steady}\n  \n{steady}")
     expect current_list() == ["faults 0 controller=up disk=ok unreadable=2"]
+  })
+}
+
+test "each line that latches is logged, though it's too long or isn't the first" with scenarios {
+  with_impatient_daemon(() => {
+    since = checkpoint()
+    stream("\nfirst\nsecond\n")
+    expect ack(1) == "ok 1"
+    keep_sending(steady, 3s)
+    stream("third{"!".repeat(5000)}\n")
+
+    fault = `fault="unreadable:line" severity="critical"`
+    logged = since.log_lines().filter(line => line.contains(fault))
+    expect logged.size == 4
+      and logged[..3] == [
+        "info: latched id=1 {fault} line=\"first\"",
+        "info: acknowledged id=1 {fault} operator=\"ann\"",
+        "info: unlatched id=1 {fault}",
+      ]
+    expect logged[3].starts_with("info: latched id=2 {fault} line=\"third!!!")
+  })
+}
+
+test "after a restart, the unreadable line's fault takes the whole time to clear" with scenarios {
+  with_impatient_daemon(() => {
+    stream("junk\n")
+    stop(each(Stop.all))
+    wait(1m)
+    start_again([impatient])
+    keep_sending(steady, 1500ms)
+    expect faults() == ["1 critical unreadable:line active"]
+    keep_sending(steady, 1s)
+    expect faults() == ["1 critical unreadable:line cleared"]
+  })
+}
+
+test "a new connection neither hastens nor puts off the clearing" with scenarios {
+  with_daemon(() => {
+    start_controller("junk\n")
+    close("controller")
+    start_controller(steady)
+    wait(6s)
+    stream(steady)
+    expect faults() == ["1 critical unreadable:line active"]
+    wait(2s)
+    stream(steady)
+    expect faults() == ["1 critical unreadable:line cleared"]
+  })
+}
+
+test "an unreadable line that's cut off by a disconnect is dropped" with scenarios {
+  with_daemon(() => {
+    start_controller("?".repeat(each(1, 5000)))
+    close("controller")
+    start_controller(steady)
+    expect current_list() == ["faults 0 controller=up disk=ok unreadable=0"]
   })
 }
 
