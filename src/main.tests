@@ -714,6 +714,51 @@ test "an unreadable line that's cut off by a disconnect is dropped" with scenari
   })
 }
 
+fn stopped_registers(since: scenarios.Checkpoint) -> List<Text> {
+  since.log_lines().filter_map(
+    line => line.strip_prefix("warn: a register has stopped register=").map(n => copy n)
+  )
+}
+
+test "a register that stops makes the list partial, until it's back" with scenarios {
+  with_impatient_daemon(() => {
+    since = checkpoint()
+    _ = receive("logger")
+    stream("1 0x1\n")
+    keep_sending("0 0x0\n", 1s)
+    expect header() == "faults 1 controller=up disk=ok unreadable=0"
+
+    keep_sending("0 0x0\n", 1700ms)
+    expect last_list(receive("logger"))
+      == ["faults 1 controller=partial disk=ok unreadable=0", "1 critical door_interlock active"]
+    keep_sending("0 0x0\n", 5s)
+    expect stopped_registers(since) == ["1"]
+
+    stream("1 0x0\n")
+    expect last_list(receive("logger"))
+      == ["faults 1 controller=up disk=ok unreadable=0", "1 critical door_interlock cleared"]
+    expect not since.was_logged("lost the controller")
+  })
+}
+
+test "only the map's registers are watched, from each connection's start" with scenarios {
+  with_impatient_daemon(() => {
+    stream("9 0x0\n")
+    keep_sending(steady, 5s)
+    expect header() == "faults 0 controller=up disk=ok unreadable=0"
+
+    close("controller")
+    listen_at("controller", 9000)
+    wait(1s)  // The daemon connects again now.
+    keep_sending("0 0x0\n", 1s)
+    expect header() == "faults 0 controller=up disk=ok unreadable=0"
+    keep_sending("0 0x0\n", 2s)
+    expect header() == "faults 0 controller=partial disk=ok unreadable=0"
+    wait(3s)
+    expect header() == "faults 0 controller=down disk=ok unreadable=0"
+  })
+}
+
 // ## Refusing to start
 
 fn run_to_end(options: [Text] = arguments) -> scenarios.CommandResult {
