@@ -298,8 +298,11 @@ fn BadLine.bytes(self) -> List<u8> {
   }
 }
 
+// The map names all but the last.
+type AnyRegister = Int where 0 <= it <= 2
+
 type Turn =
-  | word(SmallRegister, SmallWord)
+  | word(AnyRegister, SmallWord)
   | bad_line(BadLine)
   | empty_line
   | spaces(Length)
@@ -326,25 +329,28 @@ fn take_turn(edit expected: TimedModel, turn: Turn) -> Step {
 }
 
 test "whatever lines the controller sends, and when, a panel sees what the model does" (
-  turns: List<Turn>,
+  turns: List<(Turn, AnyRegister)>,
 ) {
   // A turn takes two seconds, and no limit runs out just as a line arrives.
   var expected = TimedModel { silence: 4500ms }, script = List<Step>()
-  var expected_lists: List<List<Text>> = [[]]
-  for turn in turns {
+  var expected_lists: List<List<Text>> = [expected.list()]
+  for (turn, register) in turns {
     expected.now += 1s
     script.push(Step { ..take_turn(edit expected, turn), after_ms: 1000 })
-    expected_lists.push(expected.model.list())
+    expected_lists.push(expected.list())
 
-    // A register that the map doesn't name keeps the connection alive.
+    // Each turn ends with a word, which keeps the connection alive.
     expected.now += 1s
-    script.push(send(1000, "9 0x0\n"))
-    expected.hear_word(9, 0)
-    expected_lists.push(expected.model.list())
+    script.push(Step { ..take_turn(edit expected, :word(register, 0)), after_ms: 1000 })
+    expected_lists.push(expected.list())
   }
 
   clients: List<Client> = [Client { name: "panel", steps: [dial] }]
-  var lists = lists_in(play(expected.now + 1s, script, clients, silence: expected.silence)["panel"])
+  transcript = play(expected.now + 1s, script, clients, silence: expected.silence)["panel"]
+  statuses = transcript.words().filter(word => word.starts_with("controller="))
+  var lists = lists_in(transcript)
+  for at, edit list in lists { list.insert(0, statuses[at]) }
+
   lists.dedup()
   expected_lists.dedup()
   expect lists == expected_lists

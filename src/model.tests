@@ -73,14 +73,23 @@ pub data TimedModel {
   model: Model = Model {},
   now: Duration = 0s,
   bad_line_at: Duration = 0s,
+  word_at: Map<Int, Duration> = Map(),  // by register
+  controller: Text = "down",
 }
 
 pub fn TimedModel.hear_word(edit self, register: Int, word: SmallWord) {
   if @now >= @bad_line_at + @silence { @model.set(:bad_line, false) }
   @model.observe(register, word)
+
+  @word_at[register] = @now
+  is_any_overdue = [0, 1].any(named => @now >= (@word_at.get(named) else 0s) + @silence)
+  @controller = if is_any_overdue { "partial" } else { "up" }
 }
 
 pub fn TimedModel.hear_bad_line(edit self) {
   @bad_line_at = @now
   @model.set(:bad_line, true)
 }
+
+// What the header says of the controller, and then the list's lines.
+pub fn TimedModel.list(self) -> List<Text> { ["controller={@controller}"] + @model.list() }
