@@ -1,9 +1,11 @@
-// The connection to the controller: making it, reading it, and noticing when it has gone quiet.
+// The connection to the controller: making it, reading it, and noticing when it, or one of its
+// registers, has gone quiet.
 import logging
 import net
 import settings
 import tasks
 import ./decoder { Decoder, Line }
+import ./registers { Register }
 
 const redial_delay = 1s
 
@@ -30,10 +32,23 @@ pub fn dial(address: settings.Peer, is_redial: Bool) -> net.Conn? {
 // read as another word, and could clear a bit that's set.
 type Link {
   decoder: Decoder = Decoder(),
-  deadline: MonotonicTime,  // for the next word
+  last_word_at: MonotonicTime,             // or else the connection's start
+  heard_at: Map<Register, MonotonicTime>,  // the same, for each register that's watched
+  logged_as_stopped: List<Register> = [],
   has_sent_word: Bool = false,
   has_warned: Bool = false,
 }
+
+// This is as of the last word, so a controller that falls silent as a whole isn't partial first.
+fn Link.stopped_registers(self, silence_limit: Duration) -> List<Register> {
+  @heard_at.filter_map((register, time) => if @last_word_at - time >= silence_limit {
+    register
+  } else {
+    none
+  })
+}
+
+pub type Status = up | partial | down
 
 pub type Controller {
   pub readonly silence_limit: Duration,
@@ -46,20 +61,53 @@ pub fn Controller.new(silence_limit: Duration) -> Controller { Controller { sile
 pub fn Controller.is_connected(self) -> Bool { @link is not none }
 
 // A connection alone doesn't show that the controller works, so it's up from its first word.
-pub fn Controller.is_up(self) -> Bool { @link is some(link) and link.has_sent_word }
+pub fn Controller.status(self) -> Status {
+  claim if @link is some(link) and link.has_sent_word {
+    result is not :down
+      and (result is :up)
+        == every _, time in link.heard_at { link.last_word_at - time < @silence_limit }
+  } else {
+    result is :down
+  }
+
+  link = @link else return :down
+  if not link.has_sent_word { return :down }
+  if link.stopped_registers(@silence_limit).is_empty() { :up } else { :partial }
+}
+
+// Names each register that has stopped since the last call.
+pub fn Controller.log_stopped_registers(edit self) {
+  edit link = @link else return
+  stopped = link.stopped_registers(@silence_limit)
+  for register in stopped {
+    if not link.logged_as_stopped.has(register) {
+      logging.warn("a register has stopped", [("register", "{register}")])
+    }
+  }
+
+  link.logged_as_stopped = stopped
+}
 
 // How much longer the controller may go without sending a word.
 pub fn Controller.time_left(self) -> Duration {
-  if @link is some(link) { link.deadline - Clock.monotonic() } else { forever }
+  if @link is some(link) { link.last_word_at + @silence_limit - Clock.monotonic() } else { forever }
 }
 
 pub fn Controller.is_overdue_at(self, time: MonotonicTime) -> Bool {
-  @link is some(link) and link.deadline <= time
+  @link is some(link) and link.last_word_at + @silence_limit <= time
 }
 
-pub fn Controller.connect(edit self) {
+pub fn Controller.connect(edit self, watched: Set<Register>) {
+  claim @link is some(link) and every register: Register {
+    link.heard_at.get(register)
+      == if watched.has(register) { some(link.last_word_at) } else { none }
+  }
+
   logging.info("connected to the controller")
-  @link = Link { deadline: Clock.monotonic() + @silence_limit }
+  now = Clock.monotonic()
+  var heard_at = Map<Register, MonotonicTime>()
+  for register in watched { heard_at[register] = now }
+  @link = Link { last_word_at: now, heard_at }
 }
 
 pub fn Controller.disconnect(edit self) {
@@ -67,15 +115,29 @@ pub fn Controller.disconnect(edit self) {
   @link = none
 }
 
+spec fn has_word_for(lines: [Line], register: Register) -> Bool {
+  lines.any(line => line is :word(reading) and reading.register == register)
+}
+
 // Returns the lines that `bytes` completes. A line that can't be read is counted, and the stream
 // goes on, since hanging up would lose the words that follow it.
 pub fn Controller.receive(edit self, bytes: [u8], read_at: MonotonicTime) -> List<Line> {
+  // Any word moves the time that registers are judged by, but only its own counts for a register.
+  claim old @link is some(before)
+    and @link is some(link)
+    and link.last_word_at
+      == (if result.any(line => line is :word(_)) { read_at } else { before.last_word_at })
+    and every register, time in before.heard_at {
+      link.heard_at.get(register) == if has_word_for(result, register) { read_at } else { time }
+    }
+
   edit link = @link else panic("data only comes while there's a connection")
   lines = link.decoder.feed(bytes)
   for line in lines {
-    if line is :word(_) {
+    if line is :word(reading) {
       link.has_sent_word = true
-      link.deadline = read_at + @silence_limit
+      link.last_word_at = read_at
+      if edit link.heard_at.get(reading.register) is some(time) { time = read_at }
       continue
     }
 

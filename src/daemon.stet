@@ -104,7 +104,7 @@ pub fn Daemon.run(edit self, controller_address: settings.Peer) -> Bool {
 
     connection = take dialed else break
     if not @connections.add(:controller, connection) { panic("there's room for the controller") }
-    @controller.connect()
+    @controller.connect(@map.registers())
     while @controller.is_connected() and not tasks.is_canceled() { @run_round() }
     is_redial = true
   }
@@ -121,6 +121,7 @@ fn Daemon.run_round(edit self) {
 
   timeout = min(@controller.time_left(), @journal.time_until_save())
   @receive_backlog(timeout)
+  @controller.log_stopped_registers()  // Until now, a register's word may have been in the backlog.
   if @journal.time_until_save() <= 0s { @journal.save(@latches, save_patience) }
   @publish()
 }
@@ -177,9 +178,10 @@ fn Daemon.health(self) -> Health {
   // The ids that a list shows are the ones that `acknowledge` accepts.
   claim result.first_unsaved_id == @journal.first_unsaved_id
   claim result.is_saved == @journal.is_up_to_date()
+  claim result.controller == @controller.status()
 
   Health {
-    is_controller_up: @controller.is_up(),
+    controller: @controller.status(),
     unreadable_lines: @controller.unreadable_lines,
     is_saved: @journal.is_up_to_date(),
     first_unsaved_id: @journal.first_unsaved_id,

@@ -185,6 +185,16 @@ SlowRound is Log {
   }
 }
 
+test "a register isn't taken for stopped because the daemon was busy" {
+  words = List.filled(48, ["0 0x1\n", "1 0x0\n"]).flat_map(pair => pair)
+  clients: List<Client> = [Client { name: "panel", steps: [dial, send(450, "ack 1 ann\n")] }]
+  with Log = SlowRound { message: each("acknowledged", "latched") } {
+    transcripts = play(9s, words.map(word => send(90, word)), clients, silence: 1s)
+    expect not transcripts["panel"].contains("controller=partial")
+    expect lists_in(transcripts["panel"]).last() == ["1 minor fan_slow acknowledged"]
+  }
+}
+
 test "a controller isn't taken for silent because the daemon was busy" {
   words = List.filled(10, "0 0x1\n") + ["0 0x3\n"] + List.filled(85, "0 0x0\n")
   clients: List<Client> = [Client { name: "panel", steps: [dial, send(450, "ack 1 ann\n")] }]

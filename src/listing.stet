@@ -1,4 +1,5 @@
 // The list of faults that subscribers are sent, and its order.
+import ./controller { Status }
 import ./latches { Latch, LatchId, Latches }
 import ./register_map { Fault, RegisterMap, Severity }
 import ./registers { Source }
@@ -37,7 +38,7 @@ pub fn entries(latches: Latches, map: RegisterMap) -> List<Entry> {
 
 // What a subscriber needs to judge how far it can trust the list.
 pub data Health {
-  is_controller_up: Bool,
+  controller: Status,
   unreadable_lines: Int,
   is_saved: Bool,
   first_unsaved_id: LatchId,
@@ -46,7 +47,7 @@ pub data Health {
 // The list's lines, as README.md gives them.
 spec fn header_line(count: Int, health: Health) -> [u8] {
   "faults {count}".bytes
-    + (if health.is_controller_up { " controller=up" } else { " controller=down" }).bytes
+    + " controller={health.controller.name}".bytes
     + (if health.is_saved { " disk=ok" } else { " disk=failing" }).bytes
     + " unreadable={health.unreadable_lines}\n".bytes
 }
@@ -64,9 +65,8 @@ pub fn text(latches: Latches, map: RegisterMap, health: Health) -> Text {
       + entries(latches, map).flat_map(entry => fault_line(entry, health.first_unsaved_id))
 
   listed = entries(latches, map)
-  controller = if health.is_controller_up { "up" } else { "down" }
   disk = if health.is_saved { "ok" } else { "failing" }
-  var lines = "faults {listed.size} controller={controller} disk={disk}"
+  var lines = "faults {listed.size} controller={health.controller.name} disk={disk}"
   lines.add(" unreadable={health.unreadable_lines}\n")
 
   for at, Entry { fault, latch, .. } in listed {

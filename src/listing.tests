@@ -2,7 +2,7 @@ import ./register_map { Definition }
 import ./registers { Reading }
 
 const healthy = Health {
-  is_controller_up: true,
+  controller: :up,
   unreadable_lines: 0,
   is_saved: true,
   first_unsaved_id: 100,

@@ -759,6 +759,39 @@ test "only the map's registers are watched, from each connection's start" with s
   })
 }
 
+test "the log names a register each time that it stops, and not if they all do" with scenarios {
+  with_impatient_daemon(() => {
+    since = checkpoint()
+    for words in ["0 0x0\n", "1 0x0\n", "9 0x0\n"] {
+      keep_sending(words, 3s)
+      stream(steady)
+    }
+
+    expect stopped_registers(since) == ["1", "0", "0", "1"]
+
+    _ = receive("logger")
+    stream("1 0x0\n")
+    stream("0 0x0\n")
+    wait(3s)
+    expect receive("logger") == no_controller
+    expect stopped_registers(since).size == 4
+  })
+}
+
+test "a register isn't taken for stopped because its word is behind a backlog" with scenarios {
+  with_impatient_daemon(() => {
+    since = checkpoint()
+    stream(steady)
+    keep_sending("0 0x0\n", 1500ms)
+    set_disk_fault(:slow(450ms))
+    stream("0 0x1\n")  // Register 1's time runs out during this save, while its word is waiting.
+    stream("{"0 0x1\n".repeat(20_000)}1 0x0\n")
+    wait(500ms)
+    expect header() == "faults 1 controller=up disk=ok unreadable=0"
+    expect stopped_registers(since) == []
+  })
+}
+
 // ## Refusing to start
 
 fn run_to_end(options: [Text] = arguments) -> scenarios.CommandResult {

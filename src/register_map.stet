@@ -115,6 +115,16 @@ pub fn RegisterMap.new(definitions: [Definition]) -> RegisterMap {
   RegisterMap { definitions: by_bit }
 }
 
+// The registers in which it names a bit.
+pub fn RegisterMap.registers(self) -> Set<Register> {
+  claim every bit, _ in @definitions { result.has(bit.register) }
+  claim every register in result {
+    any bit, _ in @definitions { bit.register == register }
+  }
+
+  Set.of(@definitions.map((bit, _) => bit.register))
+}
+
 pub fn RegisterMap.fault_at(self, bit: Bit) -> Fault {
   claim if not @definitions.has(bit) { result == :unknown(bit) }
 
