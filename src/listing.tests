@@ -1,3 +1,4 @@
+import time
 import ./register_map { Definition }
 import ./registers { Reading }
 
@@ -50,4 +51,16 @@ test "the fault that latched first stays first if the clock stands still or is s
   latches = latches_after([(0b1_0000, 100), (0b1000, each(100, 5))])
   expect entries(latches, sample_map()).map(entry => entry.fault.name())
     == ["overheat", "door_open"]
+}
+
+test "a time always has six decimals" {
+  shown = each(
+    "2027-01-07T02:14:09.139000Z",
+    "2027-01-07T02:15:00.000000Z",
+    "2027-01-07T02:15:00.000001Z",
+    "1969-12-31T23:59:59.999990Z",
+  )
+  var latches = Latches()
+  _ = latches.observe(Reading { register: 0, word: 1 }, time.parse(shown) else panic("it's a time"))
+  expect text(latches, sample_map(), healthy).lines()[1] == "1 info service_due active {shown}"
 }

@@ -878,6 +878,17 @@ test "an earlier daemon's data opens with every latch and id" with scenarios {
   })
 }
 
+test "times that an earlier daemon saved are listed with six decimals" with scenarios {
+  with_last_record(earlier_record(), () => {
+    start_again()
+    expect receive("viewer").lines()[1..] == [
+      "2 critical overheat acknowledged 2027-01-07T02:14:09.139000Z",
+      "4 critical unknown:255:63 active 2027-01-07T02:15:00.000000Z",
+      "1 minor fan_slow cleared 2027-01-07T02:14:09.139000Z",
+    ]
+  })
+}
+
 test "if the last record can't be read, the daemon exits with 4 every time" with scenarios {
   record = each(
     copy "nonsense".bytes,
