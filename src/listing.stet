@@ -1,4 +1,5 @@
 // The list of faults that subscribers are sent, and its order.
+import time
 import ./controller { Status }
 import ./latches { Latch, LatchId, Latches }
 import ./register_map { Fault, RegisterMap, Severity }
@@ -44,6 +45,9 @@ pub data Health {
   first_unsaved_id: LatchId,
 }
 
+// Every time has the same width, so that they sort as text.
+fn time_text(moment: Moment) -> Text { time.Timestamp.of(moment).format_fixed(6) }
+
 // The list's lines, as README.md gives them.
 spec fn header_line(count: Int, health: Health) -> [u8] {
   "faults {count}".bytes
@@ -55,7 +59,7 @@ spec fn header_line(count: Int, health: Health) -> [u8] {
 spec fn fault_line(entry: Entry, first_unsaved_id: LatchId) -> [u8] {
   (if entry.latch.id >= first_unsaved_id { "-".bytes } else { "{entry.latch.id}".bytes })
     + " {entry.fault.severity().name} {entry.fault.name()}".bytes
-    + " {entry.latch.state.name} {entry.latch.latched_at}\n".bytes
+    + " {entry.latch.state.name} {time_text(entry.latch.latched_at)}\n".bytes
 }
 
 pub fn text(latches: Latches, map: RegisterMap, health: Health) -> Text {
@@ -76,7 +80,8 @@ pub fn text(latches: Latches, map: RegisterMap, health: Health) -> Text {
 
     // An id is withheld until it's saved, since a crash could give it to another fault.
     lines.add(if latch.id < health.first_unsaved_id { "{latch.id}" } else { "-" })
-    lines.add(" {fault.severity().name} {fault.name()} {latch.state.name} {latch.latched_at}\n")
+    lines.add(" {fault.severity().name} {fault.name()}")
+    lines.add(" {latch.state.name} {time_text(latch.latched_at)}\n")
   }
 
   lines

@@ -37,12 +37,12 @@ test "faults are listed by severity, and then by when they latched" {
   latches = latches_after([(0b1_0111, 1), (0b10_0000, 2), (0b1001, 3)])
   expect text(latches, sample_map(), healthy) == """
     faults 6 controller=up disk=ok unreadable=0
-    4 critical overheat cleared 1970-01-01T00:00:01.000Z
-    5 critical unknown:0:5 cleared 1970-01-01T00:00:02.000Z
-    6 critical door_open active 1970-01-01T00:00:03.000Z
-    3 major coolant_low cleared 1970-01-01T00:00:01.000Z
-    2 minor fan_slow cleared 1970-01-01T00:00:01.000Z
-    1 info service_due active 1970-01-01T00:00:01.000Z
+    4 critical overheat cleared 1970-01-01T00:00:01.000000Z
+    5 critical unknown:0:5 cleared 1970-01-01T00:00:02.000000Z
+    6 critical door_open active 1970-01-01T00:00:03.000000Z
+    3 major coolant_low cleared 1970-01-01T00:00:01.000000Z
+    2 minor fan_slow cleared 1970-01-01T00:00:01.000000Z
+    1 info service_due active 1970-01-01T00:00:01.000000Z
 
     """
 }
