@@ -119,6 +119,9 @@ pub fn Daemon.run(edit self, controller_address: settings.Peer) -> Bool {
 fn Daemon.run_round(edit self) {
   claim Daemon.publish called
 
+  // The number is written out, so that raising the constant doesn't raise it.
+  claim Daemon.receive.calls.size <= 32
+
   timeout = min(@controller.time_left(), @journal.time_until_save())
   @receive_backlog(timeout)
   @controller.log_stopped_registers()  // Until now, a register's word may have been in the backlog.

@@ -554,6 +554,23 @@ test "whatever the disk's speed and the backlog, a fault waits two saves at most
   })
 }
 
+test "a controller that never pauses can't put off saving and publishing" with scenarios {
+  with_daemon(() => {
+    start_controller("")
+    _ = receive("logger")
+
+    // Work takes no time here, so the delay is measured in bytes. The long lines keep this quick.
+    megabyte = ("1 0x0".pad_end(1023) + "\n").repeat(1024)
+    words = "{megabyte.repeat(each(0, 1, 3))}0 0x1\n{megabyte.repeat(3)}0 0x0\n{megabyte}"
+    _ = write_bytes("controller", words, 5s)
+
+    // The fault is shown with its id, so it was saved, before the word that clears it is read.
+    received = receive("logger")
+    expect received.contains("\n1 minor fan_slow active ")
+    expect last_list(received)[1..] == ["1 minor fan_slow cleared"]
+  })
+}
+
 test "the latches and the next id outlast a checkpoint" with scenarios {
   with_daemon(() => {
     start_controller("0 0x3\n0 0x0\n")

@@ -37,13 +37,13 @@ fn Panel.check_full_list(edit self, state: Str) {
   if not @next_line().starts_with("1 minor fan_slow {state} ") { panic("fault 1 is wrong") }
 }
 
-fn start_daemon(port: net.Port, controller_port: net.Port) -> exec.Child {
+fn start_daemon(port: net.Port, controller_port: net.Port, folder: Str = "data") -> exec.Child {
   program = Env.get("PROGRAM") else panic("PROGRAM isn't set")
   command = exec.any_program(program, [
     "--listen=127.0.0.1:{port}",
     "--controller=127.0.0.1:{controller_port}",
     "--map=map.json",
-    "--data=data",
+    "--data={folder}",
     "--silence=10m",
   ])
   :started(daemon) =
@@ -77,6 +77,28 @@ fn check_flood(port: net.Port, controller: net.Conn) {
   if delay > 5s { panic("a flood of requests hid a change for {delay}") }
 }
 
+// The controller sends as fast as the daemon will take it, for ten seconds, and sets one bit
+// after two. The logger has to be told while that goes on, which takes about a tenth of a second.
+fn check_endless_stream(port: net.Port, controller_listener: net.Conn) {
+  controller = send_every_register(controller_listener, "0x0")
+  var logger = Panel(port)
+  words = "1 0x0\n".repeat(10_000)
+  started_at = Clock.monotonic()
+  while Clock.monotonic() - started_at < 2s { controller.add(words) }
+  controller.add("0 0x1\n")
+
+  (told_after, _) = tasks.all(
+    () => {
+      logger.skip_to("1 minor fan_slow active ")
+      Clock.monotonic() - started_at
+    },
+    () => while Clock.monotonic() - started_at < 10s { controller.add(words) },
+  )
+  if told_after > 7s {
+    panic("a controller that never paused hid a fault for {told_after - 2s}")
+  }
+}
+
 fn main() {
   port = settings.port("PORT") else panic("PORT isn't set")
   controller_port = net.Port.of(port.number() + 1) else panic("PORT is too high")
@@ -107,5 +129,9 @@ fn main() {
 
   last_daemon = start_daemon(port, controller_port)
   check_flood(port, send_every_register(controller_listener, "0xffffffffffffffff"))
-  _ = take last_daemon
+  _ = exec.stop(last_daemon, :kill, 10s)
+
+  fresh_daemon = start_daemon(port, controller_port, "fresh")
+  check_endless_stream(port, controller_listener)
+  _ = take fresh_daemon
 }
