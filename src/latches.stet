@@ -55,6 +55,10 @@ pub Latches is StandIn {
 
     var by_bit = Map<Bit, Latch>()
     for source, latch in @by_source {
+      invariant every bit: Bit {
+        by_bit.get(bit) == if _rest.has(:bit(bit)) { none } else { @by_source.get(:bit(bit)) }
+      }
+
       if source is :bit(bit) { by_bit[bit] = latch }
     }
 
@@ -68,11 +72,23 @@ pub Latches is StandIn {
     }
 
     var by_source = Map<Source, Latch>()
-    for bit, latch in saved.by_bit { by_source[:bit(bit)] = latch }
+    for bit, latch in saved.by_bit {
+      invariant not by_source.has(:unreadable_line)
+      invariant every other: Bit {
+        by_source.get(:bit(other)) == if _rest.has(other) { none } else { saved.by_bit.get(other) }
+      }
+
+      by_source[:bit(bit)] = latch
+    }
+
     if saved.unreadable_line is some(latch) { by_source[:unreadable_line] = latch }
 
     var source_by_id = Map<LatchId, Source>()
     for source, latch in by_source {
+      invariant every done, earlier in by_source {
+        _rest.has(done) or (earlier.id < saved.next_id and source_by_id.get(earlier.id) == done)
+      }
+
       if latch.id >= saved.next_id or source_by_id.has(latch.id) { return none }
       source_by_id[latch.id] = source
     }
