@@ -41,11 +41,7 @@ type Link {
 
 // This is as of the last word, so a controller that falls silent as a whole isn't partial first.
 fn Link.stopped_registers(self, silence_limit: Duration) -> List<Register> {
-  @heard_at.filter_map((register, time) => if @last_word_at - time >= silence_limit {
-    register
-  } else {
-    none
-  })
+  @heard_at.keys().filter(register => @last_word_at - @heard_at[register] >= silence_limit)
 }
 
 pub type Status = up | partial | down

@@ -51,9 +51,17 @@ fn time_text(moment: Moment) -> Text { time.Timestamp.of(moment).format_fixed(6)
 // The list's lines, as README.md gives them.
 spec fn header_line(count: Int, health: Health) -> [u8] {
   "faults {count}".bytes
-    + " controller={health.controller.name}".bytes
+    + status_field(health.controller)
     + (if health.is_saved { " disk=ok" } else { " disk=failing" }).bytes
     + " unreadable={health.unreadable_lines}\n".bytes
+}
+
+spec fn status_field(status: Status) -> [u8] {
+  match status {
+    :up => " controller=up".bytes
+    :partial => " controller=partial".bytes
+    :down => " controller=down".bytes
+  }
 }
 
 spec fn fault_line(entry: Entry, first_unsaved_id: LatchId) -> [u8] {
