@@ -17,13 +17,19 @@ Then be a panel, in bash:
 
     exec 3<>/dev/tcp/127.0.0.1/7000; echo "ack 2 ann" >&3; timeout 1 cat <&3
 
-There's no sign-in or encryption, so listen only where every caller is trusted. Each latch, acknowledgment and unlatch is logged to standard error. The daemon needs about 270 open files. SIGTERM stops it, once it has read and saved what the controller had sent. It exits with 2 for a bad option or map, 3 if another daemon has the data, 4 if the data is damaged, and 1 for any other failure, such as stopping with changes that it couldn't save.
+There's no sign-in or encryption, so anyone who can reach the port can acknowledge a fault, under any name. Listen only where every caller is trusted. Each latch, acknowledgment and unlatch is logged to standard error. The daemon needs about 270 open files. SIGTERM stops it, once it has read and saved what the controller had sent. It exits with 2 for a bad option or map, 3 if another daemon has the data, 4 if the data is damaged, and 1 for any other failure, such as stopping with changes that it couldn't save.
+
+Keeping the data folder intact is the site's job. If it's removed or cut short, latches can be lost with no warning, and ids may be used again. So a panel should take ids only from its current connection's lists. Data from an earlier version opens with every latch and id, but a version without `unreadable:line` can't read what this one has saved, and exits with 4.
 
 ## The register map
 It's a JSON list like registers.json, and is read at startup. Each entry has a `register` (0 to 255), a `bit` (0 to 63, from the least significant), a `name` and a `severity`. From the highest, the severities are `critical`, `major`, `minor` and `info`. A name is up to 64 letters, digits, `_`, `-` or `.`, and no name or bit may be repeated. A bit that isn't in the map is a critical fault named `unknown:REGISTER:BIT`.
 
 ## The controller's stream
-The daemon connects over TCP, and tries again each second. Each line is a register's number (0 to 255) and its whole word in hex (up to 64 bits), such as `0 0x3`. Any other line is counted as unreadable, and latches nothing. The controller has to keep sending words, changed or not. After 10 seconds with none (set by `--silence`), the daemon hangs up and connects again.
+The daemon connects over TCP, and tries again each second. Each line is a register's number (0 to 255) and its whole word in hex (up to 64 bits), such as `0 0x3`. A line is at most 1,024 bytes, with its ending. A connection must begin at the start of a line, or the end of `12 0x0` would clear register 2. A line that's cut off by a disconnect is dropped.
+
+The controller has to keep sending a word for every register that the map names, changed or not. After 10 seconds with no word at all (set by `--silence`), the daemon hangs up and connects again. If other words arrive while such a register has sent none for that long, counting from the connection's start at the earliest, the list says `controller=partial`, and the log names the register once each time that it stops. That clears no bit, latches nothing and keeps the connection. A register that the map doesn't name isn't watched.
+
+Any other line is counted as unreadable. Unless it's empty or has only spaces, it may have held a set bit, so it also latches one critical fault, `unreadable:line`. The log's `latched` entry has the line. That fault is set until a word arrives at least `--silence` after the last such line, or after the daemon's start if that's later. Otherwise it's like any fault.
 
 ## Panels and loggers
 A subscriber gets the whole list when it connects, and again whenever it changes:
@@ -34,10 +40,13 @@ A subscriber gets the whole list when it connects, and again whenever it changes
 
 The first line says how many faults follow, and how far to trust them:
 - `controller=down` means that no words are arriving, so the list may be out of date.
+- `controller=partial` means that words are arriving, but a register in the map has stopped, so its faults may be out of date. It's `up` again once none is overdue.
 - `disk=failing` means that a restart could undo recent changes. A new fault is still listed, but its id is `-` until it has been saved.
 - `unreadable` counts the controller's lines that couldn't be read, since the daemon started.
 
-Each fault has an id, a severity, a name, a state and the time when it latched. The state is `active` (set), `acknowledged` (and still set) or `cleared` (and not yet acknowledged).
+Each fault has an id, a severity, a name, a state and the time when it latched, in UTC and always with six decimals. The state is `active` (set), `acknowledged` (and still set) or `cleared` (and not yet acknowledged).
+
+A fault that comes back before it's acknowledged keeps its latch, so one acknowledgment covers both times, and the second isn't logged. An acknowledgment also outlasts a gap in the stream, so a fault that clears and sets again while the daemon isn't connected stays acknowledged.
 
 | Send | Reply | Meaning |
 |-|-|-|
@@ -60,14 +69,20 @@ The numbers are those of the rules in NOTES.md. The proofs assume that memory do
 
 **Ids (3).** No two latches share an id, and a new latch's id is higher than any before it. The list shows an id, and the daemon accepts it, exactly when it's below the first unsaved id, which only moves when the log confirms a record. An accepted id is never given to a later latch in that run, and any other id changes nothing. That this lasts across a restart is only tested, and so is getting each request to the latches and its reply back to the right panel.
 
-**The list (4).** Its text is a header that counts the faults, and then one line for each latch, by severity and then in the order of latching. Each round of the loop hands the subscribers the list of the latches as they are then, and a new list is owed to all of them. A subscriber with a place is sent only whole lists and its replies, and only a full connection holds them back. The header's `controller` and `unreadable`, the sockets, and when the rounds run are only tested.
+**The list (4).** Its text is a header that counts the faults, and then one line for each latch, by severity and then in the order of latching. Each round of the loop hands the subscribers the list of the latches as they are then, and a new list is owed to all of them. A subscriber with a place is sent only whole lists and its replies, and only a full connection holds them back. The header's `unreadable`, the form of a time, the sockets, and when the rounds run are only tested.
 
 **Saving (5).** Every change to the latches is either in the log's last record or marked as waiting for one. `disk=ok`, the word `ok` in a reply, and the loop's report of a clean stop each need a synced record of the latches as they are then. That a save is ever tried, checkpoints, reading the controller's last words at a stop, and reading the record back at a start are only tested.
 
 **Slow and broken subscribers (6).** A subscriber's connection is paused whenever it's read, and the end of the round resumes it unless its replies are held back. When all places are taken, one is chosen to give way unless no address holds two. It's the quietest in the newer half of an address that holds the most. Telling addresses apart, closing that connection, serving the newcomer, what a request costs, and every limit on time are only tested.
 
+**Unreadable lines (7).** Once a line that was found unreadable has been applied, `unreadable:line` is latched as a critical fault, and isn't marked cleared. A blank line changes no latch. A word clears that fault exactly when it's read at least `--silence` after the last such line, and no line removes a fault that nobody has acknowledged. Splitting the stream into lines, telling which kind each is, getting each to the latches, counting from the daemon's start and logging the line are only tested.
+
+**Stopped registers (8).** The header says `up` only if every watched register had sent a word, or the connection had started, less than `--silence` before the last word. Only a register's own word counts for it. That the map's registers are the ones that are watched, when the controller is `down`, and the log's entry are only tested.
+
+**A controller that never pauses (9).** Each round of the loop publishes, and reads at most 32 times. The size of a read, the save in that round, and how long it all takes are only tested.
+
 ## What's checked at run time
 At a start, the log tests its checksums, and the restored latches are tested for ids that are repeated or not below the next id. The daemon exits with 4 if either test fails. After a kill or a power cut, the log can't tell damage to its last sync from a torn write, nor a file that was cut short from one that ended there. The daemon then starts from the last record that's left, possibly with no warning, and gives out the later ids again.
 
 ## What's only tested
-Besides what's named above: reconnecting, the exit codes, the retries of a last save, and keeping latches, acknowledgments and ids through kills, power cuts and a failing disk. The whole daemon is compared with a model on random words, acknowledgments, restarts and a full disk. Keeping up with a busy controller is tested on disks from quick to stalled. The built daemon is run with all 16,384 bits latched, with 256 subscribers, with 256 leaked connections, and with 255 panels that flood it with acknowledgments.
+Besides what's named above: reconnecting, the exit codes, the retries of a last save, and keeping latches, acknowledgments and ids through kills, power cuts and a failing disk. The whole daemon is compared with a model on random words, unreadable lines, registers that stop, acknowledgments, restarts and a full disk. A record that an earlier version saved is opened. Keeping up with a busy controller is tested on disks from quick to stalled. The built daemon is run with all 16,384 bits latched, with 256 subscribers, with 256 leaked connections, with 255 panels that flood it with acknowledgments, and with a controller that sends as fast as it can.
