@@ -13,15 +13,19 @@ There are none.
 7. Every whole line from the controller that isn't blank is either decoded or leaves a fault, which stays until it has cleared and been acknowledged.
 8. No word arrives and leaves the list at `controller=up` while a register in the map is overdue.
 9. A controller that never pauses can't put off saving and publishing.
+10. An event is shown only once it's on disk. It then keeps its number and text through any restart or power cut, until it's too old to keep. No number is skipped or used twice.
+11. The history and the latches agree, even after a crash: a change is saved with its events, or neither is. `disk=ok`, `ok ID` and a clean stop's exit code vouch for both.
+12. No amount of asking for history keeps a fault from the other panels, and a full history doesn't make new faults noticeably later.
+13. Only the newest 100,000 events are kept, so disk and memory stay bounded, and one latch that chatters can't push the others' events out.
 
 ## Other rules
 - The controller's line protocol is fixed: registers are 0 to 255, words are 64 bits, and a connection must begin at the start of a line.
 - An unknown bit is critical.
-- There's no sign-in. The name that an operator gives is logged, and isn't checked.
+- There's no sign-in. The name that an operator gives is logged and kept in the history, and isn't checked. The control characters that an event shows as `?` are U+0000 to U+001F and U+007F to U+009F.
 - When all the places are taken, the busiest address gives way.
 - A fault that comes back before it's acknowledged keeps the same latch, with its id and time, and has to clear again.
 - An acknowledgment outlasts a gap in the stream.
-- Keeping the data folder intact is the site's job. If it's removed or cut short, ids may be used again.
+- Keeping the data folder intact is the site's job. If it's removed or cut short, ids and event numbers may be used again.
 - Faults in one word latch from the lowest bit up. The order of latching doesn't depend on the clock.
 - Only a word from the controller clears a bit. Losing the controller or restarting doesn't, and a cleared fault can be acknowledged meanwhile.
 - What a bit does while the daemon isn't connected is never seen. A stop reads on for a quarter of a second, and then hangs up.
@@ -36,3 +40,9 @@ There are none.
 - A subscriber that takes nothing for a minute, while there's something to send it, is dropped. One that shuts down its sending side gets its replies, and is then closed.
 - Dropping subscribers to make room is logged once, and not again until a newcomer has found a free place. An IPv6 /64 counts as one address.
 - A disk that takes over half a second to save counts as failing. The daemon tries again each second, and for up to 5 seconds when it's told to stop.
+- Apart from a connection's first word, the controller's events are recorded when the header changes, so they come after the faults that were read with them. A controller that hangs up while the daemon is stopping makes no event.
+- A word that clears `unreadable:line` does so before its own bits' events.
+- `detail` answers as of its turn among the requests, and like the list it may show changes that aren't saved yet. `history` answers as of when its reply is sent, so it has the events of every `ack` that got `ok` before it, and may have later ones.
+- A panel with many `history` requests waiting still gets each new list, between two replies.
+- While the disk fails, the history that was saved can still be had, and only the newest 100,000 events wait. Older ones use up their numbers, and are too old to keep by the time that they could be shown.
+- After a crash, the events of the last save are withheld, as ids are, until the disk has confirmed them. That can take until it has room for a copy of the data.
