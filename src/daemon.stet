@@ -266,8 +266,22 @@ fn Daemon.answer(edit self, number: Int, request: Request?) {
   match request {
     some(:list) => @subscribers.resend_list(number)
     some(:ack(id, operator)) => @subscribers.reply(number, @acknowledge(id, operator))
+    some(:detail(id)) => @subscribers.reply(number, @detail(id))
     none => @subscribers.reply(number, :bad_request)
   }
+}
+
+fn Daemon.detail(self, id: LatchId) -> Reply {
+  // It refuses the ids that `acknowledge` does, and never calls a listed fault gone.
+  claim (result == :unknown_id(id)) == (id >= @journal.first_unsaved_id)
+  claim every _, latch in @latches.by_source {
+    if latch.id == id and id < @journal.first_unsaved_id {
+      result is :detail(found) and found.value == latch
+    }
+  }
+
+  if id >= @journal.first_unsaved_id { return :unknown_id(id) }
+  if @latches.with_id(id) is some(latch) { :detail(Box.of(latch)) } else { :gone(id) }
 }
 
 // An id that was shown and is no longer latched has been acknowledged before, so it's confirmed

@@ -12,7 +12,17 @@ pub type State =
   | acknowledged  // Its source is still set.
   | cleared       // Its source has cleared, and nobody has acknowledged it.
 
-pub data Latch { id: LatchId, latched_at: Moment, state: State }
+// The defaults also serve for a latch that was saved before these were kept.
+pub data Latch {
+  id: LatchId,
+  latched_at: Moment,
+  state: State,
+  sets: Int = 1,                // its latching, and all its returns
+  returned_at: Moment? = none,  // the last time
+  cleared_at: Moment? = none,   // the last time
+}
+
+pub fn Latch.last_set_at(self) -> Moment { @returned_at else @latched_at }
 
 pub type Latches {
   pub readonly by_source: Map<Source, Latch>,
@@ -34,6 +44,14 @@ pub fn Latches.new() -> Latches {
 
 pub spec fn Latches.shows_as_set(self, source: Source) -> Bool {
   @by_source.get(source) is some(latch) and latch.state is not :cleared
+}
+
+// A panel can repeat a request without end, so this mustn't search the latches.
+pub fn Latches.with_id(self, id: LatchId) -> Latch? {
+  claim every _, latch in @by_source { (latch.id == id) == (result == latch) }
+  claim result is none or any _, latch in @by_source { latch.id == id }
+
+  @by_source[try @source_by_id.get(id)]
 }
 
 // What's saved of the latches. Their index is made again when they're read.
@@ -110,14 +128,19 @@ spec fn follows_source(
 ) -> Bool {
   match before {
     none => if is_set {
-      after is some(new) and new.state is :active and new.id >= next_id and new.latched_at == now
+      after is some(new)
+        and new.id >= next_id
+        and new == Latch { id: new.id, latched_at: now, state: :active, sets: 1 }
     } else {
       after is none
     }
-    some(latch) => if latch.state is :acknowledged {
-      if is_set { after == before } else { after is none }
-    } else {
-      after == Latch { ..latch, state: if is_set { :active } else { :cleared } }
+    some(latch) => match (latch.state, is_set) {
+      (:active | :acknowledged, true) | (:cleared, false) => after == before
+      (:acknowledged, false) => after is none
+      (:active, false) => after == Latch { ..latch, state: :cleared, cleared_at: now }
+      (:cleared, true) => after is some(back)
+        and back.sets == latch.sets + 1
+        and back == Latch { ..latch, state: :active, sets: back.sets, returned_at: now }
     }
   }
 }
@@ -235,7 +258,7 @@ pub fn Latches.observe(edit self, reading: Reading, now: Moment) -> List<Change>
     invariant every i in 1..changes.size { is_lower_bit(changes[i - 1].source, changes[i].source) }
 
     source = Source.bit(Bit { register: reading.register, position })
-    change = if reading.is_set(position) { @set(source, now) } else { @clear(source) }
+    change = if reading.is_set(position) { @set(source, now) } else { @clear(source, now) }
     if change is some(made) { changes.push(made) }
   }
 
@@ -252,14 +275,14 @@ pub fn Latches.observe_unreadable(edit self, is_set: Bool, now: Moment) -> List<
   claim result.size <= 1
     and result.first() == change_between(:unreadable_line, before, @by_source.get(:unreadable_line))
 
-  change = if is_set { @set(:unreadable_line, now) } else { @clear(:unreadable_line) }
+  change = if is_set { @set(:unreadable_line, now) } else { @clear(:unreadable_line, now) }
   if change is some(made) { [made] } else { [] }
 }
 
 fn Latches.set(edit self, source: Source, now: Moment) -> Change? {
   if @by_source.get(source) is some(latch) {
     if latch.state is not :cleared { return none }
-    @by_source[source] = Latch { ..latch, state: :active }
+    @by_source[source] = Latch { ..latch, state: :active, sets: latch.sets + 1, returned_at: now }
     return Change { kind: :set_again, source, id: latch.id }
   }
 
@@ -270,12 +293,12 @@ fn Latches.set(edit self, source: Source, now: Moment) -> Change? {
   Change { kind: :latched, source, id }
 }
 
-fn Latches.clear(edit self, source: Source) -> Change? {
+fn Latches.clear(edit self, source: Source, now: Moment) -> Change? {
   latch = try @by_source.get(source)
   match latch.state {
     :cleared => none
     :active => {
-      @by_source[source] = Latch { ..latch, state: :cleared }
+      @by_source[source] = Latch { ..latch, state: :cleared, cleared_at: now }
       Change { kind: :cleared, source, id: latch.id }
     }
     :acknowledged => {

@@ -44,7 +44,7 @@ test "an acknowledgment that's early or late doesn't count for another latch" {
   for word in [u64(1), 0] { _ = latches.report(word) }
   expect latches.ack(1) == []
   expect latches.by_source[lowest_bit]
-    == Latch { id: 2, latched_at: Moment.epoch(), state: :cleared }
+    == Latch { id: 2, latched_at: Moment.epoch(), state: :cleared, cleared_at: Moment.epoch() }
 }
 
 test "a full word latches every bit, from the lowest up" {
@@ -53,4 +53,16 @@ test "a full word latches every bit, from the lowest up" {
   for source, latch in latches.by_source {
     expect source is :bit(bit) and latch.id == bit.position + 1
   }
+}
+
+test "a latch counts its sets, and keeps the last times that its bit changed" {
+  var latches = Latches()
+  for seconds, word in [u64(1), 1, 0, 0, 1, 0, 1, 1] {
+    _ = latches.observe(Reading { register: 0, word }, Moment.from_seconds(seconds))
+  }
+
+  latch = latches.with_id(1) else panic("it's latched")
+  expect latch.sets == 3 and latch.latched_at == Moment.from_seconds(0)
+  expect latch.last_set_at() == Moment.from_seconds(6)
+  expect latch.cleared_at == Moment.from_seconds(5)
 }

@@ -46,7 +46,7 @@ pub data Health {
 }
 
 // Every time has the same width, so that they sort as text.
-fn time_text(moment: Moment) -> Text { time.Timestamp.of(moment).format_fixed(6) }
+pub fn time_text(moment: Moment) -> Text { time.Timestamp.of(moment).format_fixed(6) }
 
 // The list's lines, as README.md gives them.
 spec fn header_line(count: Int, health: Health) -> [u8] {

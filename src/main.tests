@@ -809,6 +809,71 @@ test "a register isn't taken for stopped because its word is behind a backlog" w
   })
 }
 
+// ## A fault's detail
+
+// Returns the lines of the replies, without any lists that came between them.
+fn ask(requests: Str, panel: Str = "panel") -> List<Text> {
+  var replies = List<Text>(), list_lines_left = 0
+  for line in send(panel, requests).lines() {
+    if list_lines_left > 0 {
+      list_lines_left -= 1
+    } else if line.words().list() is ["faults", count, ..] {
+      list_lines_left = count.to_int() else panic("a list begins with its size")
+    } else {
+      replies.push(line)
+    }
+  }
+
+  replies
+}
+
+fn is_time(word: Str) -> Bool { word.size == 27 and time.parse(word) is not none }
+
+// Puts a T in place of each time.
+fn masked(lines: [Text]) -> List<Text> {
+  lines.map(
+    line => line.split(' ')
+      .map(word => {
+        value = word.cut('=').1 else word
+        if is_time(value) { word.replace(value, "T") } else { copy word }
+      })
+      .join(" ")
+  )
+}
+
+// The time that the list shows for the fault with this name.
+fn listed_time(name: Str) -> Text {
+  list = send("viewer", "list\n")
+  line = list.lines().last_where(line => line.contains(" {name} ")) else panic("it isn't listed")
+  copy line.last_bytes(27)
+}
+
+test "a fault's detail counts its sets, has their last times, and is saved" with scenarios {
+  with_daemon(() => {
+    start_controller("0 0x1\n")
+    latched_at = listed_time("fan_slow")
+    expect ask("detail 1\n") == ["detail 1 sets=1 last_set={latched_at} last_cleared=-"]
+
+    for words in ["0 0x0\n0 0x1\n0 0x0\n", "0 0x1\n"] { stream(words) }
+    detail = ask("detail 1\n")
+    expect masked(detail) == ["detail 1 sets=3 last_set=T last_cleared=T"]
+    expect detail[0].split('=').list() is [_, _, last_set, last_cleared]
+      and latched_at < last_cleared < last_set[..27]
+
+    stop(each(Stop.all))
+    start_again()
+    expect ask("detail 1\n") == detail
+  })
+}
+
+test "a request for detail is answered as of its turn" with scenarios {
+  with_daemon(() => {
+    start_controller("0 0x1\n0 0x0\n")
+    expect masked(ask("detail 1\nack 1 ann\ndetail 1\ndetail 2\n"))
+      == ["detail 1 sets=1 last_set=T last_cleared=T", "ok 1", "gone 1", "error unknown-id 2"]
+  })
+}
+
 // ## Refusing to start
 
 fn run_to_end(options: [Text] = arguments) -> scenarios.CommandResult {

@@ -1,6 +1,7 @@
 // The lines that the daemon reads, and its replies. README.md describes them.
 import streams { LineReader }
-import ./latches { LatchId }
+import ./latches { Latch, LatchId }
+import ./listing { time_text }
 import ./registers { Reading, Register }
 
 pub const max_line_size = 1024
@@ -21,12 +22,15 @@ pub fn parse_reading(line: [u8]) -> Reading? {
   }
 }
 
-pub type Request = list | ack(id: LatchId, operator: Text)
+pub type Request = list | ack(id: LatchId, operator: Text) | detail(LatchId)
+
+fn parse_id(word: Str) -> LatchId? { LatchId.of(try word.parse_digits(10)) }
 
 pub fn parse_request(line: [u8]) -> Request? {
   match (try line.utf8()).words().list() {
     ["list"] => :list
-    ["ack", id, operator] => :ack(try LatchId.of(try id.parse_digits(10)), operator)
+    ["ack", id, operator] => :ack(try parse_id(id), operator)
+    ["detail", id] => :detail(try parse_id(id))
     else => none
   }
 }
@@ -34,7 +38,12 @@ pub fn parse_request(line: [u8]) -> Request? {
 // All that a subscriber is sent if there's no room for it.
 pub const refusal = "error too-many-subscribers\n"
 
-pub type Reply = acknowledged(LatchId) | unknown_id(LatchId) | bad_request
+pub type Reply =
+  | acknowledged(LatchId)
+  | detail(Box<Latch>)  // It's boxed since thousands of replies can be waiting for each subscriber.
+  | gone(LatchId)
+  | unknown_id(LatchId)
+  | bad_request
 
 // `is_saved` says whether every change so far is on disk.
 pub fn Reply.line(self, is_saved: Bool) -> Text {
@@ -43,9 +52,17 @@ pub fn Reply.line(self, is_saved: Bool) -> Text {
 
   match self {
     :acknowledged(id) => if is_saved { "ok {id}\n" } else { "unsaved {id}\n" }
+    :detail(latch) => detail_line(latch.value)
+    :gone(id) => "gone {id}\n"
     :unknown_id(id) => "error unknown-id {id}\n"
     :bad_request => "error bad-request\n"
   }
+}
+
+fn detail_line(latch: Latch) -> Text {
+  last_set = time_text(latch.last_set_at())
+  last_cleared = latch.cleared_at.map(time_text) else "-"
+  "detail {latch.id} sets={latch.sets} last_set={last_set} last_cleared={last_cleared}\n"
 }
 
 pub fn reply_lines(replies: [Reply], is_saved: Bool) -> Text {

@@ -16,3 +16,9 @@ test "an acknowledgment needs an id and an operator" {
   expect parse_request(each("ack", "ack 7", "ack 0 ann", "ack -1 ann", "ack x ann", "ack 7 a b"))
     is none
 }
+
+expect parse_request("detail 7") == :detail(7)
+
+test "a request for detail needs just an id" {
+  expect parse_request(each("detail", "detail 0", "detail -1", "detail x", "detail 7 a")) is none
+}
