@@ -1,0 +1,69 @@
+// Numbered events, of which only the newest are kept, and the pages that they're read in.
+import bytes { Bytes }
+import ./listing { time_text }
+
+pub const max_events = 100_000
+pub const page_size = 1000
+
+pub type EventNumber = Int where it >= 1
+
+// Events with consecutive numbers. Each is kept as its text, so that nothing can change it later,
+// and copies of a history share those texts.
+pub type History {
+  pub readonly events: Deque<Frozen<Text>>,  // without their numbers
+  pub readonly next_number: EventNumber,
+}
+  claim @events.size <= max_events and @events.size < @next_number
+
+pub History is Bytes
+
+pub fn History.new(next_number: EventNumber = 1) -> History {
+  History { events: Deque(), next_number }
+}
+
+pub fn History.first_number(self) -> EventNumber { @next_number - @events.size }
+
+pub spec fn History.event(self, number: Int) -> Frozen<Text>? {
+  if @first_number() <= number < @next_number { @events[number - @first_number()] } else { none }
+}
+
+pub fn History.add(edit self, time: Moment, what: Str) {
+  @push(Frozen.of("{time_text(time)} {what}"))
+}
+
+fn History.push(edit self, take event: Frozen<Text>) {
+  if @events.size == max_events { @events.pop_front() }
+  @events.push_back(event)
+  @next_number += 1
+}
+
+// No number is repeated, and any that are missing in between are too old to keep.
+pub fn History.follows(self, earlier: History) -> Bool {
+  @first_number() == earlier.next_number
+    or (@first_number() > earlier.next_number and @events.size == max_events)
+}
+
+pub fn History.append(edit self, later: History) {
+  require later.follows(self)
+
+  if later.first_number() > @next_number { self = History(later.first_number()) }
+  for event in later.events { @push(event) }
+}
+
+// The numbers of a page's first event, and of the one after its last.
+fn History.page_range(self, from: EventNumber?) -> (EventNumber, EventNumber) {
+  start = (from else @next_number - page_size).clamp(@first_number(), @next_number)
+  (start, min(start + page_size, @next_number))
+}
+
+// The reply to `history`. With no `from`, it has the newest events.
+pub fn History.page_text(self, from: EventNumber?) -> Text {
+  (start, end) = @page_range(from)
+  (oldest, newest) = if @events.is_empty() { (0, 0) } else { (@first_number(), @next_number - 1) }
+  var lines = "events {end - start} oldest={oldest} newest={newest}\n"
+  for number in start..end {
+    lines.add("{number} {@events[number - @first_number()].value}\n")
+  }
+
+  lines
+}
