@@ -92,6 +92,7 @@ pub fn Daemon.run(edit self, controller_address: settings.Peer) -> Bool {
     @journal.is_up_to_date() and identical(@journal.written, @latches)
   }
 
+  @journal.note_event(Clock.now(), "started")
   var is_redial = false
   while not tasks.is_canceled() {
     // Dialing can take seconds, so the subscribers are served meanwhile.
@@ -111,6 +112,7 @@ pub fn Daemon.run(edit self, controller_address: settings.Peer) -> Bool {
 
   @subscribers.close_all(edit @connections)
   @read_last_words()
+  @journal.note_event(Clock.now(), "stopped")
   @journal.save_with_retries(@latches, last_save_patience)
   @drain()
   @journal.is_up_to_date()

@@ -22,8 +22,8 @@ const stop_reading = Step { action: :limit_reads(0, 1000) }
 fn run_daemon(silence: Duration = forever) -> Bool {
   map = RegisterMap(json.decode<List<Definition>>(model.map_json))
   address = settings.parse_peer("127.0.0.1:9000") else panic("that's an address")
-  (writer, newest, restored) = journal.open("data")
-  with wal.Wal = take writer, journal.Newest = take newest {
+  (writer, contents, restored) = journal.open("data")
+  with wal.Wal = take writer, journal.Written = take contents {
     var running = Daemon(net.listen("127.0.0.1", 8090), map, Controller(silence), restored)
     tasks.cancel_when(() => running.run(address), journal.run_writer)
   }

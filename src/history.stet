@@ -50,6 +50,17 @@ pub fn History.append(edit self, later: History) {
   for event in later.events { @push(event) }
 }
 
+// Returns histories of up to `size` events, which make this one when they're appended in order.
+pub fn History.split(self, size: Int) -> List<History> {
+  var pieces = List<History>()
+  for at, event in @events {
+    if at % size == 0 { pieces.push(History(@first_number() + at)) }
+    pieces[pieces.size - 1].push(event)
+  }
+
+  pieces
+}
+
 // The numbers of a page's first event, and of the one after its last.
 fn History.page_range(self, from: EventNumber?) -> (EventNumber, EventNumber) {
   start = (from else @next_number - page_size).clamp(@first_number(), @next_number)

@@ -54,3 +54,14 @@ test "events don't follow if they repeat a number or skip one" {
   expect events_from(4, each(0, 2)).follows(events_from(1, 3))
   expect not events_from(each(3, 5), 2).follows(events_from(1, 3))
 }
+
+test "a history's pieces make it up again" {
+  whole = events_from(7, each(0, 1, 3, 4, 6))
+  var joined = History(7)
+  for piece in whole.split(3) {
+    expect 1 <= piece.events.size <= 3
+    joined.append(piece)
+  }
+
+  expect joined == whole
+}

@@ -21,7 +21,7 @@ data Options is cli.Cli {
   listen: net.Address,        // where panels and loggers connect
   controller: settings.Peer,  // where the controller streams its registers
   map: cli.File,              // the register map, in JSON
-  data: cli.File,             // the folder that keeps the latches
+  data: cli.File,             // the folder that keeps the latches and the history
   silence: Duration = 10s,    // how long the controller may go without sending a word
 }
 
@@ -51,8 +51,8 @@ fn main() {
   if options.silence <= 0s { fail settings.invalid("--silence", "must be more than 0s") }
   map = load_map(options.map)
 
-  (writer, newest, restored) = journal.open(options.data.path())
-  with wal.Wal = take writer, journal.Newest = take newest {
+  (writer, contents, restored) = journal.open(options.data.path())
+  with wal.Wal = take writer, journal.Written = take contents {
     // The signal doesn't cancel the writer, which is needed for the last save.
     is_saved = tasks.cancel_when(() => serve(options, map, restored), journal.run_writer)
     if not is_saved { fail error.other("stopped with changes that weren't saved") }

@@ -1055,7 +1055,7 @@ fn Rig.make(edit self, move: Move) {
       since = checkpoint()
       stop(how)
       if how is :sigterm {
-        expect since.exit_codes() == [if @is_saved { 0 } else { 1 }]
+        expect since.exit_codes() == [if @is_disk_full { 1 } else { 0 }]
       }
 
       set_disk_fault(:ok)
