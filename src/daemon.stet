@@ -158,14 +158,17 @@ fn Daemon.publish(edit self) {
   // The subscribers are given the list of the latches as they are now. It and their replies say
   // that all is saved only if the log's last record holds those latches, and has been synced.
   claim Subscribers.flush called
-  claim before Subscribers.flush(_, _, list, is_saved) {
+  claim before Subscribers.flush(_, _, list, is_saved, _) {
     list == listing.text(old @latches, old @map, (old self).health())
       and is_saved == (old @journal).is_up_to_date()
       and (not is_saved or identical(old @journal.written, old @latches))
   }
 
+  // The only events that they can be shown are those on disk.
+  claim before Subscribers.flush(_, _, _, _, events) { events == old @journal.history }
+
   // A list that's new is owed to all of them.
-  claim before Subscribers.flush(_, _, list, _) {
+  claim before Subscribers.flush(_, _, list, _, _) {
     (old @published)?.list == list or Subscribers.note_new_list called
   }
 
@@ -176,7 +179,7 @@ fn Daemon.publish(edit self) {
   }
 
   published = @published else panic("there's a list by now")
-  @subscribers.flush(edit @connections, published.list, health.is_saved)
+  @subscribers.flush(edit @connections, published.list, health.is_saved, @journal.history)
 }
 
 fn Daemon.health(self) -> Health {
@@ -269,6 +272,7 @@ fn Daemon.answer(edit self, number: Int, request: Request?) {
     some(:list) => @subscribers.resend_list(number)
     some(:ack(id, operator)) => @subscribers.reply(number, @acknowledge(id, operator))
     some(:detail(id)) => @subscribers.reply(number, @detail(id))
+    some(:history(from)) => @subscribers.reply(number, :history(from))
     none => @subscribers.reply(number, :bad_request)
   }
 }

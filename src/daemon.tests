@@ -134,6 +134,12 @@ test "a panel's requests wait while it doesn't read, and then each is answered i
   expect lists_in(transcripts["panel"]).last() == lists_in(transcripts["logger"]).last()
 }
 
+test "a panel that has finished sending still gets every page that it asked for" {
+  steps: List<Step> = [dial, send(500, "history\n".repeat(5000)), Step { action: :shutdown }]
+  transcript = play(20s, [], [Client { name: "panel", steps }])["panel"]
+  expect transcript.count("events 1 oldest=1 newest=1\n1 ") == 5000 and transcript.ends_with(".\n")
+}
+
 test "a panel that has finished sending still gets its reply" {
   steps: List<Step> = [dial, send(500, "ack 1 ann\n"), Step { action: :shutdown }]
   transcripts = play(5s, [send(100, "0 0x1\n")], [Client { name: "panel", steps }])

@@ -874,6 +874,36 @@ test "a request for detail is answered as of its turn" with scenarios {
   })
 }
 
+// ## The history
+
+fn history(from: Int = 1) -> List<Text> { ask("history {from}\n", "viewer") }
+
+test "each start is in the history, and so is a clean stop" with scenarios {
+  with_daemon(() => {
+    first = history()
+    expect masked(first) == ["events 1 oldest=1 newest=1", "1 T started"]
+
+    stop(each(:kill, :power_loss))
+    start_again()
+    send_sigterm()
+    power_loss()
+    start_again()
+    expect history()[1] == first[1]
+    expect masked(history(2))
+      == ["events 3 oldest=1 newest=4", "2 T started", "3 T stopped", "4 T started"]
+  })
+}
+
+test "a stop isn't clean if its event can't be saved" with scenarios {
+  with_daemon(() => {
+    _ = history()
+    set_disk_fault(each(:full, :error))
+    since = checkpoint()
+    send_sigterm()
+    expect since.exit_codes() == [1]
+  })
+}
+
 // ## Refusing to start
 
 fn run_to_end(options: [Text] = arguments) -> scenarios.CommandResult {

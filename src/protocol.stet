@@ -1,5 +1,6 @@
 // The lines that the daemon reads, and its replies. README.md describes them.
 import streams { LineReader }
+import ./history { EventNumber, History }
 import ./latches { Latch, LatchId }
 import ./listing { time_text }
 import ./registers { Reading, Register }
@@ -22,7 +23,11 @@ pub fn parse_reading(line: [u8]) -> Reading? {
   }
 }
 
-pub type Request = list | ack(id: LatchId, operator: Text) | detail(LatchId)
+pub type Request =
+  | list
+  | ack(id: LatchId, operator: Text)
+  | detail(LatchId)
+  | history(from: EventNumber?)
 
 fn parse_id(word: Str) -> LatchId? { LatchId.of(try word.parse_digits(10)) }
 
@@ -31,6 +36,8 @@ pub fn parse_request(line: [u8]) -> Request? {
     ["list"] => :list
     ["ack", id, operator] => :ack(try parse_id(id), operator)
     ["detail", id] => :detail(try parse_id(id))
+    ["history"] => :history(none)
+    ["history", from] => :history(some(try parse_id(from)))
     else => none
   }
 }
@@ -42,11 +49,12 @@ pub type Reply =
   | acknowledged(LatchId)
   | detail(Box<Latch>)  // It's boxed since thousands of replies can be waiting for each subscriber.
   | gone(LatchId)
+  | history(from: EventNumber?)
   | unknown_id(LatchId)
   | bad_request
 
-// `is_saved` says whether every change so far is on disk.
-pub fn Reply.line(self, is_saved: Bool) -> Text {
+// `is_saved` says whether every change so far is on disk, and `history` has the events that are.
+pub fn Reply.text(self, is_saved: Bool, history: History) -> Text {
   // Only an acknowledgment that's on disk gets "ok".
   claim result.bytes.starts_with("ok") == (self is :acknowledged(_) and is_saved)
 
@@ -54,6 +62,7 @@ pub fn Reply.line(self, is_saved: Bool) -> Text {
     :acknowledged(id) => if is_saved { "ok {id}\n" } else { "unsaved {id}\n" }
     :detail(latch) => detail_line(latch.value)
     :gone(id) => "gone {id}\n"
+    :history(from) => history.page_text(from)
     :unknown_id(id) => "error unknown-id {id}\n"
     :bad_request => "error bad-request\n"
   }
@@ -63,10 +72,4 @@ fn detail_line(latch: Latch) -> Text {
   last_set = time_text(latch.last_set_at())
   last_cleared = latch.cleared_at.map(time_text) else "-"
   "detail {latch.id} sets={latch.sets} last_set={last_set} last_cleared={last_cleared}\n"
-}
-
-pub fn reply_lines(replies: [Reply], is_saved: Bool) -> Text {
-  claim result.bytes == replies.flat_map(reply => reply.line(is_saved).bytes)
-
-  replies.map(reply => reply.line(is_saved)).join("")
 }

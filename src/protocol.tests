@@ -22,3 +22,11 @@ expect parse_request("detail 7") == :detail(7)
 test "a request for detail needs just an id" {
   expect parse_request(each("detail", "detail 0", "detail -1", "detail x", "detail 7 a")) is none
 }
+
+expect parse_request("history") == :history(none)
+expect parse_request("history 7") == :history(some(7))
+
+test "the history can only be asked for from a number that would do as an id" {
+  from = each("0", "-1", "+1", "x", "1.5", "1 2", "9223372036854775808")
+  expect parse_request("history {from}") is none
+}

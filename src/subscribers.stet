@@ -4,6 +4,7 @@ import logging
 import net
 import streams { LineReader }
 import ./daemon { Peer }
+import ./history { History }
 import ./places { Place }
 import ./protocol { Reply, Request }
 
@@ -15,8 +16,9 @@ type Stage = open | leaving | closing
 type Subscriber {
   place: Place,
   lines: LineReader,
-  replies: List<Reply> = [],
+  replies: Deque<Reply> = Deque(),
   needs_list: Bool = true,
+  is_list_next: Bool = false,  // It has waited behind a page of history, and won't behind another.
   stage: Stage = :open,
 }
 
@@ -79,7 +81,9 @@ pub fn Subscribers.receive(edit self, number: Int, take bytes: List<u8>) -> List
   requests
 }
 
-pub fn Subscribers.reply(edit self, number: Int, reply: Reply) { @at(number).replies.push(reply) }
+pub fn Subscribers.reply(edit self, number: Int, reply: Reply) {
+  @at(number).replies.push_back(reply)
+}
 
 pub fn Subscribers.resend_list(edit self, number: Int) { @at(number).needs_list = true }
 
@@ -98,15 +102,21 @@ pub fn Subscribers.note_new_list(edit self) {
 
 // Sends each subscriber its replies, and then `list` if it needs one. What doesn't fit is held back
 // for a later flush, so a subscriber that falls behind skips to the latest list.
-pub fn Subscribers.flush(edit self, edit connections: Conns<Peer>, list: Str, is_saved: Bool) {
-  claim before Subscriber.flush(_, _, _, passed_list, passed_is_saved) {
-    passed_list == list and passed_is_saved == is_saved
+pub fn Subscribers.flush(
+  edit self,
+  edit connections: Conns<Peer>,
+  list: Str,
+  is_saved: Bool,
+  history: History,
+) {
+  claim before Subscriber.flush(_, _, _, passed_list, passed_is_saved, passed_history) {
+    passed_list == list and passed_is_saved == is_saved and passed_history == history
   }
 
   claim Subscriber.flush.calls.size == old @by_number.size
 
   for number, edit subscriber in @by_number {
-    subscriber.flush(edit connections, :subscriber(number), list, is_saved)
+    subscriber.flush(edit connections, :subscriber(number), list, is_saved, history)
   }
 }
 
@@ -116,20 +126,17 @@ fn Subscriber.flush(
   peer: Peer,
   list: Str,
   is_saved: Bool,
+  history: History,
 ) {
   // It's sent nothing but its own replies and the whole list.
-  claim before Conns<Peer>.send(_, to, bytes) {
-    to == peer
-      and (bytes == list.bytes or bytes == protocol.reply_lines(old @replies, is_saved).bytes)
+  claim never uses Conns.send except [Subscriber.send_reply, Subscriber.send_list]
+  claim before Subscriber.send_list(_, _, to, passed_list) { to == peer and passed_list == list }
+  claim before Subscriber.send_reply(_, _, to, passed_is_saved, passed_history) {
+    to == peer and passed_is_saved == is_saved and passed_history == history
   }
 
   // It's owed the list until its connection has taken it, and is only kept waiting by a full one.
-  claim if old @needs_list and not @needs_list {
-    any Conns<Peer>.send(_, _, bytes) returned outcome {
-      bytes == list.bytes and outcome is not :full
-    }
-  }
-
+  claim if old @needs_list and not @needs_list { Subscriber.send_list returned true }
   claim if @needs_list or not @replies.is_empty() { Conns<Peer>.send returned :full }
 
   // While it's owed replies, its requests aren't read. They are again once it isn't.
@@ -137,23 +144,68 @@ fn Subscriber.flush(
     paused == peer and is_paused == not @replies.is_empty()
   }
 
-  is_held_back = not @replies.is_empty()
-    and connections.send(peer, protocol.reply_lines(@replies, is_saved)) is :full
-
-  // Its requests wait until it has read its replies, so that they can't pile up here.
-  connections.pause(peer, is_held_back)
-  if is_held_back { return }
-  @replies.clear()
-
-  if @needs_list {
-    if connections.send(peer, list) is :full { return }
-    @needs_list = false
+  // Nothing is written to the socket meanwhile, so one page of history is enough to end this.
+  var has_room = true
+  while has_room and (@needs_list or not @replies.is_empty()) {
+    has_room = if @is_list_next or @replies.is_empty() {
+      @send_list(edit connections, peer, list)
+    } else {
+      @send_reply(edit connections, peer, is_saved, history)
+    }
   }
 
-  if @stage is :leaving {
+  // Its requests wait until it has read its replies, so that they can't pile up here.
+  connections.pause(peer, not @replies.is_empty())
+  if has_room and @stage is :leaving {
     connections.close(peer)
     @stage = :closing
   }
+}
+
+// Returns false if the connection is full.
+fn Subscriber.send_list(edit self, edit connections: Conns<Peer>, peer: Peer, list: Str) -> Bool {
+  claim before Conns<Peer>.send(_, to, bytes) { to == peer and bytes == list.bytes }
+  claim any Conns<Peer>.send returned outcome { result == (outcome is not :full) }
+
+  if connections.send(peer, list) is :full { return false }
+  @needs_list = false
+  @is_list_next = false
+  true
+}
+
+// Returns false if the connection is full. A reply only becomes text here, since one read can ask
+// for hundreds of megabytes of history.
+fn Subscriber.send_reply(
+  edit self,
+  edit connections: Conns<Peer>,
+  peer: Peer,
+  is_saved: Bool,
+  history: History,
+) -> Bool {
+  require not @replies.is_empty()
+
+  // It's sent the whole of its oldest reply, which it's owed until its connection has taken it.
+  claim before Conns<Peer>.send(_, to, bytes) {
+    to == peer and bytes == (old @replies)[0].text(is_saved, history).bytes
+  }
+
+  claim any Conns<Peer>.send returned outcome {
+    match outcome {
+      :full => not result and @replies == old @replies
+      :queued => result
+        and @replies.size == old @replies.size - 1
+        and every at in 0..@replies.size { @replies[at] == (old @replies)[at + 1] }
+      :closed => result and @replies.is_empty()
+    }
+  }
+
+  match connections.send(peer, @replies[0].text(is_saved, history)) {
+    :full => return false
+    :queued => if @replies.pop_front() is some(:history(_)) { @is_list_next = @needs_list }
+    :closed => @replies.clear()
+  }
+
+  true
 }
 
 pub fn Subscribers.close_all(self, edit connections: Conns<Peer>) {
