@@ -8,6 +8,7 @@ import tasks
 import server/wal
 import ./controller { Controller }
 import ./decoder { Line }
+import ./events
 import ./journal { Journal }
 import ./latches { Change, LatchId, Latches }
 import ./listing { Health }
@@ -165,7 +166,7 @@ fn Daemon.publish(edit self) {
   }
 
   // The only events that they can be shown are those on disk.
-  claim before Subscribers.flush(_, _, _, _, events) { events == old @journal.history }
+  claim before Subscribers.flush(_, _, _, _, shown) { shown == old @journal.history }
 
   // A list that's new is owed to all of them.
   claim before Subscribers.flush(_, _, list, _, _) {
@@ -250,17 +251,24 @@ fn Daemon.observe(edit self, line: Line, read_at: MonotonicTime, now: Moment) {
   match line {
     :word(reading) => {
       if read_at - @unreadable_at >= @controller.silence_limit {
-        record(@latches.observe_unreadable(false, now), @map, edit @journal, edit @published)
+        record(
+          @latches.observe_unreadable(false, now),
+          now,
+          none,
+          @map,
+          edit @journal,
+          edit @published,
+        )
       }
 
-      record(@latches.observe(reading, now), @map, edit @journal, edit @published)
+      record(@latches.observe(reading, now), now, none, @map, edit @journal, edit @published)
     }
     :unreadable(start) => {
       @unreadable_at = read_at
       changes = @latches.observe_unreadable(true, now)
       if changes.is_empty() { return }  // A flood of these needn't each be made ready for the log.
       with Log = logging.ExtraFields { fields: [("line", "{start}")] } {
-        record(changes, @map, edit @journal, edit @published)
+        record(changes, now, none, @map, edit @journal, edit @published)
       }
     }
     :blank => {}
@@ -315,19 +323,32 @@ fn Daemon.acknowledge(edit self, id: LatchId, operator: Str) -> Reply {
 
   changes = @latches.acknowledge(id)
   with Log = logging.ExtraFields { fields: [("operator", "{operator}")] } {
-    record(changes, @map, edit @journal, edit @published)
+    record(changes, Clock.now(), operator, @map, edit @journal, edit @published)
   }
 
   :acknowledged(id)
 }
 
+// `operator` made the changes, or else the controller did.
+//
 // This can't be a method, since the daemon's claims don't hold between a change and this call.
-fn record(changes: [Change], map: RegisterMap, edit journal: Journal, edit published: Published?) {
+fn record(
+  changes: [Change],
+  now: Moment,
+  operator: Str?,
+  map: RegisterMap,
+  edit journal: Journal,
+  edit published: Published?,
+) {
   if changes.is_empty() { return }
   journal.note_change()
   published = none
 
   for change in changes {
+    for event in events.of_change(change, operator) {
+      journal.note_event(now, event.describe(change.id, map.fault_of(change.source)))
+    }
+
     message: LogLine = match change.kind {
       :latched => "latched"
       :acknowledged => "acknowledged"

@@ -116,7 +116,9 @@ pub Latches is StandIn {
 }
 
 pub type ChangeKind = latched | cleared | set_again | acknowledged | unlatched
-pub data Change { kind: ChangeKind, source: Source, id: LatchId }
+
+// `sets` is the latch's count once the change has been made.
+pub data Change { kind: ChangeKind, source: Source, id: LatchId, sets: Int }
 
 // What a report that a source is set or clear has to do to its latch.
 spec fn follows_source(
@@ -149,8 +151,8 @@ spec fn follows_source(
 spec fn change_between(source: Source, before: Latch?, after: Latch?) -> Change? {
   match (before, after) {
     (none, none) => none
-    (none, some(new)) => Change { kind: :latched, source, id: new.id }
-    (some(gone), none) => Change { kind: :unlatched, source, id: gone.id }
+    (none, some(new)) => Change { kind: :latched, source, id: new.id, sets: new.sets }
+    (some(gone), none) => Change { kind: :unlatched, source, id: gone.id, sets: gone.sets }
     (some(was), some(latch)) => if was == latch {
       none
     } else {
@@ -158,6 +160,7 @@ spec fn change_between(source: Source, before: Latch?, after: Latch?) -> Change?
         kind: if latch.state is :cleared { :cleared } else { :set_again },
         source,
         id: was.id,
+        sets: latch.sets,
       }
     }
   }
@@ -282,15 +285,16 @@ pub fn Latches.observe_unreadable(edit self, is_set: Bool, now: Moment) -> List<
 fn Latches.set(edit self, source: Source, now: Moment) -> Change? {
   if @by_source.get(source) is some(latch) {
     if latch.state is not :cleared { return none }
-    @by_source[source] = Latch { ..latch, state: :active, sets: latch.sets + 1, returned_at: now }
-    return Change { kind: :set_again, source, id: latch.id }
+    sets = latch.sets + 1
+    @by_source[source] = Latch { ..latch, state: :active, sets, returned_at: now }
+    return Change { kind: :set_again, source, id: latch.id, sets }
   }
 
   id = @next_id
   @next_id += 1
   @by_source[source] = Latch { id, latched_at: now, state: :active }
   @source_by_id[id] = source
-  Change { kind: :latched, source, id }
+  Change { kind: :latched, source, id, sets: 1 }
 }
 
 fn Latches.clear(edit self, source: Source, now: Moment) -> Change? {
@@ -299,12 +303,12 @@ fn Latches.clear(edit self, source: Source, now: Moment) -> Change? {
     :cleared => none
     :active => {
       @by_source[source] = Latch { ..latch, state: :cleared, cleared_at: now }
-      Change { kind: :cleared, source, id: latch.id }
+      Change { kind: :cleared, source, id: latch.id, sets: latch.sets }
     }
     :acknowledged => {
       _ = @source_by_id.swap_remove(latch.id)
       _ = @by_source.swap_remove(source)
-      Change { kind: :unlatched, source, id: latch.id }
+      Change { kind: :unlatched, source, id: latch.id, sets: latch.sets }
     }
   }
 }
@@ -337,9 +341,11 @@ pub fn Latches.acknowledge(edit self, id: LatchId) -> List<Change> {
     if latch.id == id {
       match latch.state {
         :acknowledged => result.is_empty()
-        :active => result == [Change { kind: :acknowledged, source, id }]
-        :cleared => result
-          == [Change { kind: :acknowledged, source, id }, Change { kind: :unlatched, source, id }]
+        :active => result == [Change { kind: :acknowledged, source, id, sets: latch.sets }]
+        :cleared => result == [
+          Change { kind: :acknowledged, source, id, sets: latch.sets },
+          Change { kind: :unlatched, source, id, sets: latch.sets },
+        ]
       }
     }
   }
@@ -353,12 +359,15 @@ pub fn Latches.acknowledge(edit self, id: LatchId) -> List<Change> {
     :acknowledged => []
     :active => {
       @by_source[source] = Latch { ..latch, state: :acknowledged }
-      [Change { kind: :acknowledged, source, id }]
+      [Change { kind: :acknowledged, source, id, sets: latch.sets }]
     }
     :cleared => {
       _ = @source_by_id.swap_remove(id)
       _ = @by_source.swap_remove(source)
-      [Change { kind: :acknowledged, source, id }, Change { kind: :unlatched, source, id }]
+      [
+        Change { kind: :acknowledged, source, id, sets: latch.sets },
+        Change { kind: :unlatched, source, id, sets: latch.sets },
+      ]
     }
   }
 }

@@ -904,6 +904,75 @@ test "a stop isn't clean if its event can't be saved" with scenarios {
   })
 }
 
+// Runs `scenario` just after the daemon has started and connected to the controller.
+fn with_patient_daemon(scenario: fn()) {
+  scenarios.run(main, autostart: false, files: [("map.json", two_register_map)], () => {
+    listen_at("controller", 9000)
+    start(arguments + [patient])
+    scenario()
+  })
+}
+
+// The events from `from` on, without their numbers and times.
+fn happenings(from: Int = 1) -> List<Text> {
+  masked(history(from)[1..]).map(line => copy line.cut_text(" T ").1 else panic("it has a time"))
+}
+
+test "a word's events go from its lowest bit up, at the time that the list shows" with scenarios {
+  with_patient_daemon(() => {
+    stream("0 0x2\n")
+    expect ack(1) == "ok 1"
+    stream("0 0x5\n")
+    expect happenings().last_items(4) == [
+      "latched 2 minor fan_slow",
+      "cleared 1 critical overtemperature",
+      "unlatched 1 critical overtemperature sets=1",
+      "latched 3 major coolant_low",
+    ]
+    expect history().last()?.contains(listed_time("coolant_low")) == true
+  })
+}
+
+test "the history that follows an acknowledgment has its event" with scenarios {
+  with_patient_daemon(() => {
+    stream("0 0x1\n")
+    replies = ask("ack 2 eve\nack 1 ann\nack 1 bob\nhistory\n")
+    expect replies[..3] == ["error unknown-id 2", "ok 1", "ok 1"]
+    expect replies.count(line => line.contains(" acknowledged ")) == 1
+    expect replies[replies.size - 1].ends_with(" acknowledged 1 minor fan_slow by=ann")
+  })
+}
+
+// Runs `scenario` on a folder whose log has only `record`.
+fn with_only_record(record: [u8], scenario: fn()) {
+  files: List<(Str, [u8])> = [("map.json", sample_map)]
+  scenarios.run(
+    main,
+    autostart: false,
+    files: files,
+    other_programs: _ => append_record(record),
+    () => {
+      expect scenarios.run_command("", program: "append").exit_code == 0
+      start(arguments)
+      scenario()
+    },
+  )
+}
+
+test "data from before there was a history opens with an empty one" with scenarios {
+  with_only_record(earlier_record(), () => {
+    expect ask("detail 1\n")
+      == ["detail 1 sets=1 last_set=2027-01-07T02:14:09.139000Z last_cleared=-"]
+    expect ask("ack 1 a\u{1b}b\n") == ["ok 1"]
+    expect masked(history()) == [
+      "events 3 oldest=1 newest=3",
+      "1 T started",
+      "2 T acknowledged 1 minor fan_slow by=a?b",
+      "3 T unlatched 1 minor fan_slow sets=1",
+    ]
+  })
+}
+
 // ## Refusing to start
 
 fn run_to_end(options: [Text] = arguments) -> scenarios.CommandResult {
