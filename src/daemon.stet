@@ -6,7 +6,7 @@ import net
 import settings
 import tasks
 import server/wal
-import ./controller { Controller }
+import ./controller { Controller, Status }
 import ./decoder { Line }
 import ./events
 import ./journal { Journal }
@@ -56,7 +56,8 @@ pub type Daemon {
   unreadable_at: MonotonicTime,  // the last unreadable line, or else the start
   connections: Conns<Peer> = Conns<Peer>.new(limits),
   subscribers: Subscribers = Subscribers(),
-  published: Published? = none,  // It's none once the latches have changed.
+  recorded_status: Status = :down,  // what the history last said of the controller in this run
+  published: Published? = none,     // It's none once the latches have changed.
 }
   // No change to the latches can be made without the journal's knowing.
   claim @journal.tracks(@latches)
@@ -128,8 +129,16 @@ fn Daemon.run_round(edit self) {
   timeout = min(@controller.time_left(), @journal.time_until_save())
   @receive_backlog(timeout)
   @controller.log_stopped_registers()  // Until now, a register's word may have been in the backlog.
+  @record_status(Clock.now())
   if @journal.time_until_save() <= 0s { @journal.save(@latches, save_patience) }
   @publish()
+}
+
+fn Daemon.record_status(edit self, now: Moment) {
+  status = @controller.status()
+  if status == @recorded_status { return }
+  @journal.note_event(now, "controller {status.name}")
+  @recorded_status = status
 }
 
 // Reads until the controller has no more waiting. With one read for each save, a slow disk would
@@ -206,7 +215,12 @@ fn Daemon.handle(edit self, take event: conns.Event<Peer>, read_at: MonotonicTim
   match take event {
     :data(:controller, bytes) => {
       now = Clock.now()
-      for line in @controller.receive(bytes, read_at) { @observe(line, read_at, now) }
+      for line in @controller.receive(bytes, read_at) {
+        // A connection's first word is recorded before its faults. Any other change of status waits
+        // for the end of the round, as the header does.
+        if @recorded_status is :down and line is :word(_) { @record_status(now) }
+        @observe(line, read_at, now)
+      }
     }
     :read_closed(:controller) => @connections.abort(:controller)
     :closed(:controller, _) => @controller.disconnect()

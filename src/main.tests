@@ -806,6 +806,7 @@ test "a register isn't taken for stopped because its word is behind a backlog" w
     wait(500ms)
     expect header() == "faults 1 controller=up disk=ok unreadable=0"
     expect stopped_registers(since) == []
+    expect not happenings().has("controller partial")
   })
 }
 
@@ -970,6 +971,158 @@ test "data from before there was a history opens with an empty one" with scenari
       "2 T acknowledged 1 minor fan_slow by=a?b",
       "3 T unlatched 1 minor fan_slow sets=1",
     ]
+  })
+}
+
+test "the history has each change of the header's word for the controller" with scenarios {
+  with_impatient_daemon(() => {
+    keep_sending(steady, 1s)
+    stream("junk\n")
+    keep_sending(steady, 3s)
+    keep_sending("0 0x0\n", 3s)
+    keep_sending(steady, 1s)
+    if each(true, false) { close("controller") } else { wait(10s) }
+    expect happenings() == [
+      "started",
+      "controller up",
+      "latched 1 critical unreadable:line",
+      "cleared 1 critical unreadable:line",
+      "controller partial",
+      "controller up",
+      "controller down",
+    ]
+  })
+}
+
+test "each connection's first word is recorded in its turn, before its faults" with scenarios {
+  with_patient_daemon(() => {
+    stream("junk\n0 0x1\n")
+    close("controller")
+    start_controller("0 0x0\n")
+    expect happenings(2) == [
+      "latched 1 critical unreadable:line",
+      "controller up",
+      "latched 2 minor fan_slow",
+      "controller down",
+      "controller up",
+      "cleared 2 minor fan_slow",
+    ]
+  })
+}
+
+// Two faults come and go, and one of them comes back before it's acknowledged.
+fn play_a_night() {
+  for words in ["0 0x3\n", "0 0x1\n"] { stream(words) }
+  expect ask("ack 2 ann\n") == ["ok 2"]
+  for words in ["0 0x0\n", "0 0x1\n"] { stream(words) }
+  expect ask("ack 1 bob\n") == ["ok 1"] and ask("ack 1 cy\n") == ["ok 1"]
+  stream("0 0x0\n")
+}
+
+test "the history tells what came first, how often, and who acknowledged it" with scenarios {
+  with_patient_daemon(() => {
+    play_a_night()
+    expect masked(ask(each("history 1\n", "history\n"))) == [
+      "events 12 oldest=1 newest=12",
+      "1 T started",
+      "2 T controller up",
+      "3 T latched 1 minor fan_slow",
+      "4 T latched 2 critical overtemperature",
+      "5 T cleared 2 critical overtemperature",
+      "6 T acknowledged 2 critical overtemperature by=ann",
+      "7 T unlatched 2 critical overtemperature sets=1",
+      "8 T cleared 1 minor fan_slow",
+      "9 T returned 1 minor fan_slow",
+      "10 T acknowledged 1 minor fan_slow by=bob",
+      "11 T cleared 1 minor fan_slow",
+      "12 T unlatched 1 minor fan_slow sets=2",
+    ]
+  })
+}
+
+test "requests that are sent together are answered in order, up to a bad one" with scenarios {
+  with_patient_daemon(() => {
+    play_a_night()
+    _ = receive("panel")
+    reply = write_bytes("panel", "history 11\ndetail 1\nhistory 13\ndetail 3\nhistory 0\n", 1s)
+    expect masked(reply.bytes().utf8_lossy().lines().map(line => copy line)) == [
+      "events 2 oldest=1 newest=12",
+      "11 T cleared 1 minor fan_slow",
+      "12 T unlatched 1 minor fan_slow sets=2",
+      "gone 1",
+      "events 0 oldest=1 newest=12",
+      "error unknown-id 3",
+      "error bad-request",
+    ]
+    expect reply.is_closed()
+  })
+}
+
+test "events stay as they were through restarts, though the map is edited" with scenarios {
+  with_patient_daemon(() => {
+    play_a_night()
+    night = history()
+    send_sigterm()
+    scenarios.write_file("map.json", two_register_map.replace("fan_slow", "fan_stalled"))
+    start_again([patient])
+    start_controller("0 0x1\n")
+    morning = history()
+    expect morning[1..13] == night[1..]
+    expect masked(morning[13..])
+      == ["13 T stopped", "14 T started", "15 T controller up", "16 T latched 3 minor fan_stalled"]
+
+    kill()
+    close("controller")
+    start_again([patient])
+    noon = history()
+    expect noon[1..17] == morning[1..] and masked(noon[17..]) == ["17 T started"]
+  })
+}
+
+test "a latch that chatters is only counted, even after a restart" with scenarios {
+  with_patient_daemon(() => {
+    pair = "0 0x2\n0 0x0\n"
+    stream("1 0x1\n" + pair.repeat(250))
+    fault = "2 critical overtemperature"
+    expect happenings(3)
+      == ["latched 1 critical door_interlock", "latched {fault}", "cleared {fault}"]
+        + List.filled_by(98, i => if i % 2 == 0 { "returned {fault}" } else { "cleared {fault}" })
+        + ["chattering {fault}"]
+
+    details = ask("detail 1\ndetail 2\n")
+    expect details[0] == "detail 1 sets=1 last_set={listed_time("door_interlock")} last_cleared=-"
+    expect masked(details[1..]) == ["detail 2 sets=250 last_set=T last_cleared=T"]
+
+    kill()
+    start_again([patient])
+    expect ask("detail 1\ndetail 2\n") == details
+    start_controller(pair)
+    expect ack(2) == "ok 2"
+    expect masked(history(105)[1..]) == [
+      "105 T started",
+      "106 T controller up",
+      "107 T acknowledged {fault} by=ann",
+      "108 T unlatched {fault} sets=251",
+    ]
+  })
+}
+
+test "while the disk fails, events wait with their true times" with scenarios {
+  with_patient_daemon(() => {
+    stream("0 0x0\n")
+    set_disk_fault(each(:full, :error, :slow(20s)))
+    stream("0 0x2\n")
+    wait(1s)
+    expect faults() == ["- critical overtemperature active"]
+    latched_at = listed_time("overtemperature")
+    expect masked(history()) == ["events 2 oldest=1 newest=2", "1 T started", "2 T controller up"]
+    expect ask("detail 1\n") == ["error unknown-id 1"]
+
+    set_disk_fault(:ok)
+    wait(20s)
+    expect header().contains("disk=ok")
+    expect history(3)
+      == ["events 1 oldest=1 newest=3", "3 {latched_at} latched 1 critical overtemperature"]
   })
 }
 
