@@ -361,8 +361,17 @@ test "whatever lines the controller sends, and when, a panel sees what the model
     expected_lists.push(expected.list())
   }
 
-  clients: List<Client> = [Client { name: "panel", steps: [dial] }]
-  transcript = play(expected.now + 1s, script, clients, silence: expected.silence)["panel"]
+  asking = [dial, send(expected.now.ms() + 500, "history 1\n")]
+  clients: List<Client> = [
+    Client { name: "panel", steps: [dial] },
+    Client { name: "historian", steps: asking },
+  ]
+  transcripts = play(expected.now + 1s, script, clients, silence: expected.silence)
+  events = transcripts["historian"].cut_text("\nevents ").1 else panic("it was answered")
+  expect events.lines()[1..].filter_map(line => line.cut_text("Z ").1).map(what => copy what)
+    == ["started"] + expected.model.events
+
+  transcript = transcripts["panel"]
   statuses = transcript.words().filter(word => word.starts_with("controller="))
   var lists = lists_in(transcript)
   for at, edit list in lists { list.insert(0, statuses[at]) }

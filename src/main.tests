@@ -879,6 +879,15 @@ test "a request for detail is answered as of its turn" with scenarios {
 
 fn history(from: Int = 1) -> List<Text> { ask("history {from}\n", "viewer") }
 
+fn whole_history() -> List<Text> {
+  var events = List<Text>()
+  loop {
+    page = history(events.size + 1)
+    events.extend(page[1..])
+    if page.size <= 1000 { return events }
+  }
+}
+
 test "each start is in the history, and so is a clean stop" with scenarios {
   with_daemon(() => {
     first = history()
@@ -1126,6 +1135,64 @@ test "while the disk fails, events wait with their true times" with scenarios {
   })
 }
 
+// The list that these events lead to, in the order of latching. No latch may have chattered.
+fn list_after(events: [Text]) -> List<Text> {
+  var states = Map<Text, Text>()
+  for event in events {
+    [_, _, verb, id, severity, name, ..] = event.words().list() else continue
+    fault = "{id} {severity} {name}"
+    match verb {
+      "latched" | "returned" => states[fault] = "active"
+      "unlatched" => states.retain((other, _) => other != fault)
+      else => states[fault] = verb
+    }
+  }
+
+  states.map((fault, state) => "{fault} {state}")
+}
+
+test "whatever fails, shown events are kept, and the history agrees with the list" with scenarios {
+  with_daemon(() => {
+    start_controller("0 0x1\n")
+    (reply, received) = simulate(() => {
+      stream("0 0x2\n0 0x0\n0 0x6\n")
+      reply = ack(1)
+      stream("0 0x4\n")
+      (reply, send("logger", "history 1\n"))
+    })
+
+    power_loss()
+    start_again()
+    events = whole_history()
+    for at, event in events { expect event.starts_with("{at + 1} ") }
+    for line in received.split('\n').list().first_items(received.count("\n")) {
+      if line.words().list() is [_, time, ..] and is_time(time) { expect events.has(line) }
+    }
+
+    expect list_after(events) == faults().sorted()
+    if reply == "ok 1" {
+      expect events.any(event => event.ends_with("fan_slow by=ann"))
+    }
+  })
+}
+
+test "after a crash in the middle of a save, its events wait for the disk" with scenarios {
+  with_patient_daemon(() => {
+    stream("0 0x1\n")
+    before = history()
+    set_disk_fault(:slow(5s))
+    stream("0 0x3\n")
+    kill()
+    set_disk_fault(:full)
+    start_again([patient])
+    expect history() == before
+
+    set_disk_fault(:ok)
+    wait(1m)
+    expect happenings(4) == ["latched 2 critical overtemperature", "started"]
+  })
+}
+
 // ## Refusing to start
 
 fn run_to_end(options: [Text] = arguments) -> scenarios.CommandResult {
@@ -1257,10 +1324,14 @@ test "if the log is damaged or cut short, the daemon exits with 4" with scenario
 
 const patient = "--silence=1h"  // Many moves may pass with no word from the controller.
 
+type Flaps = Int where 48 <= it <= 52
+
 type Move =
   | word(SmallRegister, SmallWord)
+  | chatter(SmallRegister, Flaps)
   | bad_line
   | ack(SmallId)
+  | detail(SmallId)
   | fill_disk
   | free_disk
   | restart(Stop)
@@ -1273,16 +1344,25 @@ type Rig {
   saved: Model = Model {},
   is_disk_full: Bool = false,
   is_saved: Bool = true,
+  has_sent_word: Bool = false,
+  shown: List<Text> = [],  // the events, with their numbers and times
 }
 
-// Makes the move in both the daemon and the model, and compares their lists.
+fn Rig.send_words(edit self, register: Int, words: [SmallWord]) {
+  stream(words.map(word => "{register} 0x{word}\n").join(""))
+  if not @has_sent_word { @current.events.push("controller up") }
+  @has_sent_word = true
+  for word in words { @current.observe(register, word) }
+}
+
+// Makes the move in both the daemon and the model, and compares their lists and histories.
 fn Rig.make(edit self, move: Move) {
   before = @current
   match move {
-    :word(register, word) => {
-      stream("{register} 0x{word}\n")
-      @current.observe(register, word)
-    }
+    :word(register, word) => @send_words(register, [word])
+    :chatter(register, flaps) =>
+      @send_words(register, List.filled_by(2 * flaps, i => if i % 2 == 0 { 1 } else { 0 }))
+    :detail(id) => expect masked(ask("detail {id}\n")) == [@current.detail(id, @saved.latch_count)]
     :bad_line => {
       stream("junk\n")
       @current.set(:bad_line, true)
@@ -1313,7 +1393,9 @@ fn Rig.make(edit self, move: Move) {
       set_disk_fault(:ok)
       start_again([patient])
       start_controller("")
-      self = Rig { current: @saved, saved: @saved }
+      if how is :sigterm and not @is_disk_full { @saved.events.push("stopped") }
+      @saved.events.push("started")
+      self = Rig { current: @saved, saved: @saved, shown: @shown }
     }
   }
 
@@ -1322,6 +1404,16 @@ fn Rig.make(edit self, move: Move) {
   list = current_list()
   expect list[0].contains(if @is_saved { " disk=ok " } else { " disk=failing " })
   expect list[1..] == @current.list(last_shown_id: @saved.latch_count)
+
+  // The events that were shown are as they were, and the new ones are those that the model saved.
+  events = whole_history()
+  expect events.first_items(@shown.size) == @shown
+  expect events.size == @saved.events.size
+  for at in @shown.size..events.size {
+    expect masked([events[at]]) == ["{at + 1} T {@saved.events[at]}"]
+  }
+
+  @shown = events
 }
 
 test "through restarts and a full disk, a panel sees what the model does" (moves: Moves)
@@ -1329,7 +1421,8 @@ test "through restarts and a full disk, a panel sees what the model does" (moves
   scenarios.run(main, autostart: false, files: [("map.json", model.map_json)], () => {
     start(arguments + [patient])
     start_controller("")
-    var rig = Rig {}
+    var rig = Rig { current: Model { events: ["started"] } }
+    rig.saved = rig.current
     for move in moves { rig.make(move) }
 
     rig.make(:restart(:power_loss))

@@ -1,5 +1,5 @@
-// A model of the fault list. It's written from the spec's words, and calls none of the daemon's
-// code.
+// A model of the fault list and its history. It's written from the words of the spec and the
+// tickets, and calls none of the daemon's code.
 
 // The numbers are small, so that moves often meet the same bit or latch.
 pub type SmallRegister = Int where 0 <= it <= 1
@@ -17,9 +17,16 @@ pub const map_json = `
 
 pub type Cause = bit(register: Int, position: Int) | bad_line
 
-pub data ModelFault { id: Int, cause: Cause, is_set: Bool, is_acknowledged: Bool }
+pub data ModelFault {
+  id: Int,
+  cause: Cause,
+  is_set: Bool,
+  is_acknowledged: Bool,
+  returns: Int = 0,
+  is_chattering: Bool = false,
+}
 
-pub data Model { faults: List<ModelFault> = [], latch_count: Int = 0 }
+pub data Model { faults: List<ModelFault> = [], latch_count: Int = 0, events: List<Text> = [] }
 
 pub fn Model.observe(edit self, register: Int, word: SmallWord) {
   for position, value in [1, 2, 4] { @set(:bit(register, position), (word & value) != 0) }
@@ -27,10 +34,23 @@ pub fn Model.observe(edit self, register: Int, word: SmallWord) {
 
 pub fn Model.set(edit self, cause: Cause, is_set: Bool) {
   if @faults.find_where(fault => fault.cause == cause) is some(at) {
-    @faults[at].is_set = is_set
+    edit fault = @faults[at]
+    if is_set == fault.is_set { return }
+    fault.is_set = is_set
+    if is_set { fault.returns += 1 }
+    if is_set and fault.returns == 50 {
+      fault.is_chattering = true
+      @events.push("chattering {fault.title()}")
+    }
+
+    if not fault.is_chattering {
+      @events.push("{if is_set { "returned" } else { "cleared" }} {fault.title()}")
+    }
   } else if is_set {
     @latch_count += 1
-    @faults.push(ModelFault { id: @latch_count, cause, is_set, is_acknowledged: false })
+    fault = ModelFault { id: @latch_count, cause, is_set, is_acknowledged: false }
+    @events.push("latched {fault.title()}")
+    @faults.push(fault)
   }
 
   @unlatch()
@@ -38,33 +58,54 @@ pub fn Model.set(edit self, cause: Cause, is_set: Bool) {
 
 pub fn Model.acknowledge(edit self, id: Int) {
   for edit fault in @faults {
-    if fault.id == id { fault.is_acknowledged = true }
+    if fault.id == id and not fault.is_acknowledged {
+      fault.is_acknowledged = true
+      @events.push("acknowledged {fault.title()} by=ann")
+    }
   }
 
   @unlatch()
 }
 
 fn Model.unlatch(edit self) {
+  for fault in @faults {
+    if fault.is_acknowledged and not fault.is_set {
+      @events.push("unlatched {fault.title()} sets={1 + fault.returns}")
+    }
+  }
+
   @faults.retain(fault => fault.is_set or not fault.is_acknowledged)
 }
 
-fn ModelFault.line(self, last_shown_id: Int) -> Text {
-  description: Text = match @cause {
+fn ModelFault.description(self) -> Text {
+  match @cause {
     :bit(0, 0) => "minor fan_slow"
     :bit(0, 1) => "critical overheat"
     :bit(1, 0) => "minor coolant_low"
     :bit(register, position) => "critical unknown:{register}:{position}"
     :bad_line => "critical unreadable:line"
   }
+}
 
+fn ModelFault.title(self) -> Text { "{@id} {@description()}" }
+
+fn ModelFault.line(self, last_shown_id: Int) -> Text {
   state = if @is_acknowledged { "acknowledged" } else if @is_set { "active" } else { "cleared" }
-  if @id <= last_shown_id { "{@id} {description} {state}" } else { "- {description} {state}" }
+  if @id <= last_shown_id { "{@title()} {state}" } else { "- {@description()} {state}" }
 }
 
 // The list's lines, with no header or times.
 pub fn Model.list(self, last_shown_id: Int = Int.max_value()) -> List<Text> {
   lines = @faults.map(fault => fault.line(last_shown_id))
   lines.filter(line => line.contains("critical")) + lines.filter(line => line.contains("minor"))
+}
+
+// The reply to `detail`, with a T for each time.
+pub fn Model.detail(self, id: Int, last_shown_id: Int) -> Text {
+  if id > last_shown_id { return "error unknown-id {id}" }
+  fault = @faults.first_where(fault => fault.id == id) else return "gone {id}"
+  last_cleared = if fault.is_set and fault.returns == 0 { "-" } else { "T" }
+  "detail {id} sets={1 + fault.returns} last_set=T last_cleared={last_cleared}"
 }
 
 // The faults on one connection, as time passes. Its times count from the daemon's start.
@@ -78,12 +119,18 @@ pub data TimedModel {
 }
 
 pub fn TimedModel.hear_word(edit self, register: Int, word: SmallWord) {
+  if @controller == "down" { @show_controller("up") }
   if @now >= @bad_line_at + @silence { @model.set(:bad_line, false) }
   @model.observe(register, word)
 
   @word_at[register] = @now
   is_any_overdue = [0, 1].any(named => @now >= (@word_at.get(named) else 0s) + @silence)
-  @controller = if is_any_overdue { "partial" } else { "up" }
+  @show_controller(if is_any_overdue { "partial" } else { "up" })
+}
+
+fn TimedModel.show_controller(edit self, status: Str) {
+  if status != @controller { @model.events.push("controller {status}") }
+  @controller = status
 }
 
 pub fn TimedModel.hear_bad_line(edit self) {
