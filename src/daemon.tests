@@ -134,6 +134,22 @@ test "a panel's requests wait while it doesn't read, and then each is answered i
   expect lists_in(transcripts["panel"]).last() == lists_in(transcripts["logger"]).last()
 }
 
+test "a panel that reads many pages slowly gets a new list between two of them" {
+  // Eight registers are set, cleared and set again, which is more than a page of events.
+  words = List.filled_by(24, i => "{i % 8 + 2} 0x{if i / 8 == 1 { "0" } else { "f".repeat(16) }}\n")
+  steps = [dial, Step { action: :limit_reads(20_000, 100) }, send(1000, "history\n".repeat(40))]
+  script = [send(100, words.join("")), send(3000, "0 0x2\n")]
+  lines = play(30s, script, [Client { name: "panel", steps }])["panel"].lines().map(l => copy l)
+
+  pages = List.filled_by(lines.size, at => at).filter(at => lines[at].starts_with("events 1000 "))
+  expect pages.size == 40
+  for at in pages {
+    expect lines[at + 1..at + 1001].all(line => line.contains("Z "))
+  }
+
+  expect lines.find_where(line => line.contains("overheat active")) is some(at) and at < pages[20]
+}
+
 test "a panel that has finished sending still gets every page that it asked for" {
   steps: List<Step> = [dial, send(500, "history\n".repeat(5000)), Step { action: :shutdown }]
   transcript = play(20s, [], [Client { name: "panel", steps }])["panel"]

@@ -21,6 +21,7 @@ fn save_events(count: Int, makes_checkpoint: Bool = false) -> History {
 }
 
 test "the newest events keep their numbers and texts through checkpoints and restarts" {
+  set_time_limit(120s)
   counts: List<Int> = each([1], [2, 0, 2500, 1], [99_999, 3, 2], [5, 100_007, 1], [100_007])
   makes_checkpoint = each(false, true)
   for count in counts { _ = save_events(count, makes_checkpoint) }

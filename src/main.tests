@@ -1193,6 +1193,26 @@ test "after a crash in the middle of a save, its events wait for the disk" with 
   })
 }
 
+test "a crash during a checkpoint of a full history loses no event that was shown" with scenarios {
+  set_time_limit(120s)
+  with_patient_daemon(() => {
+    // Sixteen registers flap until they chatter, which fills the history and starts a checkpoint.
+    set_disk_fault(:slow(200ms))
+    stream(List.filled_by(16, i => "{i + 2} 0xffffffffffffffff\n{i + 2} 0x0\n").join("").repeat(51))
+    for register in 20..20 + each(1, 2, 4) { stream("{register} 0x1\n") }
+    shown = ask("history\n")
+    expect shown.size == 1001
+
+    power_loss()
+    set_disk_fault(:ok)
+    start_again([patient])
+    first = shown[1].cut(' ').0.to_int() else panic("an event begins with its number")
+    expect history(first)[1..] == shown[1..]
+    expect history()[0].replace("=", " ").words().list() is [_, _, _, oldest, _, newest]
+      and oldest.to_int().map(number => number + 99_999) == newest.to_int()
+  })
+}
+
 // ## Refusing to start
 
 fn run_to_end(options: [Text] = arguments) -> scenarios.CommandResult {

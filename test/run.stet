@@ -1,5 +1,6 @@
 // Tries the built daemon over real sockets, at its largest: every bit of every register latched,
-// and as many subscribers as it allows. PROGRAM is its path, and PORT and the next port are free.
+// a full history, and as many subscribers as it allows. PROGRAM is its path, and PORT and the next
+// port are free.
 import exec
 import io
 import net
@@ -99,6 +100,97 @@ fn check_endless_stream(port: net.Port, controller_listener: net.Conn) {
   }
 }
 
+// Returns the events of the next page, which has to have this header and go on from `first`.
+fn Panel.read_page(edit self, header: Str, first: Int) -> List<Text> {
+  var line = @next_line()
+  while not line.starts_with("events ") { line = @next_line() }
+  if line != header { panic("a page began with {line}") }
+
+  events = List.filled_by(1000, _ => @next_line())
+  for at, event in events {
+    if not event.starts_with("{first + at} 2") { panic("event {first + at} is {event}") }
+  }
+
+  events
+}
+
+const full_header = "events 1000 oldest=14691 newest=114690"
+
+// Sets every bit four times, and clears it three times, which is more than the history keeps.
+// Returns the controller's connection, and the oldest events that are left.
+fn fill_history(port: net.Port, controller_listener: net.Conn) -> (net.Conn, List<Text>) {
+  var panel = Panel(port)
+  controller = send_every_register(controller_listener, "0xffffffffffffffff")
+  for pass in 0..6 {
+    word = if pass % 2 == 0 { "0x0" } else { "0xffffffffffffffff" }
+    controller.add(List.filled_by(256, register => "{register} {word}\n").join(""))
+  }
+
+  loop {
+    panel.connection.add("history 114690\n")
+    panel.skip_to("events ")
+    if panel.lines.line().starts_with("events 1 ") { break }
+    _ = tasks.sleep(50ms)
+  }
+
+  panel.connection.add("history 1\nhistory\n")
+  oldest = panel.read_page(full_header, 14691)
+  _ = panel.read_page(full_header, 113691)
+  (controller, oldest)
+}
+
+fn keep_asking(connection: net.Conn) {
+  requests = "history 1\n".repeat(10_000)
+  loop {
+    connection.add(requests) catch _ { return }
+  }
+}
+
+fn keep_reading(connection: net.Conn) {
+  var received = List<u8>()
+  while Net.read(connection, edit received, 1 << 20) is :ok(_) { received.clear() }
+}
+
+// 200 panels ask for history without pause, and half of them never read. A bit clears meanwhile,
+// and the logger has to be told. That takes about a twentieth of a second.
+fn check_history_flood(port: net.Port, controller: net.Conn) {
+  var logger = Panel(port)
+  logger.skip_to("1 minor fan_slow active ")
+  flooders = List.filled_by(200, _ => net.connect("127.0.0.1", port))
+
+  delay = tasks.cancel_when(
+    () => {
+      _ = tasks.sleep(2s)
+      started_at = Clock.monotonic()
+      controller.add("0 0x0\n")
+      logger.skip_to("1 minor fan_slow cleared ")
+      Clock.monotonic() - started_at
+    },
+    () => _ = tasks.all(
+      () => tasks.map(flooders, flooder => keep_asking(flooder)),
+      () => tasks.map(flooders[..100], flooder => keep_reading(flooder)),
+    ),
+  )
+  if delay > 2s {
+    panic("a flood of requests for history hid a change for {delay}")
+  }
+}
+
+fn check_full_history(port: net.Port, controller_port: net.Port, controller_listener: net.Conn) {
+  daemon = start_daemon(port, controller_port, "full")
+  (controller, oldest) = fill_history(port, controller_listener)
+  check_history_flood(port, controller)
+  _ = exec.stop(daemon, :kill, 10s)
+
+  // Register 0's 64 bits have cleared since, and the daemon has started again.
+  restarted = start_daemon(port, controller_port, "full")
+  var panel = Panel(port)
+  panel.connection.add("history 1\n")
+  kept = panel.read_page("events 1000 oldest=14756 newest=114755", 14756)
+  if kept[..935] != oldest[65..] { panic("a restart changed the history") }
+  _ = exec.stop(restarted, :kill, 10s)
+}
+
 fn main() {
   port = settings.port("PORT") else panic("PORT isn't set")
   controller_port = net.Port.of(port.number() + 1) else panic("PORT is too high")
@@ -133,5 +225,7 @@ fn main() {
 
   fresh_daemon = start_daemon(port, controller_port, "fresh")
   check_endless_stream(port, controller_listener)
-  _ = take fresh_daemon
+  _ = exec.stop(fresh_daemon, :kill, 10s)
+
+  check_full_history(port, controller_port, controller_listener)
 }
