@@ -336,6 +336,7 @@ fn Daemon.acknowledge(edit self, id: LatchId, operator: Str) -> Reply {
   if id >= @journal.first_unsaved_id { return :unknown_id(id) }
 
   changes = @latches.acknowledge(id)
+  if changes.is_empty() { return :acknowledged(id) }  // A flood of repeats needn't read the clock.
   with Log = logging.ExtraFields { fields: [("operator", "{operator}")] } {
     record(changes, Clock.now(), operator, @map, edit @journal, edit @published)
   }

@@ -283,11 +283,10 @@ pub fn Latches.observe_unreadable(edit self, is_set: Bool, now: Moment) -> List<
 }
 
 fn Latches.set(edit self, source: Source, now: Moment) -> Change? {
-  if @by_source.get(source) is some(latch) {
+  if edit @by_source.get(source) is some(latch) {
     if latch.state is not :cleared { return none }
-    sets = latch.sets + 1
-    @by_source[source] = Latch { ..latch, state: :active, sets, returned_at: now }
-    return Change { kind: :set_again, source, id: latch.id, sets }
+    latch = Latch { ..latch, state: :active, sets: latch.sets + 1, returned_at: now }
+    return Change { kind: :set_again, source, id: latch.id, sets: latch.sets }
   }
 
   id = @next_id
