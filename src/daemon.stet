@@ -165,6 +165,9 @@ fn Daemon.receive(edit self, timeout: Duration) -> Int {
 }
 
 fn Daemon.publish(edit self) {
+  // The header says nothing of the controller that the history wasn't told.
+  proved require @recorded_status == @controller.status()
+
   // The subscribers are given the list of the latches as they are now. It and their replies say
   // that all is saved only if the log's last record holds those latches, and has been synced.
   claim Subscribers.flush called
@@ -355,6 +358,12 @@ fn record(
   edit journal: Journal,
   edit published: Published?,
 ) {
+  // Every change's events join the same save as the change.
+  claim if not changes.is_empty() { journal.has_unwritten_changes and published is none }
+  claim journal.unwritten_events.next_number
+    == old journal.unwritten_events.next_number
+      + changes.sum(change => events.of_change(change, operator).size)
+
   if changes.is_empty() { return }
   journal.note_change()
   published = none

@@ -15,6 +15,20 @@ pub type FaultEvent =
 
 // `operator` made the change, or else the controller did.
 pub fn of_change(change: Change, operator: Str?) -> List<FaultEvent> {
+  // Chatter never hides a latching, an acknowledgment or an unlatching.
+  claim result.has(:latched) == (change.kind is :latched)
+  claim result.has(:unlatched(change.sets)) == (change.kind is :unlatched)
+  claim if change.kind is :acknowledged {
+    operator is some(name) and result == [:acknowledged(name)]
+  }
+
+  // Each clearing and return is told until the 50th return, and none is from then on.
+  claim result.has(:chattering) == (change.kind is :set_again and change.sets == 51)
+  claim result.has(:returned) == (change.kind is :set_again and change.sets <= 50)
+  claim result.has(:cleared)
+    == (change.sets <= 50
+      and (change.kind is :cleared or (change.kind is :unlatched and operator is none)))
+
   returns = change.sets - 1
   is_chattering = returns >= chattering_return
   match change.kind {

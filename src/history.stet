@@ -27,7 +27,20 @@ pub spec fn History.event(self, number: Int) -> Frozen<Text>? {
   if @first_number() <= number < @next_number { @events[number - @first_number()] } else { none }
 }
 
+// It has every event of `earlier`, under the same number, unless that's too old to keep. The limit
+// is written out, so that lowering the constant doesn't lower it.
+pub spec fn History.keeps(self, earlier: History) -> Bool {
+  @next_number >= earlier.next_number
+    and @first_number() == max(earlier.first_number(), @next_number - 100_000)
+    and every number in @first_number()..earlier.next_number {
+      @event(number) == earlier.event(number)
+    }
+}
+
 pub fn History.add(edit self, time: Moment, what: Str) {
+  claim @keeps(old self) and @next_number == old @next_number + 1
+  claim @event(old @next_number)?.value == "{time_text(time)} {what}"
+
   @push(Frozen.of("{time_text(time)} {what}"))
 }
 
@@ -45,9 +58,21 @@ pub fn History.follows(self, earlier: History) -> Bool {
 
 pub fn History.append(edit self, later: History) {
   require later.follows(self)
+  claim @keeps(old self) and @next_number == later.next_number
+  claim every number in later.first_number()..later.next_number {
+    @event(number) == later.event(number)
+  }
 
   if later.first_number() > @next_number { self = History(later.first_number()) }
-  for event in later.events { @push(event) }
+  spec start = self
+  for at, event in later.events {
+    invariant @next_number == later.first_number() + at and @keeps(start)
+    invariant every number in later.first_number()..@next_number {
+      @event(number) == later.event(number)
+    }
+
+    @push(event)
+  }
 }
 
 // Returns histories of up to `size` events, which make this one when they're appended in order.
@@ -63,6 +88,15 @@ pub fn History.split(self, size: Int) -> List<History> {
 
 // The numbers of a page's first event, and of the one after its last.
 fn History.page_range(self, from: EventNumber?) -> (EventNumber, EventNumber) {
+  // It has exactly the events that are kept among the 1,000 that were asked for.
+  claim @first_number() <= result.0 <= result.1 <= @next_number
+  claim every number in @first_number()..@next_number {
+    (result.0 <= number < result.1) == match from {
+      some(asked) => asked <= number < max(asked, @first_number()) + 1000
+      none => number >= @next_number - 1000
+    }
+  }
+
   start = (from else @next_number - page_size).clamp(@first_number(), @next_number)
   (start, min(start + page_size, @next_number))
 }

@@ -136,6 +136,7 @@ pub fn Journal.note_event(edit self, time: Moment, what: Str) {
 pub fn Journal.is_up_to_date(self) -> Bool {
   // Other claims use this to mean that all is on disk, so it mustn't drift from that.
   claim if result { not @has_unwritten_changes and @unsynced is none }
+  claim if result { @history.next_number == @unwritten_events.next_number }
 
   not @has_unwritten_changes and @unsynced is none
 }
@@ -180,6 +181,21 @@ pub fn Journal.save(edit self, current: Latches, patience: Duration) {
     or (old @unsynced is some(earlier)
       and @first_unsaved_id == earlier.next_id
       and wal.wait_synced(earlier.number) returned true)
+
+  // Events too are only released along with their record, as they were noted, and then they stay.
+  claim @history == old @history
+    or (@unsynced is none and wal.wait_synced returned true)
+    or (old @unsynced is some(earlier)
+      and @history.next_number == earlier.events.next_number
+      and wal.wait_synced(earlier.number) returned true)
+  claim if @is_up_to_date() {
+    every number in (old @unwritten_events).first_number()..old @unwritten_events.next_number {
+      @history.event(number) == (old @unwritten_events).event(number)
+    }
+  }
+
+  claim @history.keeps(old @history)
+  claim @unwritten_events.next_number == old @unwritten_events.next_number
 
   // A round's changes have to be saved even if a cancel ended its wait.
   tasks.uncanceled(patience, () => @catch_up(current)) catch e {
