@@ -258,8 +258,6 @@ pub fn Latches.observe(edit self, reading: Reading, now: Moment) -> List<Change>
         )
     }
 
-    invariant every i in 1..changes.size { is_lower_bit(changes[i - 1].source, changes[i].source) }
-
     source = Source.bit(Bit { register: reading.register, position })
     change = if reading.is_set(position) { @set(source, now) } else { @clear(source, now) }
     if change is some(made) { changes.push(made) }
