@@ -100,8 +100,8 @@ pub fn Subscribers.note_new_list(edit self) {
   for _, edit subscriber in @by_number { subscriber.needs_list = true }
 }
 
-// Sends each subscriber its replies, and then `list` if it needs one. What doesn't fit is held back
-// for a later flush, so a subscriber that falls behind skips to the latest list.
+// Sends each subscriber its replies, and `list` if it needs one. What doesn't fit is held back for
+// a later flush, so a subscriber that falls behind skips to the latest list.
 pub fn Subscribers.flush(
   edit self,
   edit connections: Conns<Peer>,
@@ -144,7 +144,7 @@ fn Subscriber.flush(
     paused == peer and is_paused == not @replies.is_empty()
   }
 
-  // Nothing is written to the socket meanwhile, so one page of history is enough to end this.
+  // Nothing is written to the socket meanwhile, so this stops at about 64 KB or one long reply.
   var has_room = true
   while has_room and (@needs_list or not @replies.is_empty()) {
     has_room = if @is_list_next or @replies.is_empty() {
