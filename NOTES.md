@@ -46,3 +46,4 @@ There are none.
 - A panel with many `history` requests waiting still gets each new list, between two replies.
 - While the disk fails, the history that was saved can still be had, and only the newest 100,000 events wait. Older ones use up their numbers, and are too old to keep by the time that they could be shown.
 - After a crash, the events of the last save are withheld, as ids are, until the disk has confirmed them. That can take until it has room for a copy of the data.
+- A stop that exits with 1 because the disk didn't confirm its last save in time can still leave `stopped` in the history, if that save turns out to have worked.
