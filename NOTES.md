@@ -6,7 +6,7 @@ There are none.
 ## What must always hold
 1. Every set bit shows up as exactly one fault: the one that the register map names, or an unknown-bit fault that names its register and position.
 2. A fault stays on the list until its bit has cleared and an operator has acknowledged it, in either order. Then it goes.
-3. An acknowledgment counts only for the latch that the operator was shown, and never for a later one.
+3. An acknowledgment counts only for the latch that the operator was shown, and never for a later one. So `ack all` covers only the faults up to the highest id on the operator's list.
 4. The list has the most severe fault first, and within a severity, the one that latched first.
 5. A restart or a power cut loses no latch that the daemon showed as saved, and no acknowledgment that it confirmed. A clean stop also keeps each fault that the controller had sent.
 6. No panel or logger can keep the others from seeing a fault by being slow or broken.
@@ -14,9 +14,10 @@ There are none.
 8. No word arrives and leaves the list at `controller=up` while a register in the map is overdue.
 9. A controller that never pauses can't put off saving and publishing.
 10. An event is shown only once it's on disk. It then keeps its number and text through any restart or power cut, until it's too old to keep. No number is skipped or used twice.
-11. The history and the latches agree, even after a crash: a change is saved with its events, or neither is. `disk=ok`, `ok ID` and a clean stop's exit code vouch for both.
+11. The history and the latches agree, even after a crash: a change is saved with its events, or neither is. `disk=ok`, `ok ID`, `ok all N` and a clean stop's exit code vouch for both.
 12. No amount of asking for history keeps a fault from the other panels, and a full history doesn't make new faults noticeably later.
 13. Only the newest 100,000 events are kept, so disk and memory stay bounded, and one latch that chatters can't push the others' events out.
+14. One `ack all` is never half done, in a list or after a crash: all of its acknowledgments are there, with their events, or none is.
 
 ## Other rules
 - The controller's line protocol is fixed: registers are 0 to 255, words are 64 bits, and a connection must begin at the start of a line.
@@ -25,6 +26,8 @@ There are none.
 - When all the places are taken, the busiest address gives way.
 - A fault that comes back before it's acknowledged keeps the same latch, with its id and time, and has to clear again.
 - An acknowledgment outlasts a gap in the stream.
+- `ack all` leaves a fault that's listed with `-` for its id, as `ack` has to. It refuses the ids that `ack` does, so a huge number can't stand for "whatever is there".
+- The events of one `ack all` share one time.
 - Keeping the data folder intact is the site's job. If it's removed or cut short, ids and event numbers may be used again.
 - Faults in one word latch from the lowest bit up. The order of latching doesn't depend on the clock.
 - Only a word from the controller clears a bit. Losing the controller or restarting doesn't, and a cleared fault can be acknowledged meanwhile.
