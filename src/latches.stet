@@ -1,5 +1,6 @@
 // The rules for latching and unlatching. Other modules can't change a latch.
 import bytes { Bytes }
+import sorted { SortedMap }
 import ./registers { Bit, Position, Reading, Source, word_size }
 
 // Ids count up and are never used again, so they give the order of latching even if the clock is
@@ -28,6 +29,7 @@ pub type Latches {
   pub readonly by_source: Map<Source, Latch>,
   pub readonly next_id: LatchId,
   source_by_id: Map<LatchId, Source>,
+  waiting: SortedMap<LatchId, Source>,  // the latches that nobody has acknowledged
 }
   claim every _, latch in @by_source { latch.id < @next_id }
   claim every source, latch in @by_source {
@@ -39,7 +41,7 @@ pub type Latches {
   claim every id, source in @source_by_id { @by_source.get(source)?.id == id }
 
 pub fn Latches.new() -> Latches {
-  Latches { by_source: Map(), next_id: 1, source_by_id: Map() }
+  Latches { by_source: Map(), next_id: 1, source_by_id: Map(), waiting: SortedMap.new() }
 }
 
 pub spec fn Latches.shows_as_set(self, source: Source) -> Bool {
@@ -54,7 +56,14 @@ pub fn Latches.with_id(self, id: LatchId) -> Latch? {
   @by_source[try @source_by_id.get(id)]
 }
 
-// What's saved of the latches. Their index is made again when they're read.
+// The sources of the latches up to `last_id` that nobody has acknowledged. A panel can repeat a
+// request without end, so this mustn't visit any others.
+pub fn Latches.waiting_up_to(self, last_id: Int) -> List<Source> {
+  id = LatchId.of(last_id) else return []
+  @waiting.iter().at_most(id).map((_, source) => source)
+}
+
+// What's saved of the latches. Their indexes are made again when they're read.
 pub data SavedLatches { by_bit: Map<Bit, Latch>, next_id: LatchId, unreadable_line: Latch? = none }
 
 spec fn SavedLatches.latch_of(self, source: Source) -> Latch? {
@@ -101,7 +110,7 @@ pub Latches is StandIn {
 
     if saved.unreadable_line is some(latch) { by_source[:unreadable_line] = latch }
 
-    var source_by_id = Map<LatchId, Source>()
+    var source_by_id = Map<LatchId, Source>(), waiting = SortedMap<LatchId, Source>.new()
     for source, latch in by_source {
       invariant every done, earlier in by_source {
         _rest.has(done) or (earlier.id < saved.next_id and source_by_id.get(earlier.id) == done)
@@ -109,9 +118,10 @@ pub Latches is StandIn {
 
       if latch.id >= saved.next_id or source_by_id.has(latch.id) { return none }
       source_by_id[latch.id] = source
+      if latch.state is not :acknowledged { _ = waiting.put(latch.id, source) }
     }
 
-    Latches { by_source, next_id: saved.next_id, source_by_id }
+    Latches { by_source, next_id: saved.next_id, source_by_id, waiting }
   }
 }
 
@@ -291,6 +301,7 @@ fn Latches.set(edit self, source: Source, now: Moment) -> Change? {
   @next_id += 1
   @by_source[source] = Latch { id, latched_at: now, state: :active }
   @source_by_id[id] = source
+  _ = @waiting.put(id, source)
   Change { kind: :latched, source, id, sets: 1 }
 }
 
@@ -355,10 +366,12 @@ pub fn Latches.acknowledge(edit self, id: LatchId) -> List<Change> {
   match latch.state {
     :acknowledged => []
     :active => {
+      _ = @waiting.remove(id)
       @by_source[source] = Latch { ..latch, state: :acknowledged }
       [Change { kind: :acknowledged, source, id, sets: latch.sets }]
     }
     :cleared => {
+      _ = @waiting.remove(id)
       _ = @source_by_id.swap_remove(id)
       _ = @by_source.swap_remove(source)
       [

@@ -7,6 +7,8 @@ import ./registers { Source }
 
 pub data Entry { source: Source, fault: Fault, latch: Latch }
 
+fn Entry.sort_key(self) -> (Int, Int) { (@fault.severity().rank, @latch.id) }
+
 // This is written apart from Severity's ranks, so that it checks them.
 spec fn is_more_severe(a: Severity, b: Severity) -> Bool {
   match a {
@@ -34,7 +36,14 @@ pub fn entries(latches: Latches, map: RegisterMap) -> List<Entry> {
 
   latches.by_source
     .map((source, latch) => Entry { source, fault: map.fault_of(source), latch })
-    .sorted_by(entry => (entry.fault.severity().rank, entry.latch.id))
+    .sorted_by(entry => entry.sort_key())
+}
+
+// The entries up to `last_id` that nobody has acknowledged, from the top of the list down.
+pub fn waiting_entries(latches: Latches, map: RegisterMap, last_id: Int) -> List<Entry> {
+  latches.waiting_up_to(last_id)
+    .map(source => Entry { source, fault: map.fault_of(source), latch: latches.by_source[source] })
+    .sorted_by(entry => entry.sort_key())
 }
 
 // What a subscriber needs to judge how far it can trust the list.

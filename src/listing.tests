@@ -1,3 +1,4 @@
+import bytes
 import time
 import ./register_map { Definition }
 import ./registers { Reading }
@@ -51,6 +52,31 @@ test "the fault that latched first stays first if the clock stands still or is s
   latches = latches_after([(0b1_0000, 100), (0b1000, each(100, 5))])
   expect entries(latches, sample_map()).map(entry => entry.fault.name())
     == ["overheat", "door_open"]
+}
+
+type SmallWord = Int where 0 <= it <= 63
+type SmallId = Int where 1 <= it <= 12
+type Move = word(SmallWord) | ack(SmallId) | save_and_restore
+
+test "the waiting entries are the list's, up to an id, without the acknowledged ones" (
+  moves: List<Move>,
+) {
+  var latches = Latches()
+  for move in moves {
+    match move {
+      :word(word) => _ = latches.observe(Reading { register: 0, word: u64(word) }, Moment.epoch())
+      :ack(id) => _ = latches.acknowledge(id)
+      :save_and_restore =>
+        latches = bytes.try_decode<Latches>(bytes.encode(latches)) else panic("it reads back")
+    }
+  }
+
+  listed = entries(latches, sample_map())
+  for last_id in 0..=latches.next_id {
+    expect waiting_entries(latches, sample_map(), last_id) == listed.filter(
+      entry => entry.latch.id <= last_id and entry.latch.state is not :acknowledged
+    )
+  }
 }
 
 test "a time always has six decimals" {
