@@ -27,7 +27,6 @@ There are none.
 - A fault that comes back before it's acknowledged keeps the same latch, with its id and time, and has to clear again.
 - An acknowledgment outlasts a gap in the stream.
 - `ack all` leaves a fault that's listed with `-` for its id, as `ack` has to. It refuses the ids that `ack` does, so a huge number can't stand for "whatever is there".
-- The events of one `ack all` share one time.
 - Keeping the data folder intact is the site's job. If it's removed or cut short, ids and event numbers may be used again.
 - Faults in one word latch from the lowest bit up. The order of latching doesn't depend on the clock.
 - Only a word from the controller clears a bit. Losing the controller or restarting doesn't, and a cleared fault can be acknowledged meanwhile.

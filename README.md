@@ -54,6 +54,9 @@ A fault that comes back before it's acknowledged keeps its latch, so one acknowl
 | `ack ID OPERATOR` | `ok ID` | It's acknowledged, and that's on disk with its events. It's safe to send again |
 | | `unsaved ID` | It's acknowledged, but the disk is failing, so a restart could bring it back |
 | | `error unknown-id ID` | That id hasn't been given out, or is still withheld as `-`. Nothing changed |
+| `ack all ID OPERATOR` | `ok all N` | Every fault up to that id is acknowledged, and that's on disk with the events. N of them weren't before, and it may be 0. It's safe to send again |
+| | `unsaved all N` | The same, but the disk is failing, so a restart could bring them all back |
+| | `error unknown-id ID` | As for `ack`. Nothing changed |
 | `detail ID` | `detail ID sets=N last_set=TIME last_cleared=TIME` | N counts the fault's latching and all its returns. `last_cleared` is `-` if it has never cleared |
 | | `gone ID` | That fault has left the list |
 | | `error unknown-id ID` | As for `ack` |
@@ -61,7 +64,13 @@ A fault that comes back before it's acknowledged keeps its latch, so one acknowl
 | `history` | the same | The newest 1,000 |
 | anything else | `error bad-request` | The connection is then closed |
 
-ID and FROM are numbers from 1 up, OPERATOR is one word, and a line is at most 1,024 bytes, with its ending. The replies to `ack`, `detail` and `history` keep their order, but lists don't take turns with them. A list may arrive before or after a reply, though never inside one, and several `list` requests may share one.
+ID and FROM are numbers from 1 up (`ack all` also takes 0), OPERATOR is one word, and a line is at most 1,024 bytes, with its ending. The replies to `ack`, `ack all`, `detail` and `history` keep their order, but lists don't take turns with them. A list may arrive before or after a reply, though never inside one, and several `list` requests may share one.
+
+To acknowledge the whole list, give `ack all` the highest id that's on it, wherever that stands, or 0 if it shows none. For the list above, that's:
+
+    ack all 2 ann
+
+It does what an `ack` of each fault would, from the top of the list down, with the same events and log entries. The id keeps it to the faults that the operator saw: one that latches while the request is being typed has a higher id, and still needs its own acknowledgment. So does one that's listed with `-`. No list shows the job half done, and a crash keeps all of it or none.
 
 There are 256 places for subscribers. When all are taken, a newcomer gets one from the address that holds the most, so a logger that leaks connections can't lock the panels out. Among the newer half of that address's connections, the one that has gone longest without a request is reset. A subscriber should reconnect if that happens, and sending `list` now and then makes it less likely. Only if 256 different addresses hold the places does the newcomer get `error too-many-subscribers`.
 

@@ -296,6 +296,8 @@ fn Daemon.answer(edit self, number: Int, request: Request?) {
   match request {
     some(:list) => @subscribers.resend_list(number)
     some(:ack(id, operator)) => @subscribers.reply(number, @acknowledge(id, operator))
+    some(:ack_all(last_id, operator)) =>
+      @subscribers.reply(number, @acknowledge_all(last_id, operator))
     some(:detail(id)) => @subscribers.reply(number, @detail(id))
     some(:history(from)) => @subscribers.reply(number, :history(from))
     none => @subscribers.reply(number, :bad_request)
@@ -345,6 +347,16 @@ fn Daemon.acknowledge(edit self, id: LatchId, operator: Str) -> Reply {
   }
 
   :acknowledged(id)
+}
+
+// Ids count up, so a fault that latched after the operator's list was made is above `last_id`, and
+// any other that's still latched was on that list.
+fn Daemon.acknowledge_all(edit self, last_id: Int, operator: Str) -> Reply {
+  if last_id >= @journal.first_unsaved_id { return :unknown_id(last_id) }
+
+  waiting = listing.waiting_entries(@latches, @map, last_id)
+  for entry in waiting { _ = @acknowledge(entry.latch.id, operator) }
+  :acknowledged_all(waiting.size)
 }
 
 // `operator` made the changes, or else the controller did.

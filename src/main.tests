@@ -1213,6 +1213,148 @@ test "a crash during a checkpoint of a full history loses no event that was show
   })
 }
 
+// ## Acknowledging the whole list
+
+test "the whole list is acknowledged from the top down, and that's kept" with scenarios {
+  with_patient_daemon(() => {
+    for words in ["0 0x7\n", "1 0x81\n", "0 0x4\n"] { stream(words) }
+    expect ask("ack all 5 ann\n") == ["ok all 5"]
+    still_set: List<Text> = [
+      "4 critical door_interlock acknowledged",
+      "3 major coolant_low acknowledged",
+      "5 info service_due acknowledged",
+    ]
+    expect faults() == still_set
+    expect masked(history(10)) == [
+      "events 7 oldest=1 newest=16",
+      "10 T acknowledged 2 critical overtemperature by=ann",
+      "11 T unlatched 2 critical overtemperature sets=1",
+      "12 T acknowledged 4 critical door_interlock by=ann",
+      "13 T acknowledged 3 major coolant_low by=ann",
+      "14 T acknowledged 1 minor fan_slow by=ann",
+      "15 T unlatched 1 minor fan_slow sets=1",
+      "16 T acknowledged 5 info service_due by=ann",
+    ]
+
+    expect ask("ack all 5 bob\n") == ["ok all 0"]
+    expect history(17) == ["events 0 oldest=1 newest=16"]
+
+    stop(each(Stop.all))
+    start_again([patient])
+    expect faults() == still_set
+    start_controller("0 0x0\n1 0x0\n")
+    expect faults() == []
+  })
+}
+
+test "a fault that's already acknowledged keeps its operator, and isn't counted" with scenarios {
+  with_patient_daemon(() => {
+    since = checkpoint()
+    stream("0 0x3\n")
+    expect ask("ack 1 bob\n") == ["ok 1"]
+    expect ask("ack all 2 ann\n") == ["ok all 1"]
+    expect masked(history(5)[1..]) == [
+      "5 T acknowledged 1 minor fan_slow by=bob",
+      "6 T acknowledged 2 critical overtemperature by=ann",
+    ]
+    expect since.log_lines().filter(line => line.contains("acknowledged")) == [
+      `info: acknowledged id=1 fault="fan_slow" severity="minor" operator="bob"`,
+      `info: acknowledged id=2 fault="overtemperature" severity="critical" operator="ann"`,
+    ]
+  })
+}
+
+test "the whole list includes unknown bits, unreadable lines and chatter" with scenarios {
+  with_patient_daemon(() => {
+    for words in ["junk\n", "9 0x1\n", "0 0x2\n0 0x0\n".repeat(250)] { stream(words) }
+    expect ask("ack all 3 a\u{1b}b\n") == ["ok all 3"]
+    expect masked(history(106)) == [
+      "events 4 oldest=1 newest=109",
+      "106 T acknowledged 1 critical unreadable:line by=a?b",
+      "107 T acknowledged 2 critical unknown:9:0 by=a?b",
+      "108 T acknowledged 3 critical overtemperature by=a?b",
+      "109 T unlatched 3 critical overtemperature sets=250",
+    ]
+  })
+}
+
+test "on a full disk, the whole list is acknowledged, and saved later" with scenarios {
+  with_patient_daemon(() => {
+    for words in ["0 0x3\n", "0 0x0\n"] { stream(words) }
+    set_disk_fault(:full)
+    expect ask("ack all 2 ann\n") == ["unsaved all 2"]
+    expect current_list() == ["faults 0 controller=up disk=failing unreadable=0"]
+    expect history(7) == ["events 0 oldest=1 newest=6"]
+    expect ask("ack all 2 ann\n") == ["unsaved all 0"]
+
+    set_disk_fault(:ok)
+    wait(2s)
+    expect current_list() == ["faults 0 controller=up disk=ok unreadable=0"]
+    expect masked(history(10))
+      == ["events 1 oldest=1 newest=10", "10 T unlatched 1 minor fan_slow sets=1"]
+  })
+}
+
+test "without an operator's name, none of the list is acknowledged" with scenarios {
+  with_patient_daemon(() => {
+    stream("0 0x1\n")
+    _ = receive("panel")
+    reply = write_bytes("panel", "ack all 1\n", 1s)
+    expect reply.bytes() == "error bad-request\n" and reply.is_closed()
+    expect faults() == ["1 minor fan_slow active"]
+  })
+}
+
+test "a fault that latches while the operator types isn't acknowledged" with scenarios {
+  with_patient_daemon(() => {
+    stream("0 0x1\n")
+    expect last_list(send("panel", "ack all 1 a"))[1..] == ["1 minor fan_slow active"]
+    stream("0 0x3\n0 0x1\n")
+    expect ask("nn\n") == ["ok all 1"]
+    expect faults() == ["2 critical overtemperature cleared", "1 minor fan_slow acknowledged"]
+
+    // Nor does a repeat count for the next latch of a bit that it covered.
+    stream("0 0x0\n0 0x1\n")
+    expect ask("ack all 1 ann\n") == ["ok all 0"]
+    expect faults() == ["2 critical overtemperature cleared", "3 minor fan_slow active"]
+  })
+}
+
+test "the whole list can't be acknowledged up to an id that no list has shown" with scenarios {
+  with_patient_daemon(() => {
+    expect ask("ack all 0 ann\nack all 1 ann\n") == ["ok all 0", "error unknown-id 1"]
+    stream("0 0x1\n")
+    set_disk_fault(:full)
+    stream("0 0x3\n")
+    expect ask("ack all 2 ann\nack all 99 ann\n") == ["error unknown-id 2", "error unknown-id 99"]
+    expect faults() == ["- critical overtemperature active", "1 minor fan_slow active"]
+    expect ask("ack all 1 ann\n") == ["unsaved all 1"]
+    expect faults() == ["- critical overtemperature active", "1 minor fan_slow acknowledged"]
+  })
+}
+
+test "the reply for the whole list takes its turn among the others" with scenarios {
+  with_patient_daemon(() => {
+    stream("0 0x7\n0 0x0\n")
+    expect masked(ask("ack 3 bob\ndetail 1\nack all 3 ann\ndetail 1\nhistory 14\n")) == [
+      "ok 3",
+      "detail 1 sets=1 last_set=T last_cleared=T",
+      "ok all 2",
+      "gone 1",
+      "events 1 oldest=1 newest=14",
+      "14 T unlatched 1 minor fan_slow sets=1",
+    ]
+  })
+}
+
+test "the whole of an earlier daemon's list can be acknowledged" with scenarios {
+  with_only_record(earlier_record(), () => {
+    expect ask("ack all 4 ann\n") == ["ok all 2"]
+    expect faults()
+      == ["2 critical overheat acknowledged", "4 critical unknown:255:63 acknowledged"]
+  })
+}
+
 // ## Refusing to start
 
 fn run_to_end(options: [Text] = arguments) -> scenarios.CommandResult {

@@ -26,6 +26,7 @@ pub fn parse_reading(line: [u8]) -> Reading? {
 pub type Request =
   | list
   | ack(id: LatchId, operator: Text)
+  | ack_all(last_id: Int, operator: Text)  // the highest id on the operator's list, or 0 for none
   | detail(LatchId)
   | history(from: EventNumber?)
 
@@ -35,6 +36,7 @@ pub fn parse_request(line: [u8]) -> Request? {
   match (try line.utf8()).words().list() {
     ["list"] => :list
     ["ack", id, operator] => :ack(try parse_id(id), operator)
+    ["ack", "all", last_id, operator] => :ack_all(try last_id.parse_digits(10), operator)
     ["detail", id] => :detail(try parse_id(id))
     ["history"] => :history(none)
     ["history", from] => :history(some(try parse_id(from)))
@@ -47,6 +49,7 @@ pub const refusal = "error too-many-subscribers\n"
 
 pub type Reply =
   | acknowledged(LatchId)
+  | acknowledged_all(count: Int)
   | detail(Box<Latch>)  // It's boxed since thousands of replies can be waiting for each subscriber.
   | gone(LatchId)
   | history(from: EventNumber?)
@@ -56,10 +59,12 @@ pub type Reply =
 // `is_saved` says whether every change so far is on disk, and `history` has the events that are.
 pub fn Reply.text(self, is_saved: Bool, history: History) -> Text {
   // Only an acknowledgment that's on disk gets "ok".
-  claim result.bytes.starts_with("ok") == (self is :acknowledged(_) and is_saved)
+  claim result.bytes.starts_with("ok")
+    == (self is :acknowledged(_) | :acknowledged_all(_) and is_saved)
 
   match self {
     :acknowledged(id) => if is_saved { "ok {id}\n" } else { "unsaved {id}\n" }
+    :acknowledged_all(count) => if is_saved { "ok all {count}\n" } else { "unsaved all {count}\n" }
     :detail(latch) => detail_line(latch.value)
     :gone(id) => "gone {id}\n"
     :history(from) => history.page_text(from)

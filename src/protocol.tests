@@ -17,6 +17,14 @@ test "an acknowledgment needs an id and an operator" {
     is none
 }
 
+expect parse_request("ack all 7 ann") == :ack_all(7, "ann")
+expect parse_request("ack all 0 ann") == :ack_all(0, "ann")
+
+test "an acknowledgment of the whole list needs an id and an operator too" {
+  rest = each("", "7", "ann", "ann 7", "-1 ann", "+1 ann", "- ann", "7 a b", "{"9".repeat(19)} ann")
+  expect parse_request("ack all {rest}") is none
+}
+
 expect parse_request("detail 7") == :detail(7)
 
 test "a request for detail needs just an id" {
