@@ -275,7 +275,10 @@ test "newcomers that arrive together each take one place, and leave the controll
 
 // ## Against the model
 
-type Move = word(SmallRegister, SmallWord) | ack(SmallId, from_second_panel: Bool)
+type Move =
+  | word(SmallRegister, SmallWord)
+  | ack(SmallId, from_second_panel: Bool)
+  | ack_all(SmallId, from_second_panel: Bool)
 
 test "with bits that flap and panels that acknowledge early, a logger sees what the model does" (
   moves: List<Move>,
@@ -294,6 +297,17 @@ test "with bits that flap and panels that acknowledge early, a logger sees what 
         reply = if id <= expected.latch_count { "ok {id}" } else { "error unknown-id {id}" }
         expected_replies.get_or_insert(peer, []).push(reply)
         expected.acknowledge(id)
+      }
+      :ack_all(id, from_second_panel) => {
+        peer = if from_second_panel { "second" } else { "first" }
+        script.push(Step { ..send(move_gap_ms, "ack all {id} ann\n"), peer })
+        reply = if id <= expected.latch_count {
+          "ok all {expected.acknowledge_all(id)}"
+        } else {
+          "error unknown-id {id}"
+        }
+
+        expected_replies.get_or_insert(peer, []).push(reply)
       }
     }
 

@@ -248,14 +248,20 @@ test "the daemon refuses a bad register map" with scenarios {
 // ## Acknowledging
 
 // Returns the reply, which may come after some lists.
-fn ack(id: Int, panel: Str = "panel") -> Text {
+fn reply_to(request: Str, panel: Str) -> Text {
   received = write_bytes_until(
     panel,
-    "ack {id} ann\n",
+    request,
     5s,
     so_far => so_far.bytes().utf8_lossy().lines().any(is_reply),
   )
   copy received.bytes().utf8_lossy().lines().first_where(is_reply) else ""
+}
+
+fn ack(id: Int, panel: Str = "panel") -> Text { reply_to("ack {id} ann\n", panel) }
+
+fn ack_all(last_id: Int, panel: Str = "panel") -> Text {
+  reply_to("ack all {last_id} ann\n", panel)
 }
 
 fn is_reply(line: Str) -> Bool { line.cut(' ').0 is "ok" | "unsaved" | "error" }
@@ -1355,6 +1361,53 @@ test "the whole of an earlier daemon's list can be acknowledged" with scenarios 
   })
 }
 
+test "panels that acknowledge the whole list at once share out its faults" with scenarios {
+  with_patient_daemon(() => {
+    stream("0 0x7\n")
+    since = checkpoint()
+    sim.set_max_delay(50ms)  // Otherwise a sync can take many seconds, which is a stalled disk.
+    (_, replies) = simulate(
+      only: [],
+      () => tasks.all(
+        () => stream("0 0x1\n1 0x1\n"),
+        () => tasks.map_index(3, i => ack_all(i + 1, "panel-{i}")),
+      ),
+    )
+
+    counts = replies.filter_map(reply => reply.strip_prefix("ok all ")?.to_int())
+    expect counts.size == 3 and counts.sum() == 3
+    expect faults() == ["4 critical door_interlock active", "1 minor fan_slow acknowledged"]
+    expect since.log_lines().count(line => line.contains("acknowledged")) == 3
+  })
+}
+
+test "whatever fails, the whole list is acknowledged with its events, or none is" with scenarios {
+  with_patient_daemon(() => {
+    stream("0 0x7\n1 0x81\n0 0x4\n")
+    before = faults()
+    after = before
+      .filter(line => line.ends_with(" active"))
+      .map(line => line.replace(" active", " acknowledged"))
+    _ = receive("logger")
+    (reply, received) = simulate(() => (ack_all(5), receive("logger")))
+
+    // No list has the job half done. The last may have been cut off by a fault.
+    for list in received.split_text("faults ").list()[1..] {
+      is_untouched = list.starts_with("5") and not list.contains(" acknowledged ")
+      is_done = list.starts_with("3") and not list.contains(" active ")
+      expect is_untouched or is_done or list.is_empty()
+    }
+
+    power_loss()
+    start_again([patient])
+    events = whole_history()
+    is_kept = faults() == after
+    expect is_kept or (faults() == before and not reply.starts_with("ok"))
+    expect events.count(event => event.ends_with(" by=ann")) == if is_kept { 5 } else { 0 }
+    expect list_after(events) == faults().sorted()
+  })
+}
+
 // ## Refusing to start
 
 fn run_to_end(options: [Text] = arguments) -> scenarios.CommandResult {
@@ -1493,6 +1546,7 @@ type Move =
   | chatter(SmallRegister, Flaps)
   | bad_line
   | ack(SmallId)
+  | ack_all(SmallId)
   | detail(SmallId)
   | fill_disk
   | free_disk
@@ -1535,6 +1589,12 @@ fn Rig.make(edit self, move: Move) {
       expect ack(id) == if is_kept { "ok {id}" } else { "unsaved {id}" }
     } else {
       expect ack(id) == "error unknown-id {id}"
+    }
+    :ack_all(id) => {
+      last_id = min(id, @saved.latch_count)  // The list that was read may be an old one.
+      count = @current.acknowledge_all(last_id)
+      is_kept = @is_saved and (count == 0 or not @is_disk_full)
+      expect ack_all(last_id) == if is_kept { "ok all {count}" } else { "unsaved all {count}" }
     }
     :fill_disk => {
       set_disk_fault(:full, optional: true)

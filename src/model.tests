@@ -67,6 +67,20 @@ pub fn Model.acknowledge(edit self, id: Int) {
   @unlatch()
 }
 
+// Acknowledges each fault on a list that showed ids up to `last_id`, from the top down. Returns how
+// many were newly acknowledged.
+pub fn Model.acknowledge_all(edit self, last_id: Int) -> Int {
+  var count = 0
+  for line in @list() {
+    id = line.cut(' ').0.to_int() else panic("a line begins with its id")
+    if id > last_id { continue }
+    if not line.ends_with(" acknowledged") { count += 1 }
+    @acknowledge(id)
+  }
+
+  count
+}
+
 fn Model.unlatch(edit self) {
   for fault in @faults {
     if fault.is_acknowledged and not fault.is_set {
