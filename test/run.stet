@@ -191,6 +191,50 @@ fn check_full_history(port: net.Port, controller_port: net.Port, controller_list
   _ = exec.stop(restarted, :kill, 10s)
 }
 
+// Every bit sets and clears, and one request acknowledges them all. That takes about a tenth of a
+// second. Returns the controller's connection.
+fn check_whole_list(port: net.Port, controller_listener: net.Conn) -> net.Conn {
+  var logger = Panel(port), panel = Panel(port)
+  controller = send_every_register(controller_listener, "0xffffffffffffffff")
+  controller.add(List.filled_by(256, register => "{register} 0x0\n").join(""))
+  logger.skip_to("{fault_count} critical unknown:255:63 cleared ")
+  logger.skip_to("1 minor fan_slow cleared ")
+  panel.skip_to("{fault_count} critical unknown:255:63 cleared ")
+
+  started_at = Clock.monotonic()
+  panel.connection.add("ack all {fault_count} ann\nhistory\n")
+  panel.skip_to("ok all {fault_count}")
+  delay = Clock.monotonic() - started_at
+  if delay > 2s { panic("acknowledging the whole list took {delay}") }
+
+  if not logger.next_line().starts_with("faults 0 ") { panic("the next list wasn't empty") }
+  _ = panel.read_page("events 1000 oldest=1 newest=65538", 64539)
+  controller
+}
+
+// With every bit latched again, 200 panels acknowledge the list up to each of its ids in turn. A
+// bit sets meanwhile, and the logger has to be told. That takes under a second.
+fn check_whole_list_flood(port: net.Port, controller: net.Conn) {
+  last_id = 2 * fault_count - 1
+  var logger = Panel(port)
+  controller.add("0 0xfffffffffffffffe\n")
+  controller.add(List.filled_by(255, i => "{i + 1} 0xffffffffffffffff\n").join(""))
+  logger.skip_to("{last_id} critical unknown:255:63 active ")
+  var flooders = List.filled_by(200, _ => Panel(port))
+  for edit flooder in flooders { flooder.skip_to("{last_id} critical ") }
+
+  started_at = Clock.monotonic()
+  flood = List.filled_by(8000, i => "ack all {fault_count + 1 + i} x\n").join("")
+  for flooder in flooders { flooder.connection.add(flood) }
+  controller.add("0 0xffffffffffffffff\n")
+  logger.skip_to("{last_id + 1} minor fan_slow active ")
+
+  delay = Clock.monotonic() - started_at
+  if delay > 5s {
+    panic("a flood of requests for the whole list hid a fault for {delay}")
+  }
+}
+
 fn main() {
   port = settings.port("PORT") else panic("PORT isn't set")
   controller_port = net.Port.of(port.number() + 1) else panic("PORT is too high")
@@ -226,6 +270,10 @@ fn main() {
   fresh_daemon = start_daemon(port, controller_port, "fresh")
   check_endless_stream(port, controller_listener)
   _ = exec.stop(fresh_daemon, :kill, 10s)
+
+  tripped_daemon = start_daemon(port, controller_port, "tripped")
+  check_whole_list_flood(port, check_whole_list(port, controller_listener))
+  _ = exec.stop(tripped_daemon, :kill, 10s)
 
   check_full_history(port, controller_port, controller_listener)
 }
