@@ -10,11 +10,11 @@ import ./controller { Controller, Status }
 import ./decoder { Line }
 import ./events
 import ./journal { Journal }
-import ./latches { Change, LatchId, Latches }
+import ./latches { Change, Latch, LatchId, Latches }
 import ./listing { Health }
 import ./protocol { Reply, Request }
 import ./register_map { RegisterMap }
-import ./registers { Bit, Position }
+import ./registers { Bit, Position, Source }
 import ./subscribers { Subscribers }
 
 // Whose connection it is.
@@ -349,13 +349,55 @@ fn Daemon.acknowledge(edit self, id: LatchId, operator: Str) -> Reply {
   :acknowledged(id)
 }
 
+spec fn once_acknowledged(latch: Latch) -> Latch? {
+  if latch.state is :cleared { none } else { Latch { ..latch, state: :acknowledged } }
+}
+
 // Ids count up, so a fault that latched after the operator's list was made is above `last_id`, and
 // any other that's still latched was on that list.
 fn Daemon.acknowledge_all(edit self, last_id: Int, operator: Str) -> Reply {
+  // It refuses the ids that `acknowledge` does, and then changes nothing.
+  claim if last_id < old @journal.first_unsaved_id {
+    result is :acknowledged_all(_)
+  } else {
+    result is :unknown_id(id) and id == last_id and identical(@latches, old @latches)
+  }
+
+  // Each fault up to that id goes if it has cleared, and otherwise stays as acknowledged.
+  claim if result is :acknowledged_all(_) {
+    every source, latch in old @latches.by_source {
+      if latch.id <= last_id { @latches.by_source.get(source) == once_acknowledged(latch) }
+    }
+  }
+
+  // A fault that the operator can't have seen is left alone, and none that's set leaves the list.
+  claim every source, latch in old @latches.by_source {
+    if latch.id > last_id { @latches.by_source.get(source) == latch }
+  }
+
+  claim every source: Source {
+    if (old @latches).shows_as_set(source) { @latches.shows_as_set(source) }
+  }
+
+  // Nothing is saved or sent with the job half done.
+  claim never uses wal.write
+  claim never uses Conns.send
+
   if last_id >= @journal.first_unsaved_id { return :unknown_id(last_id) }
 
   waiting = listing.waiting_entries(@latches, @map, last_id)
-  for entry in waiting { _ = @acknowledge(entry.latch.id, operator) }
+  for at, entry in waiting {
+    invariant @journal.first_unsaved_id == old @journal.first_unsaved_id
+    invariant every source: Source {
+      @latches.by_source.get(source) == match (old @latches.by_source).get(source) {
+        some(latch) if waiting[..at].any(done => done.source == source) => once_acknowledged(latch)
+        else => (old @latches.by_source).get(source)
+      }
+    }
+
+    _ = @acknowledge(entry.latch.id, operator)
+  }
+
   :acknowledged_all(waiting.size)
 }
 

@@ -25,6 +25,10 @@ pub data Latch {
 
 pub fn Latch.last_set_at(self) -> Moment { @returned_at else @latched_at }
 
+pub spec fn Latch.is_waiting_up_to(self, last_id: Int) -> Bool {
+  @id <= last_id and @state is not :acknowledged
+}
+
 pub type Latches {
   pub readonly by_source: Map<Source, Latch>,
   pub readonly next_id: LatchId,
@@ -39,6 +43,21 @@ pub type Latches {
   // The index has each latch, and nothing else.
   claim every source, latch in @by_source { @source_by_id.get(latch.id) == source }
   claim every id, source in @source_by_id { @by_source.get(source)?.id == id }
+
+  // The other index has exactly the latches that nobody has acknowledged.
+  claim @waiting.is_valid()
+  claim every id: LatchId {
+    @waiting.value_of(id) == waiting_source(@source_by_id, @by_source, id)
+  }
+
+spec fn waiting_source(
+  source_by_id: Map<LatchId, Source>,
+  by_source: Map<Source, Latch>,
+  id: LatchId,
+) -> Source? {
+  source = source_by_id.get(id) else return none
+  if by_source.get(source)?.state == :acknowledged { none } else { source }
+}
 
 pub fn Latches.new() -> Latches {
   Latches { by_source: Map(), next_id: 1, source_by_id: Map(), waiting: SortedMap.new() }
@@ -59,6 +78,14 @@ pub fn Latches.with_id(self, id: LatchId) -> Latch? {
 // The sources of the latches up to `last_id` that nobody has acknowledged. A panel can repeat a
 // request without end, so this mustn't visit any others.
 pub fn Latches.waiting_up_to(self, last_id: Int) -> List<Source> {
+  claim every source in result {
+    @by_source.get(source) is some(latch) and latch.is_waiting_up_to(last_id)
+  }
+
+  claim every source, latch in @by_source {
+    if latch.is_waiting_up_to(last_id) { result.has(source) }
+  }
+
   id = LatchId.of(last_id) else return []
   @waiting.iter().at_most(id).map((_, source) => source)
 }
@@ -114,6 +141,11 @@ pub Latches is StandIn {
     for source, latch in by_source {
       invariant every done, earlier in by_source {
         _rest.has(done) or (earlier.id < saved.next_id and source_by_id.get(earlier.id) == done)
+      }
+
+      invariant waiting.is_valid()
+      invariant every id: LatchId {
+        waiting.value_of(id) == waiting_source(source_by_id, by_source, id)
       }
 
       if latch.id >= saved.next_id or source_by_id.has(latch.id) { return none }

@@ -41,6 +41,20 @@ pub fn entries(latches: Latches, map: RegisterMap) -> List<Entry> {
 
 // The entries up to `last_id` that nobody has acknowledged, from the top of the list down.
 pub fn waiting_entries(latches: Latches, map: RegisterMap, last_id: Int) -> List<Entry> {
+  claim every entry in result {
+    latches.by_source.get(entry.source) == entry.latch
+      and entry.latch.is_waiting_up_to(last_id)
+      and entry.fault == map.fault_of(entry.source)
+  }
+
+  claim every source, latch in latches.by_source {
+    if latch.is_waiting_up_to(last_id) {
+      result.has(Entry { source, fault: map.fault_of(source), latch })
+    }
+  }
+
+  claim every i in 1..result.size { may_precede(result[i - 1], result[i]) }
+
   latches.waiting_up_to(last_id)
     .map(source => Entry { source, fault: map.fault_of(source), latch: latches.by_source[source] })
     .sorted_by(entry => entry.sort_key())
