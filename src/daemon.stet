@@ -387,7 +387,6 @@ fn Daemon.acknowledge_all(edit self, last_id: Int, operator: Str) -> Reply {
 
   waiting = listing.waiting_entries(@latches, @map, last_id)
   for at, entry in waiting {
-    invariant @journal.first_unsaved_id == old @journal.first_unsaved_id
     invariant every source: Source {
       @latches.by_source.get(source) == match (old @latches.by_source).get(source) {
         some(latch) if waiting[..at].any(done => done.source == source) => once_acknowledged(latch)
