@@ -44,7 +44,7 @@ There are none.
 - A disk that takes over half a second to save counts as failing. The daemon tries again each second, and for up to 5 seconds when it's told to stop.
 - Apart from a connection's first word, the controller's events are recorded when the header changes, so they come after the faults that were read with them. A controller that hangs up while the daemon is stopping makes no event.
 - A word that clears `unreadable:line` does so before its own bits' events.
-- `detail` answers as of its turn among the requests, and like the list it may show changes that aren't saved yet. `history` answers as of when its reply is sent, so it has the events of every `ack` that got `ok` before it, and may have later ones.
+- `detail` answers as of its turn among the requests, and like the list it may show changes that aren't saved yet. `history` answers as of when its reply is sent, so it has the events of every `ack` or `ack all` that got `ok` before it, and may have later ones.
 - A panel with many `history` requests waiting still gets each new list, between two replies.
 - While the disk fails, the history that was saved can still be had, and only the newest 100,000 events wait. Older ones use up their numbers, and are too old to keep by the time that they could be shown.
 - After a crash, the events of the last save are withheld, as ids are, until the disk has confirmed them. That can take until it has room for a copy of the data.

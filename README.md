@@ -124,8 +124,10 @@ The numbers are those of the rules in NOTES.md. The proofs assume that memory do
 
 **Saving events (11).** Each save writes one record, with the latches as they are then and all the events that were waiting. `disk=ok`, `ok` and a clean stop each need every event to be in the history. The header's word for the controller is always the last one that was recorded. That each change is recorded with the right events, in order, is only tested, and so is all of rule 12.
 
+**The whole list (2, 3, 14).** `ack all` refuses exactly the ids that `ack` does, and then changes no latch. Otherwise each fault up to its id goes if it has cleared, and stays as `acknowledged` if it hasn't. A fault with a higher id is left alone, and none that's set leaves the list. Nothing is saved or sent until all of that is done. The faults are picked out in the list's order, but their events and log entries, the count in the reply, reading the request, and what's left after a crash are only tested.
+
 ## What's checked at run time
 At a start, the log tests its checksums, each record's events are tested for numbers that are skipped or repeated, and the restored latches for ids that are repeated or not below the next id. The daemon exits with 4 if any test fails. After a kill or a power cut, the log can't tell damage to its last sync from a torn write, nor a file that was cut short from one that ended there. The daemon then starts from the last record that's left, possibly with no warning, and gives out the later ids and event numbers again.
 
 ## What's only tested
-Besides what's named above: reconnecting, the exit codes, the retries of a last save, and keeping latches, acknowledgments, ids and events through kills, power cuts and a failing disk. The whole daemon is compared with a model of the list, the history and `detail`, on random words, chatter, unreadable lines, registers that stop, acknowledgments, restarts and a full disk. A record that an earlier version saved is opened. Keeping up with a busy controller is tested on disks from quick to stalled. The built daemon is run with all 16,384 bits latched, with 256 subscribers, with 256 leaked connections, with 255 panels that flood it with acknowledgments, with a full history that 200 panels ask for without pause, and with a controller that sends as fast as it can.
+Besides what's named above: reconnecting, the exit codes, the retries of a last save, and keeping latches, acknowledgments, ids and events through kills, power cuts and a failing disk. The whole daemon is compared with a model of the list, the history and `detail`, on random words, chatter, unreadable lines, registers that stop, acknowledgments of one fault or of all, restarts and a full disk. A record that an earlier version saved is opened. Keeping up with a busy controller is tested on disks from quick to stalled. The built daemon is run with all 16,384 bits latched, with 256 subscribers, with 256 leaked connections, with 255 panels that flood it with acknowledgments, with one `ack all` for all 16,384 faults, with 200 panels that flood it with those, with a full history that 200 panels ask for without pause, and with a controller that sends as fast as it can.
