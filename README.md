@@ -100,34 +100,38 @@ FAULT is the id, severity and name that the fault had then, even if the map has 
 An event is shown only once it's on disk. While the disk fails, events wait, with their true times. Only the newest 100,000 are kept. With those and all 16,384 bits latched, the data folder took up to 30 MB and the daemon about 55 MB of memory. With 1,000-byte operators' names in a quarter of the events, it was 160 MB and 120 MB. Each subscriber can also hold one page or one list that it has yet to take.
 
 ## What's proved
-The numbers are those of the rules in NOTES.md. The proofs assume that memory doesn't run out, that a call isn't canceled partway, and that the log keeps what it says it has synced.
+The numbers are those of the rules in NOTES.md. The proofs assume that memory doesn't run out, that a call isn't canceled partway, and that the storage library keeps what it says is on disk.
 
-**Decoding (1).** A map is refused for a clash exactly when it repeats a bit or a name. In one that was accepted, each bit decodes to the name and severity that it was given, or else to a critical fault named for its register and position. After a word is applied, each of its set bits has a latch that isn't marked cleared. No clear bit gets a new one, and other registers' latches are left alone. Reading the map's file, and getting each word from the stream to the latches, are only tested.
+They cover what the daemon decides while it runs. For every rule below, these parts are only tested:
+- **Input:** reading the map's file, telling what each line from the controller or a panel says, and passing it to the code that acts on it.
+- **Output:** queuing each reply for the right panel and in its turn, the network, and the log's entries. So is the wording of times, events and replies, apart from the word `ok`.
+- **Restarts:** compacting the data and reading it back, and so that anything outlasts a restart or a crash.
+- **Time:** that a save is ever tried, and how long anything takes. That includes all of rule 12.
 
-**Latching (2).** A word removes a latch exactly when its bit is clear and it has been acknowledged. An acknowledgment removes one exactly when it has that id and its bit has cleared, and changes no other. Both report each change once, as what it was. Each return adds one to a latch's count, and its times are those of its last return and clearing. `detail` finds the latch with that id, and refuses exactly the ids that `ack` does. Logging the reports and the text of a `detail` are only tested.
+**Decoding (1).** A map is refused for a clash exactly when it repeats a bit or a name. Each bit decodes to the name and severity that the map gives it, or else to a critical fault named for its register and position. After a word, each of its set bits has a fault that isn't marked cleared. No clear bit gets a new fault, and other registers' faults are left alone.
 
-**Ids (3).** No two latches share an id, and a new latch's id is higher than any before it. The list shows an id, and the daemon accepts it, exactly when it's below the first unsaved id, which only moves when the log confirms a record. An accepted id is never given to a later latch in that run, and any other id changes nothing. That this lasts across a restart is only tested, and so is getting each request to the latches and its reply back to the right panel.
+**Latching (2).** A word removes a fault exactly when its bit is clear and it has been acknowledged. `ack` removes the fault with its id if that has cleared, and otherwise marks it acknowledged. It changes no other. Each return adds one to a fault's count, and the times of its last return and clearing are kept. `detail` finds the fault with its id, and refuses the same ids as `ack`.
 
-**The list (4).** Its text is a header that counts the faults, and then one line for each latch, by severity and then in the order of latching. Each round of the loop hands the subscribers the list of the latches as they are then, and a new list is owed to all of them. A subscriber with a place is sent only whole lists and its whole replies, oldest first, and only a full connection holds them back. The header's `unreadable`, the form of a time, the sockets, and when the rounds run are only tested.
+**Ids (3).** No two faults share an id, and a new fault's id is higher than any before it. Until an id is on disk, the list shows `-` for it, and `ack` refuses it and changes nothing. Once the list can show an id, `ack` accepts it, and no later fault gets it.
 
-**Saving (5).** Every change to the latches is either in the log's last record or marked as waiting for one. `disk=ok`, the word `ok` in a reply, and the loop's report of a clean stop each need a synced record of the latches as they are then. That a save is ever tried, checkpoints, reading the controller's last words at a stop, and reading the record back at a start are only tested.
+**Acknowledging the whole list (2, 3, 14).** `ack all` refuses the same ids as `ack`, and then changes no fault. Otherwise each fault up to its id goes if it has cleared, and stays as `acknowledged` if it hasn't. A fault with a higher id is left alone, and none that's set leaves the list. Nothing is saved or sent until all of that is done. The count in its reply is only tested.
 
-**Slow and broken subscribers (6).** A subscriber's connection is paused whenever it's read, and the end of the round resumes it unless its replies are held back. When all places are taken, one is chosen to give way unless no address holds two. It's the quietest in the newer half of an address that holds the most. Telling addresses apart, closing that connection, serving the newcomer, what a request costs, and every limit on time are only tested.
+**The list (4).** It has a header that counts the faults, and then one line for each, by severity and then in the order of latching. It's up to date when it's queued for sending, and every subscriber is due a new one when it changes. Lists and replies are sent whole, and are held back only while the connection is full. It isn't proved that the list then gets its turn: a panel that keeps its connection full of replies can go without a long list (see REVIEWS.md). The header's `unreadable` count is only tested.
 
-**Unreadable lines (7).** Once a line that was found unreadable has been applied, `unreadable:line` is latched as a critical fault, and isn't marked cleared. A blank line changes no latch. A word clears that fault exactly when it's read at least `--silence` after the last such line, and no line removes a fault that nobody has acknowledged. Splitting the stream into lines, telling which kind each is, getting each to the latches, counting from the daemon's start and logging the line are only tested.
+**Saving (5, 11).** Each save writes the faults as they are then, together with all the events that were waiting. The list says `disk=ok`, a reply says `ok`, or a stop counts as clean only if the disk has confirmed every change and event so far. Reading the controller's last words at a stop is only tested, and gives up after a quarter of a second.
 
-**Stopped registers (8).** The header says `up` only if every watched register had sent a word, or the connection had started, less than `--silence` before the last word. Only a register's own word counts for it. That the map's registers are the ones that are watched, when the controller is `down`, and the log's entry are only tested.
+**Slow and broken subscribers (6).** A subscriber's requests aren't read while its replies are held back. The place that's chosen for a newcomer is the quietest in the newer half of an address that holds the most, and there's always a choice if some address holds two. Keeping track of addresses and of who's quiet, and handing the place over, are only tested. So is the rule itself, that no subscriber can keep a fault from the others.
 
-**A controller that never pauses (9).** Each round of the loop publishes, and reads at most 32 times. The size of a read, the save in that round, and how long it all takes are only tested.
+**Unreadable lines (7).** After an unreadable line, `unreadable:line` is listed as a critical fault, and isn't marked cleared. A word clears it exactly when the word is read at least `--silence` after the last such line. A blank line changes no fault, and no line removes a fault that nobody has acknowledged. Counting that time from the daemon's start is only tested.
 
-**The history (10, 13).** Adding events leaves each earlier one's number and text as they were, and drops one only when 100,000 newer ones exist. New events take the next numbers. The subscribers are only shown events from records that the log has confirmed, or that were read at the start. A page covers exactly the kept events among the 1,000 that were asked for. A change's `cleared` or `returned` is left out exactly from the latch's 50th return on, and `latched`, `acknowledged` and `unlatched` never are. The text of an event and of a page, checkpoints, and that all this lasts across a restart are only tested.
+**Stopped registers (8).** The header says `up` only if each watched register was heard from less than `--silence` before the controller's last word. Only the register's own word, or the connection's start, counts as hearing from it. That the map's registers are the ones that are watched, and when the controller is `down`, are only tested.
 
-**Saving events (11).** Each save writes one record, with the latches as they are then and all the events that were waiting. `disk=ok`, `ok` and a clean stop each need every event to be in the history. The header's word for the controller is always the last one that was recorded. That each change is recorded with the right events, in order, is only tested, and so is all of rule 12.
+**A controller that never pauses (9).** The daemon stops reading to serve the subscribers after at most 32 reads. The size of a read, and that it saves then too, are only tested.
 
-**The whole list (2, 3, 14).** `ack all` refuses exactly the ids that `ack` does, and then changes no latch. Otherwise each fault up to its id goes if it has cleared, and stays as `acknowledged` if it hasn't. A fault with a higher id is left alone, and none that's set leaves the list. Nothing is saved or sent until all of that is done. The faults are picked out in the list's order, but their events and log entries, the count in the reply, reading the request, and what's left after a crash are only tested.
+**The history (10, 13).** New events take the next numbers. An event keeps its number and text, and is dropped only when there are 100,000 newer ones. Subscribers are only shown events that the disk has confirmed, or that were read from it at the start. A page covers exactly the kept events among the 1,000 that were asked for. Chatter hides a fault's `cleared` and `returned` exactly from its 50th return on, and never hides `latched`, `acknowledged` or `unlatched`. That each change to a fault or to the controller's status gets the right events, in order, is only tested.
 
 ## What's checked at run time
-At a start, the log tests its checksums, each record's events are tested for numbers that are skipped or repeated, and the restored latches for ids that are repeated or not below the next id. The daemon exits with 4 if any test fails. After a kill or a power cut, the log can't tell damage to its last sync from a torn write, nor a file that was cut short from one that ended there. The daemon then starts from the last record that's left, possibly with no warning, and gives out the later ids and event numbers again.
+At a start, the data's checksums are tested, each save's events are tested for numbers that are skipped or repeated, and the restored latches for ids that are repeated or not below the next id. The daemon exits with 4 if any test fails. After a kill or a power cut, the daemon can't tell damage to its last save from an unfinished write, nor a file that was cut short from one that ended there. It then starts from the last save that's left, possibly with no warning, and gives out the later ids and event numbers again.
 
 ## What's only tested
 Besides what's named above: reconnecting, the exit codes, the retries of a last save, and keeping latches, acknowledgments, ids and events through kills, power cuts and a failing disk. The whole daemon is compared with a model of the list, the history and `detail`, on random words, chatter, unreadable lines, registers that stop, acknowledgments of one fault or of all, restarts and a full disk. A record that an earlier version saved is opened. Keeping up with a busy controller is tested on disks from quick to stalled. The built daemon is run with all 16,384 bits latched, with 256 subscribers, with 256 leaked connections, with 255 panels that flood it with acknowledgments, with one `ack all` for all 16,384 faults, with 200 panels that flood it with those, with a full history that 200 panels ask for without pause, and with a controller that sends as fast as it can.
