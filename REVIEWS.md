@@ -1,5 +1,45 @@
 # Reviews
 
+## 2027-01-07, at 98571af
+A second look, mostly at slow and failing disks. There's one new bug, and the last review's bug is much easier to meet than it says. All of this was run on the built daemon, with the sample map unless another is named. A disk was made slow by attaching `strace -f -p PID -e inject=fsync,fdatasync:delay_enter=3000ms`, and made to fail in the same way.
+
+### Bug 1: on a slow disk, every panel can go without a new fault for many seconds, with no warning
+**Input.** The controller sends `0 0x1` and `0 0x0` in turn, 120 words in all, 30 ms apart, and then keeps sending `0 0x0` and `1 0x0`. At 280 s from the start, each sync begins to take 3 s. From 301 s, a panel sends `list` about 15 times a second. When one has gone unanswered for 0.2 s, which was at 306 s, the controller sends `0 0x2`.
+
+**Right answer.** Within about half a second, every subscriber gets a list with `overtemperature` and `disk=failing`. NOTES.md says that "a disk that takes over half a second to save counts as failing", and README.md that "a new fault is still listed". At other times on the same disk, that took 0.5 or 0.6 s.
+
+**What it did.** It sent nothing for 12 s, not even to a new subscriber, so the panel's last list still said `controller=up disk=ok`. The fault was then listed with a time that was 12 s late. With syncs of 1 s it was 4 s, and with syncs of 10 s it was 40 s. It happened in every run. In one run SIGTERM came during the silence: the daemon ended by the signal after its grace period, and `overtemperature` was missing after a restart.
+
+Two quicker ways to see it:
+- Set every bit of registers 2 to 255, make syncs take 3 s, and flap `0 0x2`. Twice in a minute, a change took 15 s or more to be listed.
+- Delay `pwrite64` by 5 s, in place of the syncs. Each new fault then took 9 s to be listed.
+
+### Bug 2: a panel that polls at an ordinary rate never gets a long list
+This widens the bug in the review below, which needed a flood of requests and a slow reader. Neither is needed.
+
+**Input.** Each sync takes 100 ms, which doesn't count as failing. The controller sets every bit of registers 2 to 21, which latches 1,280 faults, and then changes bit 0 of register 1 20 times a second. A panel sends `detail 1` 20 times a second, and reads all that it's sent at once. After a second, the controller sends `0 0x2`.
+
+**Right answer.** The panel gets a list with `overtemperature`, since README.md promises the list "whenever it changes". A logger beside it got one in 0.13 s.
+
+**What it did.** In three runs of three, the panel hadn't been told after 60 s. Its replies kept coming, and it never had more than 13 requests waiting. It was the same with syncs of 20 ms, and 100 requests and changes a second. On that disk, with no bit flapping, a panel that acknowledged the faults one by one, 100 a second, was told 12 s late. It wasn't seen with 64 faults, or on a fast disk.
+
+### For the owner to decide
+Both of these follow README.md, and both come from a controller that keeps hanging up.
+1. **Should a dead register be noticed across connections?** The controller never sent register 1, which has `door_interlock`, and hung up every 8 s. The list said `controller=up` during each connection and never `partial`, and the log never named the register, since its 10 s start again with each connection.
+2. **May the controller's own events push the faults' events out of the history?** A controller that hung up after each word made 63 events in 30 s, nearly all `controller up` and `controller down`. At that rate they would replace all 100,000 in about 14 hours. Rule 13 only guards against a latch that chatters.
+
+### Tried, with nothing wrong
+- A kill, an I/O error or a full disk at single writes, syncs and truncations, one after another, while 16,256 faults were being acknowledged and the data compacted: 534 runs, each followed by a restart. No confirmed acknowledgment or shown event was found to be lost.
+- Syncs or writes that fail for several seconds, and then recovery, a kill and a restart.
+- Data from the real builds at 00096c7 and ec63ccf, after a stop and after a kill, and going back to them.
+- `touch`, `chmod`, hard links, copies and stray files in a data folder that's in use. A second daemon on the same port.
+- `ack all` of 16,384 faults under a 1,000-byte name, four times, and then 250 panels that ask for those events and don't read.
+- 690,000 connections in 8 s, and panels that hang up as soon as they have sent `ack`.
+- A log that nobody reads, that's closed, or that's on a full device.
+- Maps with a byte order mark, repeated, missing or unknown keys, and numbers out of range. Words with signs, tabs, stray returns and too many digits.
+
+Real power cuts and changes to the clock weren't tried.
+
 ## 2027-01-07, at 10ac2fd
 One bug, which takes a long list and a panel that never stops asking. None was found in `ack all`. All of this was run on the built daemon, with the sample map unless another is named.
 
