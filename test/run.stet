@@ -5,52 +5,19 @@ import exec
 import io
 import net
 import settings
-import streams { LineReader }
 import tasks
+import ./rig { Panel, start_daemon }
 
 const fault_count = 256 * 64
 
-type Panel { connection: net.Conn, lines: LineReader }
-
-fn Panel.new(port: net.Port) -> Panel {
-  Panel { connection: net.connect("127.0.0.1", port), lines: LineReader.new(1024) }
-}
-
-fn Panel.next_line(edit self) -> Text {
-  if not tasks.limit_waits(60s, () => @connection.next_line(edit @lines)) {
-    panic("the daemon hung up")
-  }
-
-  @lines.line().utf8_lossy()
-}
-
-fn Panel.skip_to(edit self, prefix: Str) {
-  while not @next_line().starts_with(prefix) {}
-}
-
 // Reads the full list, in which the named fault is last and the unknown ones are in latching order.
-fn Panel.check_full_list(edit self, state: Str) {
+fn check_full_list(edit panel: Panel, state: Str) {
   for id in 2..=fault_count {
     expected = "{id} critical unknown:{(id - 1) / 64}:{(id - 1) % 64} {state} "
-    if not @next_line().starts_with(expected) { panic("fault {id} is wrong") }
+    if not panel.next_line().starts_with(expected) { panic("fault {id} is wrong") }
   }
 
-  if not @next_line().starts_with("1 minor fan_slow {state} ") { panic("fault 1 is wrong") }
-}
-
-fn start_daemon(port: net.Port, controller_port: net.Port, folder: Str = "data") -> exec.Child {
-  program = Env.get("PROGRAM") else panic("PROGRAM isn't set")
-  command = exec.any_program(program, [
-    "--listen=127.0.0.1:{port}",
-    "--controller=127.0.0.1:{controller_port}",
-    "--map=map.json",
-    "--data={folder}",
-    "--silence=10m",
-  ])
-  :started(daemon) =
-    exec.start(command, exec.Start { output: :pipe }) else panic("the daemon didn't start")
-  if Exec.stream(daemon, :output)?.next() is none { panic("the daemon didn't listen") }
-  daemon
+  if not panel.next_line().starts_with("1 minor fan_slow {state} ") { panic("fault 1 is wrong") }
 }
 
 fn send_every_register(controller_listener: net.Conn, word: Str) -> net.Conn {
@@ -101,12 +68,12 @@ fn check_endless_stream(port: net.Port, controller_listener: net.Conn) {
 }
 
 // Returns the events of the next page, which has to have this header and go on from `first`.
-fn Panel.read_page(edit self, header: Str, first: Int) -> List<Text> {
-  var line = @next_line()
-  while not line.starts_with("events ") { line = @next_line() }
+fn read_page(edit panel: Panel, header: Str, first: Int) -> List<Text> {
+  var line = panel.next_line()
+  while not line.starts_with("events ") { line = panel.next_line() }
   if line != header { panic("a page began with {line}") }
 
-  events = List.filled_by(1000, _ => @next_line())
+  events = List.filled_by(1000, _ => panel.next_line())
   for at, event in events {
     if not event.starts_with("{first + at} 2") { panic("event {first + at} is {event}") }
   }
@@ -134,8 +101,8 @@ fn fill_history(port: net.Port, controller_listener: net.Conn) -> (net.Conn, Lis
   }
 
   panel.connection.add("history 1\nhistory\n")
-  oldest = panel.read_page(full_header, 14691)
-  _ = panel.read_page(full_header, 113691)
+  oldest = read_page(edit panel, full_header, 14691)
+  _ = read_page(edit panel, full_header, 113691)
   (controller, oldest)
 }
 
@@ -186,7 +153,7 @@ fn check_full_history(port: net.Port, controller_port: net.Port, controller_list
   restarted = start_daemon(port, controller_port, "full")
   var panel = Panel(port)
   panel.connection.add("history 1\n")
-  kept = panel.read_page("events 1000 oldest=14756 newest=114755", 14756)
+  kept = read_page(edit panel, "events 1000 oldest=14756 newest=114755", 14756)
   if kept[..935] != oldest[65..] { panic("a restart changed the history") }
   _ = exec.stop(restarted, :kill, 10s)
 }
@@ -208,7 +175,7 @@ fn check_whole_list(port: net.Port, controller_listener: net.Conn) -> net.Conn {
   if delay > 2s { panic("acknowledging the whole list took {delay}") }
 
   if not logger.next_line().starts_with("faults 0 ") { panic("the next list wasn't empty") }
-  _ = panel.read_page("events 1000 oldest=1 newest=65538", 64539)
+  _ = read_page(edit panel, "events 1000 oldest=1 newest=65538", 64539)
   controller
 }
 
@@ -247,7 +214,7 @@ fn main() {
   _first_controller = send_every_register(controller_listener, "0xffffffffffffffff")
   for edit panel in panels {
     panel.skip_to("faults {fault_count} controller=up disk=ok")
-    panel.check_full_list("active")
+    check_full_list(edit panel, "active")
   }
 
   _ = exec.stop(first_daemon, :kill, 10s)
@@ -255,7 +222,7 @@ fn main() {
   _leaked = List.filled_by(256, _ => Panel(port))  // These take every place, and never read.
   var panel = Panel(port)
   panel.skip_to("faults {fault_count} controller=down disk=ok")
-  panel.check_full_list("active")
+  check_full_list(edit panel, "active")
 
   _controller = send_every_register(controller_listener, "0x0")
   panel.connection.add(List.filled_by(fault_count, i => "ack {i + 1} ann\n").join(""))
