@@ -528,6 +528,21 @@ test "a stalled disk holds a new fault back for less than a second" with scenari
   })
 }
 
+test "a stop keeps a fault that came while the disk was busy with an earlier one" with scenarios {
+  with_daemon(() => {
+    start_controller("")
+    set_disk_fault(:slow(7s))
+    for words in ["0 0x1\n", "0 0x3\n"] { stream(words) }
+    since = checkpoint()
+    send_sigterm()
+    expect since.exit_codes() == [1]  // The disk didn't confirm it in time.
+
+    set_disk_fault(:ok)
+    start_again()
+    expect faults() == ["2 critical overheat active", "1 minor fan_slow active"]
+  })
+}
+
 // Words in which one bit chatters, so that each read has something to save.
 fn chatter(kilobytes: Int) -> Text {
   ("1 0x1\n1 0x0\n" + "2 0x0000000000000000\n".repeat(48)).repeat(kilobytes)
