@@ -89,6 +89,9 @@ pub fn Daemon.run(edit self, controller_address: settings.Peer) -> Bool {
   claim never uses Subscribers.flush except [Daemon.publish]
   claim never uses Conns.send except [Subscribers.flush]
 
+  // A call on a file can block its thread for as long as the disk likes, so the loop makes none.
+  claim never uses files
+
   // It only reports a clean stop if the log's last record holds the latches, and has been synced.
   claim if result {
     @journal.is_up_to_date() and identical(@journal.written, @latches)

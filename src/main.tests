@@ -575,6 +575,44 @@ test "whatever the disk's speed and the backlog, a fault waits two saves at most
   })
 }
 
+test "however slow the disk, a fault is listed within a second, with its true time" with scenarios {
+  set_time_limit(120s)
+  with_daemon(() => {
+    // The longer list is several times what a connection holds.
+    start_controller(List.filled_by(each(0, 60), i => "{i + 2} 0xffffffffffffffff\n").join(""))
+    _ = receive("logger")
+    set_disk_fault(:slow(each(10ms, 300ms, 490ms, 700ms, 5s)))
+
+    // The fault comes at any point in the saves of a bit that flaps.
+    flap_count = each(1, 6, 11, 31)
+    (sent_at, received) = tasks.all(
+      () => {
+        flap(flap_count)
+        at = checkpoint().at
+        _ = write_bytes("controller", "0 0x2\n", 1ms)
+        flap(20)
+        at
+      },
+      // A read goes on for 100 ms more. Work takes no time here, so 50 ms are left for that.
+      () => write_bytes_until("logger", "", flap_gap * flap_count + 850ms, _ => false),
+    )
+
+    lines = received.bytes().utf8_lossy().lines().map(line => copy line)
+    at = lines.find_where(line => line.contains(" overheat "))
+      else panic("it wasn't listed in time")
+    expect time.parse(lines[at].last_bytes(27)) is some(latched_at)
+      and latched_at.ms() - sent_at <= 50
+    list_header = lines[..at].last_where(line => line.starts_with("faults ")) else ""
+    expect list_header.contains(" disk=failing ") or not lines[at].starts_with("- ")
+  })
+}
+
+const flap_gap = 50ms
+
+fn flap(count: Int) {
+  for i in 1..=count { _ = write_bytes("controller", "1 0x{i % 2}\n", flap_gap) }
+}
+
 test "a controller that never pauses can't put off saving and publishing" with scenarios {
   with_daemon(() => {
     start_controller("")
