@@ -5,7 +5,6 @@ import logging
 import net
 import settings
 import tasks
-import server/wal
 import ./controller { Controller, Status }
 import ./decoder { Line }
 import ./events
@@ -15,6 +14,7 @@ import ./listing { Health }
 import ./protocol { Reply, Request }
 import ./register_map { RegisterMap }
 import ./registers { Bit, Position, Source }
+import ./storage { Restored }
 import ./subscribers { Subscribers }
 
 // Whose connection it is.
@@ -69,14 +69,14 @@ pub fn Daemon.new(
   take listener: net.Conn,
   take map: RegisterMap,
   take controller: Controller,
-  take restored: Latches,
+  take restored: Restored,
 ) -> Daemon {
   Daemon {
     listener,
     map,
     controller,
     journal: Journal(restored),
-    latches: restored,
+    latches: restored.latches,
     unreadable_at: Clock.monotonic(),
   }
 }
@@ -85,7 +85,7 @@ pub fn Daemon.new(
 pub fn Daemon.run(edit self, controller_address: settings.Peer) -> Bool {
   // These are the only ways to acknowledge, to save and to send, so their claims cover the loop.
   claim never uses Latches.acknowledge except [Daemon.acknowledge]
-  claim never uses wal.write except [Journal.save]
+  claim never uses storage.submit except [Journal.save]
   claim never uses Subscribers.flush except [Daemon.publish]
   claim never uses Conns.send except [Subscribers.flush]
 
@@ -383,7 +383,7 @@ fn Daemon.acknowledge_all(edit self, last_id: Int, operator: Str) -> Reply {
   }
 
   // Nothing is saved or sent with the job half done.
-  claim never uses wal.write
+  claim never uses storage.submit
   claim never uses Conns.send
 
   if last_id >= @journal.first_unsaved_id { return :unknown_id(last_id) }

@@ -5,7 +5,6 @@ import json
 import sim
 import system { FakeDisk }
 import test_peers { Client, Server, Step, send, with_peers }
-import server/wal
 import ./model { Model, SmallId, SmallRegister, SmallWord, TimedModel }
 import ./register_map { Definition }
 
@@ -22,10 +21,15 @@ const stop_reading = Step { action: :limit_reads(0, 1000) }
 fn run_daemon(silence: Duration = forever) -> Bool {
   map = RegisterMap(json.decode<List<Definition>>(model.map_json))
   address = settings.parse_peer("127.0.0.1:9000") else panic("that's an address")
-  (writer, contents, restored) = journal.open("data")
-  with wal.Wal = take writer, journal.Written = take contents {
-    var running = Daemon(net.listen("127.0.0.1", 8090), map, Controller(silence), restored)
-    tasks.cancel_when(() => running.run(address), journal.run_writer)
+  with storage.Handover = storage.Mailbox() {
+    tasks.cancel_when(
+      () => {
+        restored = storage.wait_for_restored() else panic("the data is opened")
+        var running = Daemon(net.listen("127.0.0.1", 8090), map, Controller(silence), restored)
+        running.run(address)
+      },
+      () => storage.run("data") catch e { panic("the data can't be opened: {e}") },
+    )
   }
 }
 

@@ -1,21 +1,21 @@
 // Latches the faults in a controller's status registers, and serves them to panels and loggers.
 // README.md describes the protocols.
 import cli
+import cores
 import error
+import logging
 import net
 import serving
 import settings
-import sockets
 import system
 import tasks
-import server/wal
 import ./controller { Controller }
 import ./daemon { Daemon }
-import ./journal
-import ./latches { Latches }
 import ./register_map { Definition, RegisterMap }
+import ./storage { Restored }
 
-const shutdown_timeout = 10s
+// How long a stop waits for a slow disk to take what's left. One that has hung mustn't prevent it.
+const close_patience = 20s
 
 data Options is cli.Cli {
   listen: net.Address,        // where panels and loggers connect
@@ -31,18 +31,26 @@ fn load_map(file: cli.File) -> RegisterMap {
 }
 
 // Serves until a signal arrives, and returns whether every change has been saved.
-fn serve(options: Options, take map: RegisterMap, take restored: Latches) -> Bool {
+fn serve(options: Options, take map: RegisterMap, take restored: Restored) -> Bool {
   _serving = serving.begin()
-  (is_saved, _) = sockets.until_signal([:term, :int], shutdown_timeout, () => {
-    listener = net.listen(options.listen.host, options.listen.port)
-    port = LocalPort.of_conn(listener) else panic("a TCP listener has a port")
-    Console.line("listening on {options.listen.line_with_port(port)}")
+  listener = net.listen(options.listen.host, options.listen.port)
+  port = LocalPort.of_conn(listener) else panic("a TCP listener has a port")
+  Console.line("listening on {options.listen.line_with_port(port)}")
 
-    var running = Daemon(listener, map, Controller(options.silence), restored)
-    running.run(options.controller)
-  })
+  var running = Daemon(listener, map, Controller(options.silence), restored)
+  tasks.cancel_when(() => running.run(options.controller), () => _ = Signal.wait_for_term())
+}
 
-  is_saved
+fn run_daemon(options: Options, map: RegisterMap) {
+  restored = storage.wait_for_restored() else return
+  is_saved = serve(options, map, restored)
+  if not storage.close(close_patience) {
+    // Returning would wait for the disk's thread.
+    logging.error("stopped without waiting any longer for the disk")
+    tasks.quit(if is_saved { 0 } else { 1 })
+  }
+
+  if not is_saved { fail error.other("stopped with changes that weren't saved") }
 }
 
 fn main() {
@@ -51,10 +59,9 @@ fn main() {
   if options.silence <= 0s { fail settings.invalid("--silence", "must be more than 0s") }
   map = load_map(options.map)
 
-  (writer, contents, restored) = journal.open(options.data.path())
-  with wal.Wal = take writer, journal.Written = take contents {
-    // The signal doesn't cancel the writer, which is needed for the last save.
-    is_saved = tasks.cancel_when(() => serve(options, map, restored), journal.run_writer)
-    if not is_saved { fail error.other("stopped with changes that weren't saved") }
+  with storage.Handover = storage.Mailbox() {
+    cores.each(2, core => {
+      if core == 0 { run_daemon(options, map) } else { storage.run(options.data.path()) }
+    })
   }
 }

@@ -8,6 +8,7 @@ import server/scenarios {
   checkpoint, close, connect_to, kill, listen_at, power_loss, send_sigterm, set_disk_fault, start,
   wait, write_bytes, write_bytes_until,
 }
+import server/wal
 import ./latches { Latch, LatchId }
 import ./registers { Bit }
 import ./model { Model, SmallId, SmallRegister, SmallWord }

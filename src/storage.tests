@@ -1,22 +1,26 @@
 import system { FakeDisk }
+import ./journal { Journal }
 
 with Fs, Disk, FileInfo, FileControl = FakeDisk.new()
 
 // Opens the data, saves `count` more events, and returns the history.
 fn save_events(count: Int, makes_checkpoint: Bool = false) -> History {
-  (writer, contents, restored) = open("data")
-  with wal.Wal = take writer, Written = take contents {
-    tasks.cancel_when(() => {
-      var journal = Journal(restored)
-      for _ in 0..count {
-        journal.note_event(Moment.epoch(), "e{journal.unwritten_events.next_number}")
-      }
+  with Handover = Mailbox() {
+    (writer, contents) = open("data")
+    restored = wait_for_restored() else panic("the data has been opened")
+    with wal.Wal = take writer, Written = take contents {
+      tasks.cancel_when(() => {
+        var journal = Journal(restored)
+        for _ in 0..count {
+          journal.note_event(Moment.epoch(), "e{journal.unwritten_events.next_number}")
+        }
 
-      journal.save(restored, 5s)
-      expect journal.is_up_to_date()
-      if makes_checkpoint { expect wal.checkpoint_now() }
-      journal.history
-    }, run_writer)
+        journal.save(restored.latches, 5s)
+        expect journal.is_up_to_date()
+        if makes_checkpoint { expect wal.checkpoint_now() }
+        journal.history
+      }, keep_saving)
+    }
   }
 }
 
