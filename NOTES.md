@@ -18,6 +18,7 @@ There are none.
 12. No amount of asking for history keeps a fault from the other panels, and a full history doesn't make new faults noticeably later.
 13. Only the newest 100,000 events are kept, so disk and memory stay bounded, and one latch that chatters can't push the others' events out.
 14. One `ack all` is never half done, in a list or after a crash: all of its acknowledgments are there, with their events, or none is.
+15. However slow the disk is, a panel that's reading has a new fault within a second, with its true time, and with `disk=failing` if it isn't saved yet.
 
 ## Other rules
 - The controller's line protocol is fixed: registers are 0 to 255, words are 64 bits, and a connection must begin at the start of a line.
@@ -32,7 +33,7 @@ There are none.
 - Only a word from the controller clears a bit. Losing the controller or restarting doesn't, and a cleared fault can be acknowledged meanwhile.
 - What a bit does while the daemon isn't connected is never seen. A stop reads on for a quarter of a second, and then hangs up.
 - The daemon reads up to 2 MB of the stream between two saves. It falls behind a controller that sends more than that, and the list doesn't say so.
-- A line counts as arriving when the daemon reads it, which can be after a slow save.
+- A line counts as arriving when the daemon reads it. During a save it goes on reading, until it holds 32 KB of the stream.
 - A line of only spaces is blank however long it is. A tab isn't a space, so a line of tabs latches `unreadable:line`.
 - Besides the line that latches that fault, only the first unreadable or blank line on each connection is logged. The log has about the first 1,000 bytes of a line.
 - Registers are judged when a word arrives. So a controller that falls silent as a whole goes from `up` straight to `down`, and no register is logged.
@@ -41,7 +42,7 @@ There are none.
 - Changes that arrive together are sent as one list, and a subscriber that falls behind skips to the latest, after the lists that are already on their way. The log has every latch, but drops lines if nothing reads it in time.
 - A subscriber that takes nothing for a minute, while there's something to send it, is dropped. One that shuts down its sending side gets its replies, and is then closed.
 - Dropping subscribers to make room is logged once, and not again until a newcomer has found a free place. An IPv6 /64 counts as one address.
-- A disk that takes over half a second to save counts as failing. The daemon tries again each second, and for up to 5 seconds when it's told to stop.
+- A disk that takes over half a second to save counts as failing. So does one that would keep a new fault waiting over 0.9 seconds, counting the save that was under way when it came. The daemon tries again each second, and for up to 5 seconds when it's told to stop.
 - Apart from a connection's first word, the controller's events are recorded when the header changes, so they come after the faults that were read with them. A controller that hangs up while the daemon is stopping makes no event.
 - A word that clears `unreadable:line` does so before its own bits' events.
 - `detail` answers as of its turn among the requests, and like the list it may show changes that aren't saved yet. `history` answers as of when its reply is sent, so it has the events of every `ack` or `ack all` that got `ok` before it, and may have later ones.

@@ -1,5 +1,5 @@
 // The event loop, which owns all of the daemon's state. Each round handles what has arrived, saves
-// it, and only then tells the subscribers.
+// it, and only then tells the subscribers. What arrives during the save is held for the next round.
 import conns { Conns }
 import logging
 import net
@@ -35,8 +35,11 @@ const next_read_patience = 10ms
 // A controller that's faster than the daemon mustn't put off saving and publishing for good.
 const max_reads_per_round = 32
 
-// How long a new fault may be kept from the subscribers while it's saved.
+// How long a change may be kept from the subscribers while it's saved.
 const save_patience = 500ms
+
+// A new fault can wait for the save before its own too, and still has to be listed within a second.
+const new_fault_patience = 900ms
 const last_save_patience = 5s
 
 // How long a shutdown goes on reading the controller, for words that were sent before it.
@@ -44,6 +47,9 @@ const last_read_time = 250ms
 
 // How long a shutdown waits for the subscribers to take what they've been sent.
 const drain_timeout = 2s
+
+// An event, and when it was read.
+type Arrival { event: conns.Event<Peer>, read_at: MonotonicTime, time: Moment }
 
 type Published { list: Text, health: Health }
 
@@ -55,6 +61,7 @@ pub type Daemon {
   latches: Latches,
   unreadable_at: MonotonicTime,  // the last unreadable line, or else the start
   connections: Conns<Peer> = Conns<Peer>.new(limits),
+  held: List<Arrival> = [],  // what was read during the last save
   subscribers: Subscribers = Subscribers(),
   recorded_status: Status = :down,  // what the history last said of the controller in this run
   published: Published? = none,     // It's none once the latches have changed.
@@ -115,6 +122,7 @@ pub fn Daemon.run(edit self, controller_address: settings.Peer) -> Bool {
     is_redial = true
   }
 
+  @handle_held()
   @subscribers.close_all(edit @connections)
   @read_last_words()
   @journal.note_event(Clock.now(), "stopped")
@@ -129,12 +137,61 @@ fn Daemon.run_round(edit self) {
   // The number is written out, so that raising the constant doesn't raise it.
   claim Daemon.receive.calls.size <= 32
 
-  timeout = min(@controller.time_left(), @journal.time_until_save())
-  @receive_backlog(timeout)
+  first_new_id = @latches.next_id
+  held_for = if @held.is_empty() { none } else { some(Clock.monotonic() - @held[0].read_at) }
+  @handle_held()
+  @receive_backlog(if held_for is none { @time_until_due() } else { 0s })
   @controller.log_stopped_registers()  // Until now, a register's word may have been in the backlog.
   @record_status(Clock.now())
-  if @journal.time_until_save() <= 0s { @journal.save(@latches, save_patience) }
+
+  if @journal.time_until_save() <= 0s {
+    has_new_fault = @latches.next_id > first_new_id
+    time_left = if has_new_fault { new_fault_patience - (held_for else 0s) } else { forever }
+    @save(min(save_patience, time_left))
+  }
+
   @publish()
+}
+
+fn Daemon.time_until_due(self) -> Duration {
+  min(@controller.time_left(), @journal.time_until_save())
+}
+
+fn Daemon.save(edit self, patience: Duration) {
+  @journal.save(@latches, patience, () => hold_arrivals(edit @connections, edit @held))
+  @connections.pause(:controller, false)
+}
+
+// Keeps the connections moving until the task is canceled, so that a slow disk neither delays the
+// lists that are on their way nor makes a word's time late. Nothing is acted on, since the list
+// that follows a save has to be the one that was saved.
+fn hold_arrivals(edit connections: Conns<Peer>, edit held: List<Arrival>) {
+  var size = held.sum(arrival => controller_bytes(arrival.event))
+  while tasks.may_wait() {
+    connections.wait()
+    read_at = Clock.monotonic()
+    time = Clock.now()
+    while connections.next() is some(event) {
+      // Nobody can make this hold much more than one read.
+      size += controller_bytes(event)
+      if event is :data(peer, _) and (peer is :subscriber(_) or size >= large_read_size) {
+        connections.pause(peer, true)
+      }
+
+      held.push(Arrival { event, read_at, time })
+    }
+  }
+}
+
+fn controller_bytes(event: conns.Event<Peer>) -> Int {
+  if event is :data(:controller, bytes) { bytes.size } else { 0 }
+}
+
+fn Daemon.handle_held(edit self) {
+  for arrival in take replace(edit @held, []) {
+    Arrival { event, read_at, time } = take arrival
+    @handle(event, read_at, time)
+  }
 }
 
 fn Daemon.record_status(edit self, now: Moment) {
@@ -156,10 +213,11 @@ fn Daemon.receive_backlog(edit self, timeout: Duration) {
 fn Daemon.receive(edit self, timeout: Duration) -> Int {
   tasks.limit_waits(timeout, () => @connections.wait_and_accept([@listener.id()]))
   read_at = Clock.monotonic()
+  now = Clock.now()
   var size = 0
   while @connections.next() is some(event) {
-    if event is :data(:controller, bytes) { size += bytes.size }
-    @handle(event, read_at)
+    size += controller_bytes(event)
+    @handle(event, read_at, now)
   }
 
   // Words may have come while the events were handled, so that time doesn't count as silence.
@@ -212,7 +270,7 @@ fn Daemon.health(self) -> Health {
   }
 }
 
-fn Daemon.handle(edit self, take event: conns.Event<Peer>, read_at: MonotonicTime) {
+fn Daemon.handle(edit self, take event: conns.Event<Peer>, read_at: MonotonicTime, now: Moment) {
   // A subscriber isn't read again until the round's flush, so it can't slow the controller's reads.
   claim before Subscribers.receive(_, from, _) {
     Conns<Peer>.pause(_, :subscriber(from), true) called
@@ -220,7 +278,6 @@ fn Daemon.handle(edit self, take event: conns.Event<Peer>, read_at: MonotonicTim
 
   match take event {
     :data(:controller, bytes) => {
-      now = Clock.now()
       for line in @controller.receive(bytes, read_at) {
         // A connection's first word is recorded before its faults. Any other change of status waits
         // for the end of the round, as the header does.
@@ -450,7 +507,7 @@ fn Daemon.read_last_words(edit self) {
     while @controller.is_connected() and tasks.may_wait() {
       @connections.wait()
       read_at = Clock.monotonic()
-      while @connections.next() is some(event) { @handle(event, read_at) }
+      while @connections.next() is some(event) { @handle(event, read_at, Clock.now()) }
     }
   })
 

@@ -80,8 +80,8 @@ pub fn Journal.time_until_save(self) -> Duration {
 }
 
 // If the disk fails, or takes longer than `patience`, that's logged and `is_up_to_date` stays
-// false.
-pub fn Journal.save(edit self, current: Latches, patience: Duration) {
+// false. Each wait for the disk runs `meanwhile`, and cancels it at its end.
+pub fn Journal.save(edit self, current: Latches, patience: Duration, meanwhile: fn()) {
   proved require @tracks(current)
   claim @tracks(current)
 
@@ -96,7 +96,7 @@ pub fn Journal.save(edit self, current: Latches, patience: Duration) {
       if @unsynced is some(record) {
         record.number == number
       } else {
-        storage.wait_until_saved(number) returned _
+        storage.wait_until_saved(number, _) returned _
       }
     }
   } else {
@@ -105,7 +105,7 @@ pub fn Journal.save(edit self, current: Latches, patience: Duration) {
 
   // A record from an earlier save isn't taken for synced until the log says so either.
   claim if old @unsynced is some(earlier) {
-    storage.wait_until_saved(earlier.number) returned _ or identical(@unsynced, old @unsynced)
+    storage.wait_until_saved(earlier.number, _) returned _ or identical(@unsynced, old @unsynced)
   }
 
   // An id is only released along with a record that has it.
@@ -113,14 +113,14 @@ pub fn Journal.save(edit self, current: Latches, patience: Duration) {
     or @unsynced is none
     or (old @unsynced is some(earlier)
       and @first_unsaved_id == earlier.next_id
-      and storage.wait_until_saved(earlier.number) returned _)
+      and storage.wait_until_saved(earlier.number, _) returned _)
 
   // Events too are only released along with their record, as they were noted, and then they stay.
   claim @history == old @history
     or (@unsynced is none and storage.wait_until_saved returned _)
     or (old @unsynced is some(earlier)
       and @history.next_number == earlier.events.next_number
-      and storage.wait_until_saved(earlier.number) returned _)
+      and storage.wait_until_saved(earlier.number, _) returned _)
   claim if @is_up_to_date() {
     every number in (old @unwritten_events).first_number()..old @unwritten_events.next_number {
       @history.event(number) == (old @unwritten_events).event(number)
@@ -131,7 +131,7 @@ pub fn Journal.save(edit self, current: Latches, patience: Duration) {
   claim @unwritten_events.next_number == old @unwritten_events.next_number
 
   // A round's changes have to be saved even if a cancel ended its wait.
-  tasks.uncanceled(patience, () => @catch_up(current)) catch e {
+  tasks.uncanceled(patience, () => @catch_up(current, meanwhile)) catch e {
     if @retry_at is none { logging.error("can't save the latches", [("reason", "{e}")]) }
     @retry_at = Clock.monotonic() + retry_delay
     return
@@ -149,16 +149,16 @@ pub fn Journal.save_with_retries(edit self, current: Latches, patience: Duration
 
   deadline = Clock.monotonic() + patience
   loop {
-    @save(current, deadline - Clock.monotonic())
+    @save(current, deadline - Clock.monotonic(), () => _ = tasks.sleep(forever))
     if @is_up_to_date() or Clock.monotonic() + retry_delay >= deadline { return }
     _ = tasks.uncanceled(patience, () => tasks.sleep(retry_delay))
   }
 }
 
-fn Journal.catch_up(edit self, current: Latches) {
+fn Journal.catch_up(edit self, current: Latches, meanwhile: fn()) {
   proved require @tracks(current)
 
-  @wait_for_sync()  // so that records don't pile up behind a stalled disk
+  @wait_for_sync(meanwhile)  // so that records don't pile up behind a stalled disk
   if not @has_unwritten_changes { return }
 
   number = storage.submit(@next_record(current))
@@ -166,16 +166,16 @@ fn Journal.catch_up(edit self, current: Latches) {
   @unsynced = Unsynced { number, next_id: current.next_id, events }
   @written = proof_only(current)
   @has_unwritten_changes = false
-  @wait_for_sync()
+  @wait_for_sync(meanwhile)
 }
 
 fn Journal.next_record(self, current: Latches) -> Record {
   Record { events: @unwritten_events, latches: bytes.encode(current) }
 }
 
-fn Journal.wait_for_sync(edit self) {
+fn Journal.wait_for_sync(edit self, meanwhile: fn()) {
   Unsynced { number, next_id, events } = @unsynced else return
-  storage.wait_until_saved(number)
+  storage.wait_until_saved(number, meanwhile)
   @first_unsaved_id = next_id
   @history.append(events)
   @unsynced = none

@@ -585,20 +585,11 @@ test "however slow the disk, a fault is listed within a second, with its true ti
     set_disk_fault(:slow(each(10ms, 300ms, 490ms, 700ms, 5s)))
 
     // The fault comes at any point in the saves of a bit that flaps.
-    flap_count = each(1, 6, 11, 31)
-    (sent_at, received) = tasks.all(
-      () => {
-        flap(flap_count)
-        at = checkpoint().at
-        _ = write_bytes("controller", "0 0x2\n", 1ms)
-        flap(20)
-        at
-      },
-      // A read goes on for 100 ms more. Work takes no time here, so 50 ms are left for that.
-      () => write_bytes_until("logger", "", flap_gap * flap_count + 850ms, _ => false),
-    )
+    earlier = read_while_flapping(50ms * each(1, 6, 11, 31))
+    sent_at = checkpoint().at
+    _ = write_bytes("controller", "0 0x2\n", 1ms)
+    lines = (earlier + read_while_flapping(900ms)).lines().map(line => copy line)
 
-    lines = received.bytes().utf8_lossy().lines().map(line => copy line)
     at = lines.find_where(line => line.contains(" overheat "))
       else panic("it wasn't listed in time")
     expect time.parse(lines[at].last_bytes(27)) is some(latched_at)
@@ -608,10 +599,13 @@ test "however slow the disk, a fault is listed within a second, with its true ti
   })
 }
 
-const flap_gap = 50ms
-
-fn flap(count: Int) {
-  for i in 1..=count { _ = write_bytes("controller", "1 0x{i % 2}\n", flap_gap) }
+// Returns what the logger gets while a bit changes 20 times a second, and for up to 100 ms more.
+fn read_while_flapping(duration: Duration) -> Text {
+  (received, _) = tasks.all(
+    () => write_bytes_until("logger", "", duration, _ => false),
+    () => for i in 1..=duration.ms() / 50 { _ = write_bytes("controller", "1 0x{i % 2}\n", 48ms) },
+  )
+  received.bytes().utf8_lossy()
 }
 
 test "a controller that never pauses can't put off saving and publishing" with scenarios {

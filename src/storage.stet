@@ -160,12 +160,13 @@ pub fn wait_for_restored() -> Restored? {
 pub fn submit(take record: Record) -> Int { Handover.add_job(record) }
 
 // Has the disk try the records that are waiting. Fails if the disk does, or if the task's time runs
-// out before the record with this number has been synced.
-pub fn wait_until_saved(number: Int) {
+// out before the record with this number has been synced. `meanwhile` has to run until it's
+// canceled.
+pub fn wait_until_saved(number: Int, meanwhile: fn()) {
   claim if succeeds { Handover.failure_of(number) returned none }
 
   Handover.ask()
-  _ = changed.wait_until(() => Handover.has_answer(number))
+  tasks.cancel_when(meanwhile, () => _ = changed.wait_until(() => Handover.has_answer(number)))
   if Handover.failure_of(number) is some(failure) { fail failure }
 }
 

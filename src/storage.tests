@@ -15,7 +15,7 @@ fn save_events(count: Int, makes_checkpoint: Bool = false) -> History {
           journal.note_event(Moment.epoch(), "e{journal.unwritten_events.next_number}")
         }
 
-        journal.save(restored.latches, 5s)
+        journal.save(restored.latches, 5s, () => _ = tasks.sleep(forever))
         expect journal.is_up_to_date()
         if makes_checkpoint { expect wal.checkpoint_now() }
         journal.history
