@@ -42,7 +42,7 @@ There are none.
 - Changes that arrive together are sent as one list, and a subscriber that falls behind skips to the latest, after the lists that are already on their way. The log has every latch, but drops lines if nothing reads it in time.
 - A subscriber that takes nothing for a minute, while there's something to send it, is dropped. One that shuts down its sending side gets its replies, and is then closed.
 - Dropping subscribers to make room is logged once, and not again until a newcomer has found a free place. An IPv6 /64 counts as one address.
-- A disk that takes over half a second to save counts as failing. So does one that would keep a new fault waiting over 0.9 seconds, counting the save that was under way when it came. The daemon tries again each second, and for up to 5 seconds when it's told to stop.
+- A disk that takes over half a second to save counts as failing. So does one that would keep a new fault waiting over 0.9 seconds, counting the save that was under way when it came. The daemon tries again each second, and for up to 5 seconds when it's told to stop. The stop then counts as failed, but a slow disk gets up to 20 seconds more to take what's left.
 - Apart from a connection's first word, the controller's events are recorded when the header changes, so they come after the faults that were read with them. A controller that hangs up while the daemon is stopping makes no event.
 - A word that clears `unreadable:line` does so before its own bits' events.
 - `detail` answers as of its turn among the requests, and like the list it may show changes that aren't saved yet. `history` answers as of when its reply is sent, so it has the events of every `ack` or `ack all` that got `ok` before it, and may have later ones.

@@ -92,7 +92,7 @@ pub fn Daemon.new(
 pub fn Daemon.run(edit self, controller_address: settings.Peer) -> Bool {
   // These are the only ways to acknowledge, to save and to send, so their claims cover the loop.
   claim never uses Latches.acknowledge except [Daemon.acknowledge]
-  claim never uses storage.submit except [Journal.save]
+  claim never uses storage.submit except [Journal.save, Journal.hand_over_rest]
   claim never uses Subscribers.flush except [Daemon.publish]
   claim never uses Conns.send except [Subscribers.flush]
 
@@ -127,6 +127,7 @@ pub fn Daemon.run(edit self, controller_address: settings.Peer) -> Bool {
   @read_last_words()
   @journal.note_event(Clock.now(), "stopped")
   @journal.save_with_retries(@latches, last_save_patience)
+  @journal.hand_over_rest(@latches)
   @drain()
   @journal.is_up_to_date()
 }

@@ -155,6 +155,17 @@ pub fn Journal.save_with_retries(edit self, current: Latches, patience: Duration
   }
 }
 
+// A disk that's too slow for a clean stop may still take these changes before it's closed. No save
+// may follow this.
+pub fn Journal.hand_over_rest(self, current: Latches) {
+  claim storage.submit.calls.size == if @has_unwritten_changes { 1 } else { 0 }
+  claim before storage.submit(record) {
+    record == Record { events: @unwritten_events, latches: bytes.encode(current) }
+  }
+
+  if @has_unwritten_changes { _ = storage.submit(@next_record(current)) }
+}
+
 fn Journal.catch_up(edit self, current: Latches, meanwhile: fn()) {
   proved require @tracks(current)
 

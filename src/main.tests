@@ -544,6 +544,17 @@ test "a stop keeps a fault that came while the disk was busy with an earlier one
   })
 }
 
+test "a disk that has hung doesn't prevent a stop" with scenarios {
+  with_daemon(() => {
+    start_controller("")
+    set_disk_fault(:slow(10m))
+    stream("0 0x1\n")
+    since = checkpoint()
+    send_sigterm()
+    expect since.exit_codes() == [1] and since.was_logged("without waiting any longer")
+  })
+}
+
 // Words in which one bit chatters, so that each read has something to save.
 fn chatter(kilobytes: Int) -> Text {
   ("1 0x1\n1 0x0\n" + "2 0x0000000000000000\n".repeat(48)).repeat(kilobytes)
