@@ -940,6 +940,47 @@ test "a request for detail is answered as of its turn" with scenarios {
   })
 }
 
+// Returns what a panel gets while it asks for each id's detail in turn, 20 times a second, and a
+// bit changes as often. A write can take 100 ms, so the requests go in twos.
+fn poll_while_flapping(edit asked_count: Int, duration: Duration) -> Text {
+  var received = ""
+  _ = tasks.all(
+    () => {
+      end = Clock.monotonic() + duration
+      while Clock.monotonic() + 110ms < end {
+        next_at = Clock.monotonic() + 100ms
+        requests = "detail {asked_count + 1}\ndetail {asked_count + 2}\n"
+        asked_count += 2
+        received.add(write_bytes("panel", requests, 1ms).bytes().utf8_lossy())
+        _ = tasks.sleep(next_at - Clock.monotonic())
+      }
+    },
+    () => for i in 1..=duration.ms() / 50 { _ = write_bytes("controller", "1 0x{i % 2}\n", 48ms) },
+  )
+  received
+}
+
+test "a panel that polls gets a long list within a second, and every reply in order"
+    with scenarios {
+  with_patient_daemon(() => {
+    set_disk_fault(:slow(each(100ms, 300ms)))
+    stream(List.filled_by(20, i => "{i + 2} 0xffffffffffffffff\n").join(""))
+    wait(1s)
+
+    var asked_count = 0
+    before = poll_while_flapping(edit asked_count, 2s)
+    _ = write_bytes("controller", "0 0x2\n", 1ms)
+    after = poll_while_flapping(edit asked_count, 1s)
+    expect after.contains(" overtemperature ")
+
+    rest = write_bytes_until("panel", "", 2s, _ => false).bytes().utf8_lossy()
+    expect (before + after + rest).lines()
+        .filter_map(line => line.strip_prefix("detail "))
+        .map(reply => copy reply.cut(' ').0)
+      == List.filled_by(asked_count, i => "{i + 1}")
+  })
+}
+
 // ## The history
 
 fn history(from: Int = 1) -> List<Text> { ask("history {from}\n", "viewer") }
