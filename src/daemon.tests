@@ -44,6 +44,7 @@ fn play(
   clients: [Client],
   opens_at_ms: Int = 0,
   silence: Duration = forever,
+  may_be_unfinished: Bool = false,
 ) -> Transcripts {
   var transcripts = Transcripts()
   outcome = with_peers(
@@ -63,7 +64,7 @@ fn play(
     },
     () => run_daemon(silence) catch e { panic("the daemon failed: {e}") },
   )
-  expect outcome.unfinished_steps.is_empty()
+  expect may_be_unfinished or outcome.unfinished_steps.is_empty()
   transcripts
 }
 
@@ -152,6 +153,27 @@ test "a panel that reads many pages slowly gets a new list between two of them" 
   }
 
   expect lines.find_where(line => line.contains("overheat active")) is some(at) and at < pages[20]
+}
+
+test "whatever a slow panel asks, it gets a new list after what was on its way, and its replies" {
+  set_time_limit(120s)
+  request = each("detail 1\n", "ack 1 ann\n", "history 1\n", "list\ndetail 1\nhistory\n")
+  register_count = each(1, 20)  // The longer list is more than a connection holds.
+  flap_count = each(0, 60)
+
+  // It reads 400 KB a second, and sends more than it can be answered in that time.
+  reading = Step { action: :limit_reads(4000, 10) }
+  panel = Client { name: "panel", steps: [dial, reading, send(300, request.repeat(250_000))] }
+  words = List.filled_by(register_count, i => "{i + 2} 0xffffffffffffffff\n").join("")
+  flaps = List.filled_by(flap_count / 2, i => send(50, "1 0x{i % 2}\n"))
+  script = [send(100, words)] + flaps + [send(1500 - 50 * flaps.size, "0 0x2\n")] + flaps
+  transcript = play(3200ms, script, [panel], may_be_unfinished: true)["panel"]
+
+  // The fault came at 1.6 s. The buffers on the way and the list itself take about a second.
+  expect transcript.contains("overheat")
+  expect transcript.last_bytes(300_000)
+    .lines()
+    .any(line => line.cut(' ').0 is "detail" | "ok" | "events")
 }
 
 test "a panel that has finished sending still gets every page that it asked for" {

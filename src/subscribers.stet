@@ -139,6 +139,12 @@ fn Subscriber.flush(
   claim if old @needs_list and not @needs_list { Subscriber.send_list returned true }
   claim if @needs_list or not @replies.is_empty() { Conns<Peer>.send returned :full }
 
+  // Neither can keep the other waiting: if it's owed both, it gets the list exactly when it gets a
+  // reply.
+  claim if old @needs_list and not (old @replies).is_empty() {
+    @needs_list == (@replies.size == old @replies.size)
+  }
+
   // While it's owed replies, its requests aren't read. They are again once it isn't.
   claim any Conns<Peer>.pause(_, paused, is_paused) returned _ {
     paused == peer and is_paused == not @replies.is_empty()
