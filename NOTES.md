@@ -19,6 +19,7 @@ There are none.
 13. Only the newest 100,000 events are kept, so disk and memory stay bounded, and one latch that chatters can't push the others' events out.
 14. One `ack all` is never half done, in a list or after a crash: all of its acknowledgments are there, with their events, or none is.
 15. However slow the disk is, a panel that's reading has a new fault within a second, with its true time, and with `disk=failing` if it isn't saved yet.
+16. Whatever a subscriber asks, it gets each changed list once it has read what was already on its way. Nor do lists keep its replies from it.
 
 ## Other rules
 - The controller's line protocol is fixed: registers are 0 to 255, words are 64 bits, and a connection must begin at the start of a line.
@@ -46,7 +47,6 @@ There are none.
 - Apart from a connection's first word, the controller's events are recorded when the header changes, so they come after the faults that were read with them. A controller that hangs up while the daemon is stopping makes no event.
 - A word that clears `unreadable:line` does so before its own bits' events.
 - `detail` answers as of its turn among the requests, and like the list it may show changes that aren't saved yet. `history` answers as of when its reply is sent, so it has the events of every `ack` or `ack all` that got `ok` before it, and may have later ones.
-- A panel with many `history` requests waiting still gets each new list, between two replies.
 - While the disk fails, the history that was saved can still be had, and only the newest 100,000 events wait. Older ones use up their numbers, and are too old to keep by the time that they could be shown.
 - After a crash, the events of the last save are withheld, as ids are, until the disk has confirmed them. That can take until it has room for a copy of the data.
 - A stop that exits with 1 because the disk didn't confirm its last save in time can still leave `stopped` in the history, if that save turns out to have worked.

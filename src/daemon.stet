@@ -21,7 +21,7 @@ import ./subscribers { Subscribers }
 pub type Peer = controller | subscriber(Int)
 
 const limits = conns.Limits {
-  max_unsent_bytes: 64 << 10,
+  max_unsent_bytes: subscribers.max_unsent_bytes,
   // One more is the controller's, and another lets a newcomer be accepted while all are taken.
   max_connections: subscribers.max_subscribers + 2,
   idle_timeout: forever,  // A healthy rig is quiet for days. TCP keepalive finds a dead subscriber.

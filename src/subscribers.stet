@@ -10,6 +10,10 @@ import ./protocol { Reply, Request }
 
 pub const max_subscribers = 256
 
+// A connection is full if it has something waiting to be written, and would then have more than
+// this.
+pub const max_unsent_bytes = 64 << 10
+
 // A subscriber that's leaving is still sent what it's owed, and then it's closing.
 type Stage = open | leaving | closing
 
@@ -18,7 +22,7 @@ type Subscriber {
   lines: LineReader,
   replies: Deque<Reply> = Deque(),
   needs_list: Bool = true,
-  is_list_next: Bool = false,  // It has waited behind a page of history, and won't behind another.
+  is_list_late: Bool = false,  // It has been held back, so no more replies may go before it.
   stage: Stage = :open,
 }
 
@@ -145,28 +149,48 @@ fn Subscriber.flush(
     @needs_list == (@replies.size == old @replies.size)
   }
 
+  // A list that has been held back only waits for what's already on its way.
+  claim @is_list_late == @needs_list
+  claim before Subscriber.send_reply(_, _, _, _, _) {
+    not old @is_list_late or Subscriber.send_list returned true
+  }
+
   // While it's owed replies, its requests aren't read. They are again once it isn't.
   claim any Conns<Peer>.pause(_, paused, is_paused) returned _ {
     paused == peer and is_paused == not @replies.is_empty()
   }
 
-  // Nothing is written to the socket meanwhile, so this stops at about 64 KB or one long reply.
-  var has_room = true
-  while has_room and (@needs_list or not @replies.is_empty()) {
-    has_room = if @is_list_next or @replies.is_empty() {
-      @send_list(edit connections, peer, list)
+  while @is_owed_any() {
+    var reply_size = 0
+    if @is_list_late or @replies.is_empty() {
+      if not @send_list(edit connections, peer, list) { break }
     } else {
-      @send_reply(edit connections, peer, is_saved, history)
+      reply_size = @send_reply(edit connections, peer, is_saved, history) else break
     }
+
+    // A connection that had room for that also takes the list and some replies, however long they
+    // are. If each had to fit by itself, a long one would never get past a stream of short ones.
+    connections.set_max_unsent(peer, Size.max_items())
+    while not @replies.is_empty() and reply_size <= max_unsent_bytes {
+      reply_size += @send_reply(edit connections, peer, is_saved, history)
+        else panic("it has no limit")
+    }
+
+    if @needs_list and not @send_list(edit connections, peer, list) { panic("it has no limit") }
+    connections.set_max_unsent(peer, max_unsent_bytes)
   }
+
+  @is_list_late = @needs_list
 
   // Its requests wait until it has read its replies, so that they can't pile up here.
   connections.pause(peer, not @replies.is_empty())
-  if has_room and @stage is :leaving {
+  if not @is_owed_any() and @stage is :leaving {
     connections.close(peer)
     @stage = :closing
   }
 }
+
+fn Subscriber.is_owed_any(self) -> Bool { @needs_list or not @replies.is_empty() }
 
 // Returns false if the connection is full.
 fn Subscriber.send_list(edit self, edit connections: Conns<Peer>, peer: Peer, list: Str) -> Bool {
@@ -175,19 +199,19 @@ fn Subscriber.send_list(edit self, edit connections: Conns<Peer>, peer: Peer, li
 
   if connections.send(peer, list) is :full { return false }
   @needs_list = false
-  @is_list_next = false
+  @is_list_late = false
   true
 }
 
-// Returns false if the connection is full. A reply only becomes text here, since one read can ask
-// for hundreds of megabytes of history.
+// Returns its size, or none if the connection is full. A reply only becomes text here, since one
+// read can ask for hundreds of megabytes of history.
 fn Subscriber.send_reply(
   edit self,
   edit connections: Conns<Peer>,
   peer: Peer,
   is_saved: Bool,
   history: History,
-) -> Bool {
+) -> Size? {
   require not @replies.is_empty()
 
   // It's sent the whole of its oldest reply, which it's owed until its connection has taken it.
@@ -197,21 +221,22 @@ fn Subscriber.send_reply(
 
   claim any Conns<Peer>.send returned outcome {
     match outcome {
-      :full => not result and @replies == old @replies
-      :queued => result
+      :full => result is none and @replies == old @replies
+      :queued => result is not none
         and @replies.size == old @replies.size - 1
         and every at in 0..@replies.size { @replies[at] == (old @replies)[at + 1] }
-      :closed => result and @replies.is_empty()
+      :closed => result is not none and @replies.is_empty()
     }
   }
 
-  match connections.send(peer, @replies[0].text(is_saved, history)) {
-    :full => return false
-    :queued => if @replies.pop_front() is some(:history(_)) { @is_list_next = @needs_list }
+  text = @replies[0].text(is_saved, history)
+  match connections.send(peer, text) {
+    :full => return none
+    :queued => @replies.pop_front()
     :closed => @replies.clear()
   }
 
-  true
+  text.size
 }
 
 pub fn Subscribers.close_all(self, edit connections: Conns<Peer>) {
