@@ -875,6 +875,60 @@ test "a register isn't taken for stopped because its word is behind a backlog" w
   })
 }
 
+// Hangs up, and returns as the daemon connects again.
+fn reconnect() {
+  close("controller")
+  listen_at("controller", 9000)
+  wait(1s)
+}
+
+// What each list that the logger has been sent says of the controller.
+fn statuses_shown() -> List<Text> {
+  shown = write_bytes("logger", "", 1ms).bytes().utf8_lossy()
+  shown.words().filter_map(word => word.strip_prefix("controller=")).map(status => copy status)
+}
+
+test "a link that keeps dropping doesn't hide a register that has stopped" with scenarios {
+  with_impatient_daemon(() => {
+    since = checkpoint()
+    expect statuses_shown() == ["down"]
+    keep_sending("0 0x0\n", 1400ms)
+    reconnect()
+    expect statuses_shown() == ["up", "down"]
+
+    keep_sending("0 0x0\n", 300ms)
+    expect statuses_shown() == ["up"]
+    keep_sending("0 0x0\n", 300ms)
+    expect statuses_shown() == ["partial"]
+    keep_sending("0 0x0\n", 600ms)
+    reconnect()
+    keep_sending("0 0x0\n", 1500ms)
+    expect statuses_shown() == ["down", "partial"]
+    expect stopped_registers(since) == ["1"]
+
+    stream("1 0x0\n")
+    expect statuses_shown() == ["up"]
+  })
+}
+
+test "the time after a connection's last word isn't a register's silence" with scenarios {
+  with_impatient_daemon(() => {
+    since = checkpoint()
+    _ = statuses_shown()
+    stream(steady)
+    for _ in 0..3 {
+      _ = write_bytes_until("controller", "", 3s, so_far => so_far.is_closed())
+      reconnect()
+    }
+
+    _ = write_bytes("controller", "0 0x0\n", 500ms)
+    stream("1 0x0\n")
+    expect statuses_shown() == ["up", "down", "up"]
+    expect since.log_lines().count(line => line.contains("connected to the controller")) == 3
+    expect stopped_registers(since) == []
+  })
+}
+
 // ## A fault's detail
 
 // Returns the lines of the replies, without any lists that came between them.
