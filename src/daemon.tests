@@ -37,7 +37,7 @@ fn run_daemon(silence: Duration = forever) -> Bool {
 type Transcripts = Map<Text, Text>
 
 // The controller follows `script` once the daemon has connected to it, at `opens_at_ms` or soon
-// after.
+// after. It follows each of `later_scripts` on the next connections.
 fn play(
   time: Duration,
   script: [Step],
@@ -45,15 +45,22 @@ fn play(
   opens_at_ms: Int = 0,
   silence: Duration = forever,
   may_be_unfinished: Bool = false,
+  later_scripts: [List<Step>] = [],
 ) -> Transcripts {
-  var transcripts = Transcripts()
+  var transcripts = Transcripts(), dial_count = 0
   outcome = with_peers(
     time,
     [Server { port: controller_port, opens_at_ms }],
     clients,
     (event, received) => {
       if event.port == controller_port {
-        return if event.kind is :opened { copy script } else { [] }
+        if event.kind is not :opened { return [] }
+        dial_count += 1
+        return if later_scripts.get(dial_count - 2) is some(later) {
+          copy later
+        } else {
+          copy script
+        }
       }
 
       edit transcript = transcripts.get_or_insert(event.peer, "")
@@ -417,12 +424,27 @@ test "whatever lines the controller sends, and when, a panel sees what the model
     expected_lists.push(expected.list())
   }
 
+  expect_as_modeled(expected, expected_lists, [script])
+}
+
+// Plays a script on each connection, and compares a panel's lists and the history with the model's.
+fn expect_as_modeled(
+  expected: TimedModel,
+  take expected_lists: List<List<Text>>,
+  scripts: [List<Step>],
+) {
   asking = [dial, send(expected.now.ms() + 500, "history 1\n")]
   clients: List<Client> = [
     Client { name: "panel", steps: [dial] },
     Client { name: "historian", steps: asking },
   ]
-  transcripts = play(expected.now + 1s, script, clients, silence: expected.silence)
+  transcripts = play(
+    expected.now + 1s,
+    scripts[0],
+    clients,
+    silence: expected.silence,
+    later_scripts: scripts[1..],
+  )
   events = transcripts["historian"].cut_text("\nevents ").1 else panic("it was answered")
   expect events.lines()[1..].filter_map(line => line.cut_text("Z ").1).map(what => copy what)
     == ["started"] + expected.model.events
@@ -435,4 +457,45 @@ test "whatever lines the controller sends, and when, a panel sees what the model
   lists.dedup()
   expected_lists.dedup()
   expect lists == expected_lists
+}
+
+type Seconds = Int where 1 <= it <= 2
+
+type LinkMove = word(AnyRegister, after: Seconds) | hang_up(after: Seconds)
+
+// What the controller does on each connection, and what the model makes of that.
+type LinkPlan { expected: TimedModel, lists: List<List<Text>>, scripts: List<List<Step>> = [[]] }
+
+fn LinkPlan.add_step(edit self, take step: Step) {
+  @scripts[@scripts.size - 1].push(step)
+  @lists.push(@expected.list())
+}
+
+fn LinkPlan.add(edit self, move: LinkMove) {
+  match move {
+    :word(register, after) => {
+      @expected.now += 1s * after
+      @add_step(Step { ..take_turn(edit @expected, :word(register, 1)), after_ms: 1000 * after })
+    }
+    :hang_up(after) => {
+      @expected.now += 1s * after
+      @expected.hang_up()
+      @add_step(Step { after_ms: 1000 * after, action: :close })
+
+      @expected.now += 1s
+      @expected.connect()
+      @scripts.push([])
+    }
+  }
+}
+
+test "however the link drops, a panel and the history say what the model does of it" (
+  moves: List<LinkMove>,
+) {
+  // Moves take whole seconds, so no limit runs out just as one is made.
+  start = TimedModel { silence: 2450ms }
+  var plan = LinkPlan { expected: start, lists: [start.list()] }
+  for move in moves { plan.add(move) }
+
+  expect_as_modeled(plan.expected, plan.lists, plan.scripts)
 }

@@ -122,25 +122,33 @@ pub fn Model.detail(self, id: Int, last_shown_id: Int) -> Text {
   "detail {id} sets={1 + fault.returns} last_set=T last_cleared={last_cleared}"
 }
 
-// The faults on one connection, as time passes. Its times count from the daemon's start.
+// The faults and the controller, as time passes. Its times count from the daemon's start.
 pub data TimedModel {
   silence: Duration,
   model: Model = Model {},
   now: Duration = 0s,
   bad_line_at: Duration = 0s,
-  word_at: Map<Int, Duration> = Map(),  // by register
+  silent_for: [Duration; 2] = [0s, 0s],  // for the registers that the map names
+  counted_until: Duration = 0s,
   controller: Text = "down",
 }
 
 pub fn TimedModel.hear_word(edit self, register: Int, word: SmallWord) {
-  if @controller == "down" { @show_controller("up") }
+  for named, edit silence in @silent_for {
+    silence = if named == register { 0s } else { silence + (@now - @counted_until) }
+  }
+
+  @counted_until = @now
+  status = if @silent_for.any(silence => silence >= @silence) { "partial" } else { "up" }
+  if @controller == "down" { @show_controller(status) }
   if @now >= @bad_line_at + @silence { @model.set(:bad_line, false) }
   @model.observe(register, word)
-
-  @word_at[register] = @now
-  is_any_overdue = [0, 1].any(named => @now >= (@word_at.get(named) else 0s) + @silence)
-  @show_controller(if is_any_overdue { "partial" } else { "up" })
+  @show_controller(status)
 }
+
+pub fn TimedModel.hang_up(edit self) { @show_controller("down") }
+
+pub fn TimedModel.connect(edit self) { @counted_until = @now }
 
 fn TimedModel.show_controller(edit self, status: Str) {
   if status != @controller { @model.events.push("controller {status}") }
