@@ -11,7 +11,7 @@ There are none.
 5. A restart or a power cut loses no latch that the daemon showed as saved, and no acknowledgment that it confirmed. A clean stop also keeps each fault that the controller had sent.
 6. No panel or logger can keep the others from seeing a fault by being slow or broken.
 7. Every whole line from the controller that isn't blank is either decoded or leaves a fault, which stays until it has cleared and been acknowledged.
-8. No word arrives and leaves the list at `controller=up` while a register in the map is overdue.
+8. No word arrives and leaves the list at `controller=up` while a register in the map is overdue. Reconnecting never makes an overdue register look healthy.
 9. A controller that never pauses can't put off saving and publishing.
 10. An event is shown only once it's on disk. It then keeps its number and text through any restart or power cut, until it's too old to keep. No number is skipped or used twice.
 11. The history and the latches agree, even after a crash: a change is saved with its events, or neither is. `disk=ok`, `ok ID`, `ok all N` and a clean stop's exit code vouch for both.
@@ -38,7 +38,6 @@ There are none.
 - A line of only spaces is blank however long it is. A tab isn't a space, so a line of tabs latches `unreadable:line`.
 - Besides the line that latches that fault, only the first unreadable or blank line on each connection is logged. The log has about the first 1,000 bytes of a line.
 - Registers are judged when a word arrives. So a controller that falls silent as a whole goes from `up` straight to `down`, and no register is logged.
-- A register that's still silent on a new connection is logged again, once `--silence` has passed.
 - A latch belongs to its bit. If the map is edited, the latch takes the new name and severity at the next start.
 - Changes that arrive together are sent as one list, and a subscriber that falls behind skips to the latest, after the lists that are already on their way. The log has every latch, but drops lines if nothing reads it in time.
 - A subscriber that takes nothing for a minute, while there's something to send it, is dropped. One that shuts down its sending side gets its replies, and is then closed.

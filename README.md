@@ -27,7 +27,7 @@ It's a JSON list like registers.json, and is read at startup. Each entry has a `
 ## The controller's stream
 The daemon connects over TCP, and tries again each second. Each line is a register's number (0 to 255) and its whole word in hex (up to 64 bits), such as `0 0x3`. A line is at most 1,024 bytes, with its ending. A connection must begin at the start of a line, or the end of `12 0x0` would clear register 2. A line that's cut off by a disconnect is dropped.
 
-The controller has to keep sending a word for every register that the map names, changed or not. After 10 seconds with no word at all (set by `--silence`), the daemon hangs up and connects again. If other words arrive while such a register has sent none for that long, counting from the connection's start at the earliest, the list says `controller=partial`, and the log names the register once each time that it stops. That clears no bit, latches nothing and keeps the connection. A register that the map doesn't name isn't watched.
+The controller has to keep sending a word for every register that the map names, changed or not. After 10 seconds with no word at all (set by `--silence`), the daemon hangs up and connects again. If other words arrive while such a register has sent none for that long, the list says `controller=partial`, and the log names the register once each time that it stops. Its silence is added up across connections, since its last word or the daemon's start, and each connection counts from its start to its last word. So it stays overdue on a new connection until it's heard from. That clears no bit, latches nothing and keeps the connection. A register that the map doesn't name isn't watched.
 
 Any other line is counted as unreadable. Unless it's empty or has only spaces, it may have held a set bit, so it also latches one critical fault, `unreadable:line`. The log's `latched` entry has the line. That fault is set until a word arrives at least `--silence` after the last such line, or after the daemon's start if that's later. Otherwise it's like any fault.
 

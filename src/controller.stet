@@ -32,16 +32,9 @@ pub fn dial(address: settings.Peer, is_redial: Bool) -> net.Conn? {
 // read as another word, and could clear a bit that's set.
 type Link {
   decoder: Decoder = Decoder(),
-  last_word_at: MonotonicTime,             // or else the connection's start
-  heard_at: Map<Register, MonotonicTime>,  // the same, for each register that's watched
-  logged_as_stopped: List<Register> = [],
+  last_word_at: MonotonicTime,  // or else the connection's start
   has_sent_word: Bool = false,
   has_warned: Bool = false,
-}
-
-// This is as of the last word, so a controller that falls silent as a whole isn't partial first.
-fn Link.stopped_registers(self, silence_limit: Duration) -> List<Register> {
-  @heard_at.keys().filter(register => @last_word_at - @heard_at[register] >= silence_limit)
 }
 
 pub type Status = up | partial | down
@@ -49,39 +42,56 @@ pub type Status = up | partial | down
 pub type Controller {
   pub readonly silence_limit: Duration,
   link: Link? = none,
+
+  // How long each watched register has gone without a word. A connection counts from its start to
+  // its last word, so a controller that falls silent as a whole isn't partial first.
+  silences: Map<Register, Duration>,
+  logged_as_stopped: List<Register> = [],
   pub readonly unreadable_lines: Int = 0,
 }
 
-pub fn Controller.new(silence_limit: Duration) -> Controller { Controller { silence_limit } }
+pub fn Controller.new(silence_limit: Duration, watched: Set<Register>) -> Controller {
+  claim every register: Register {
+    result.silences.get(register) == if watched.has(register) { some(0s) } else { none }
+  }
+
+  var silences = Map<Register, Duration>()
+  for register in watched { silences[register] = 0s }
+  Controller { silence_limit, silences }
+}
 
 pub fn Controller.is_connected(self) -> Bool { @link is not none }
+
+fn Controller.stopped_registers(self) -> List<Register> {
+  @silences.keys().filter(register => @silences[register] >= @silence_limit)
+}
 
 // A connection alone doesn't show that the controller works, so it's up from its first word.
 pub fn Controller.status(self) -> Status {
   claim if @link is some(link) and link.has_sent_word {
     result is not :down
-      and (result is :up)
-        == every _, time in link.heard_at { link.last_word_at - time < @silence_limit }
+      and (result is :up) == every _, silence in @silences { silence < @silence_limit }
   } else {
     result is :down
   }
 
   link = @link else return :down
   if not link.has_sent_word { return :down }
-  if link.stopped_registers(@silence_limit).is_empty() { :up } else { :partial }
+  if @stopped_registers().is_empty() { :up } else { :partial }
 }
 
 // Names each register that has stopped since the last call.
 pub fn Controller.log_stopped_registers(edit self) {
-  edit link = @link else return
-  stopped = link.stopped_registers(@silence_limit)
+  claim @silences == old @silences
+
+  stopped = @stopped_registers()
   for register in stopped {
-    if not link.logged_as_stopped.has(register) {
+    if not @logged_as_stopped.has(register) {
       logging.warn("a register has stopped", [("register", "{register}")])
     }
   }
 
-  link.logged_as_stopped = stopped
+  @logged_as_stopped = stopped
 }
 
 // How much longer the controller may go without sending a word.
@@ -93,22 +103,24 @@ pub fn Controller.is_overdue_at(self, time: MonotonicTime) -> Bool {
   @link is some(link) and link.last_word_at + @silence_limit <= time
 }
 
-pub fn Controller.connect(edit self, watched: Set<Register>) {
-  claim @link is some(link) and every register: Register {
-    link.heard_at.get(register)
-      == if watched.has(register) { some(link.last_word_at) } else { none }
-  }
+pub fn Controller.connect(edit self) {
+  claim @silences == old @silences
 
   logging.info("connected to the controller")
-  now = Clock.monotonic()
-  var heard_at = Map<Register, MonotonicTime>()
-  for register in watched { heard_at[register] = now }
-  @link = Link { last_word_at: now, heard_at }
+  @link = Link { last_word_at: Clock.monotonic() }
 }
 
 pub fn Controller.disconnect(edit self) {
+  claim @silences == old @silences
+
   logging.warn("lost the controller")
   @link = none
+}
+
+fn add_to_each(edit silences: Map<Register, Duration>, time: Duration) {
+  claim every register, silence in old silences { silences.get(register) == silence + time }
+
+  for _, edit silence in silences { silence += time }
 }
 
 spec fn has_word_for(lines: [Line], register: Register) -> Bool {
@@ -118,22 +130,31 @@ spec fn has_word_for(lines: [Line], register: Register) -> Bool {
 // Returns the lines that `bytes` completes. A line that can't be read is counted, and the stream
 // goes on, since hanging up would lose the words that follow it.
 pub fn Controller.receive(edit self, bytes: [u8], read_at: MonotonicTime) -> List<Line> {
-  // Any word moves the time that registers are judged by, but only its own counts for a register.
+  // Any word adds the time since the last to each register's silence, and only its own ends that.
   claim old @link is some(before)
     and @link is some(link)
     and link.last_word_at
       == (if result.any(line => line is :word(_)) { read_at } else { before.last_word_at })
-    and every register, time in before.heard_at {
-      link.heard_at.get(register) == if has_word_for(result, register) { read_at } else { time }
+    and every register, silence in old @silences {
+      @silences.get(register)
+        == if has_word_for(result, register) {
+          0s
+        } else {
+          silence + (link.last_word_at - before.last_word_at)
+        }
     }
 
   edit link = @link else panic("data only comes while there's a connection")
   lines = link.decoder.feed(bytes)
+  if lines.any(line => line is :word(_)) {
+    add_to_each(edit @silences, read_at - link.last_word_at)
+    link.has_sent_word = true
+    link.last_word_at = read_at
+  }
+
   for line in lines {
     if line is :word(reading) {
-      link.has_sent_word = true
-      link.last_word_at = read_at
-      if edit link.heard_at.get(reading.register) is some(time) { time = read_at }
+      if edit @silences.get(reading.register) is some(silence) { silence = 0s }
       continue
     }
 

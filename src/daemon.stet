@@ -117,7 +117,7 @@ pub fn Daemon.run(edit self, controller_address: settings.Peer) -> Bool {
 
     connection = take dialed else break
     if not @connections.add(:controller, connection) { panic("there's room for the controller") }
-    @controller.connect(@map.registers())
+    @controller.connect()
     while @controller.is_connected() and not tasks.is_canceled() { @run_round() }
     is_redial = true
   }

@@ -25,7 +25,8 @@ fn run_daemon(silence: Duration = forever) -> Bool {
     tasks.cancel_when(
       () => {
         restored = storage.wait_for_restored() else panic("the data is opened")
-        var running = Daemon(net.listen("127.0.0.1", 8090), map, Controller(silence), restored)
+        listener = net.listen("127.0.0.1", 8090)
+        var running = Daemon(listener, map, Controller(silence, map.registers()), restored)
         running.run(address)
       },
       () => storage.run("data") catch e { panic("the data can't be opened: {e}") },

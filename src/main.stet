@@ -37,7 +37,7 @@ fn serve(options: Options, take map: RegisterMap, take restored: Restored) -> Bo
   port = LocalPort.of_conn(listener) else panic("a TCP listener has a port")
   Console.line("listening on {options.listen.line_with_port(port)}")
 
-  var running = Daemon(listener, map, Controller(options.silence), restored)
+  var running = Daemon(listener, map, Controller(options.silence, map.registers()), restored)
   tasks.cancel_when(() => running.run(options.controller), () => _ = Signal.wait_for_term())
 }
 

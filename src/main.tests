@@ -823,7 +823,7 @@ test "a register that stops makes the list partial, until it's back" with scenar
   })
 }
 
-test "only the map's registers are watched, from each connection's start" with scenarios {
+test "only the map's registers are watched, and not between connections" with scenarios {
   with_impatient_daemon(() => {
     stream("9 0x0\n")
     keep_sending(steady, 5s)
