@@ -1,6 +1,6 @@
 // Tries the built daemon over real sockets, at its largest: every bit of every register latched,
 // a full history, and as many subscribers as it allows. PROGRAM is its path, and PORT and the next
-// port are free.
+// two ports are free.
 import exec
 import io
 import net
@@ -202,6 +202,75 @@ fn check_whole_list_flood(port: net.Port, controller: net.Conn) {
   }
 }
 
+const pair = "5 0xffffffffffffffff\n5 0x0\n"
+
+fn start_connected(
+  port: net.Port,
+  controller_port: net.Port,
+  folder: Str,
+) -> (exec.Child, net.Conn) {
+  controller_listener = net.listen("127.0.0.1", controller_port)
+  daemon = start_daemon(port, controller_port, folder)
+  :ok(controller) = Net.accept(controller_listener) else panic("the daemon didn't dial")
+  (daemon, controller)
+}
+
+// Sends SIGTERM, and expects the daemon to have kept register 5's 64 faults and the one that
+// `0 0x2` sets.
+fn check_stop(
+  daemon: exec.Child,
+  port: net.Port,
+  controller_port: net.Port,
+  folder: Str,
+  is_clean: Bool,
+) {
+  :exited(code) = exec.stop(daemon, :term, 10s) else panic("the daemon didn't exit in time")
+  if code != (if is_clean { 0 } else { 1 }) { panic("the daemon's exit code was wrong") }
+
+  restarted = start_daemon(port, controller_port, folder)
+  var panel = Panel(port), has_stopped = false
+  panel.skip_to("faults ")
+  if not panel.lines.line().starts_with("faults 65 ") { panic("a stop lost a fault") }
+
+  panel.connection.add("history\n")
+  panel.skip_to("events ")
+  while not panel.next_line().ends_with(" started") {
+    has_stopped = panel.lines.line().ends_with(" stopped")
+  }
+
+  if has_stopped != is_clean { panic("the history is wrong about the stop") }
+  _ = exec.stop(restarted, :kill, 10s)
+}
+
+// What's left of the burst takes about half a second to read.
+fn check_stop_after_burst(port: net.Port, controller_port: net.Port) {
+  (daemon, controller) = start_connected(port, controller_port, "burst")
+  controller.add(pair.repeat(200_000) + "0 0x2\n")
+  check_stop(daemon, port, controller_port, "burst", is_clean: true)
+}
+
+// The controller keeps sending `words`, with `gap` between, until the daemon hangs up.
+fn check_stop_in_stream(
+  port: net.Port,
+  controller_port: net.Port,
+  words: Str,
+  gap: Duration,
+  is_clean: Bool,
+) {
+  folder = "stream-{is_clean}"
+  (daemon, controller) = start_connected(port, controller_port, folder)
+  controller.add("0 0x2\n")
+  _ = tasks.all(
+    () => {
+      _ = tasks.sleep(1s)
+      check_stop(daemon, port, controller_port, folder, is_clean)
+    },
+    () => while tasks.sleep(gap) is :woke {
+      controller.add(words) catch _ { return }
+    },
+  )
+}
+
 fn main() {
   port = settings.port("PORT") else panic("PORT isn't set")
   controller_port = net.Port.of(port.number() + 1) else panic("PORT is too high")
@@ -243,4 +312,9 @@ fn main() {
   _ = exec.stop(tripped_daemon, :kill, 10s)
 
   check_full_history(port, controller_port, controller_listener)
+
+  other_port = net.Port.of(port.number() + 2) else panic("PORT is too high")
+  check_stop_after_burst(port, other_port)
+  check_stop_in_stream(port, other_port, pair.repeat(100_000), gap: 0s, is_clean: false)
+  check_stop_in_stream(port, other_port, pair, gap: 10ms, is_clean: true)
 }
