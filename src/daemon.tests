@@ -18,7 +18,8 @@ const move_gap_ms = 200
 const dial = Step { after_ms: 10, action: :dial(8090) }
 const stop_reading = Step { action: :limit_reads(0, 1000) }
 
-fn run_daemon(silence: Duration = forever) -> Bool {
+// Returns whether the stop was clean.
+fn run_daemon(silence: Duration = forever, stops_after: Duration = forever) -> Bool {
   map = RegisterMap(json.decode<List<Definition>>(model.map_json))
   address = settings.parse_peer("127.0.0.1:9000") else panic("that's an address")
   with storage.Handover = storage.Mailbox() {
@@ -27,7 +28,7 @@ fn run_daemon(silence: Duration = forever) -> Bool {
         restored = storage.wait_for_restored() else panic("the data is opened")
         listener = net.listen("127.0.0.1", 8090)
         var running = Daemon(listener, map, Controller(silence, map.registers()), restored)
-        running.run(address)
+        tasks.cancel_when(() => running.run(address), () => _ = tasks.sleep(stops_after))
       },
       () => storage.run("data") catch e { panic("the data can't be opened: {e}") },
     )
@@ -230,14 +231,25 @@ test "a controller that keeps hanging up is dialed once a second" {
   expect dial_count == 5
 }
 
-// Work takes no time in these tests. This makes the round that logs `message` take two seconds.
-data SlowRound { message: Text }
+shared port Messages = MessageSet { add, has }
+
+type MessageSet { logged: Set<Text> = Set() }
+
+fn MessageSet.add(edit self, message: Str) { @logged.add(message) }
+
+fn MessageSet.has(self, part: Str) -> Bool { @logged.any(message => message.contains(part)) }
+
+with Messages = MessageSet {}
+
+// Work takes no time in these tests. This makes it take `time` to log `message`.
+data SlowRound { message: Text, time: Duration = 2s }
 
 SlowRound is Log {
   forward is_enabled, line
 
   fn record(self, record: system.LogRecord) {
-    if record.message == @message { sim.block_core(2s) }
+    if record.message == @message { sim.block_core(@time) }
+    Messages.add("{record.message}")
   }
 }
 
@@ -259,6 +271,51 @@ test "a controller isn't taken for silent because the daemon was busy" {
     expect transcripts["panel"].count("controller=down") == 1  // before its first word
     expect lists_in(transcripts["panel"]).last() == ["2 critical overheat cleared"]
   }
+}
+
+// ## Stopping
+
+// Stops the daemon half a second after the controller begins `script`. Returns whether that was
+// clean, and what a panel that asks for the history is sent after a restart.
+fn stop_during(script: [Step]) -> (Bool, Text) {
+  outcome = with_peers(
+    30s,
+    [Server { port: controller_port }],
+    [],
+    (event, _) => if event.kind is :opened { copy script } else { [] },
+    () => run_daemon(stops_after: 500ms) catch e { panic("the daemon failed: {e}") },
+  )
+  is_clean = outcome.result else panic("the daemon didn't stop")
+  (
+    is_clean,
+    play(1s, [], [Client { name: "panel", steps: [dial, send(500, "history\n")] }])["panel"],
+  )
+}
+
+test "whatever the backlog, a stop reads it all, or gives up after two seconds and says so" {
+  set_time_limit(120s)
+
+  // Each piece is a read's worth, and latches one fault, which takes 100 ms. Five come before the
+  // stop.
+  piece_count = each(0, 4, 8, 12, 22, 24, 25, 26, 28, 60)
+  padding = ("1 0x0".pad_end(1023) + "\n").repeat(63)
+  backlog = List.filled_by(piece_count, i => "{padding}{i + 2} 0x1\n").join("")
+  with Log = SlowRound { message: "latched", time: 100ms } {
+    (is_clean, transcript) = stop_during([send(10, backlog + "0 0x2\n")])
+    expect is_clean == transcript.contains("overheat")
+    expect is_clean == transcript.contains("Z stopped\n")
+    expect is_clean == not Messages.has("went unread")
+    expect is_clean or piece_count > 22
+    expect not is_clean or piece_count < 28
+    expect transcript.count("Z latched ") >= min(piece_count, 22)
+  }
+}
+
+test "a controller that goes on sending at a rate that the daemon keeps up with allows a stop" {
+  (gap_ms, word_count) = each((1, 1), (10, 2), (100, 256), (100, 10_000))
+  words = "0 0x2\n".repeat(word_count)
+  (is_clean, transcript) = stop_during(List.filled(4000 / gap_ms, send(gap_ms, words)))
+  expect is_clean and transcript.contains("overheat") and transcript.contains("Z stopped\n")
 }
 
 // ## Leaked connections
