@@ -8,7 +8,7 @@ There are none.
 2. A fault stays on the list until its bit has cleared and an operator has acknowledged it, in either order. Then it goes.
 3. An acknowledgment counts only for the latch that the operator was shown, and never for a later one. So `ack all` covers only the faults up to the highest id on the operator's list.
 4. The list has the most severe fault first, and within a severity, the one that latched first.
-5. A restart or a power cut loses no latch that the daemon showed as saved, and no acknowledgment that it confirmed. A clean stop also keeps each fault that the controller had sent.
+5. A restart or a power cut loses no latch that the daemon showed as saved, and no acknowledgment that it confirmed. A stop that exits with 0 has saved every fault whose word had reached the daemon before it.
 6. No panel or logger can keep the others from seeing a fault by being slow or broken.
 7. Every whole line from the controller that isn't blank is either decoded or leaves a fault, which stays until it has cleared and been acknowledged.
 8. No word arrives and leaves the list at `controller=up` while a register in the map is overdue. Reconnecting never makes an overdue register look healthy.
@@ -32,7 +32,7 @@ There are none.
 - Keeping the data folder intact is the site's job. If it's removed or cut short, ids and event numbers may be used again.
 - Faults in one word latch from the lowest bit up. The order of latching doesn't depend on the clock.
 - Only a word from the controller clears a bit. Losing the controller or restarting doesn't, and a cleared fault can be acknowledged meanwhile.
-- What a bit does while the daemon isn't connected is never seen. A stop reads on for a quarter of a second, and then hangs up.
+- What a bit does while the daemon isn't connected is never seen. A stop reads on until it has spent a quarter of a second waiting for words, or its 2 seconds are up. It has caught up if it then finds none.
 - The daemon reads up to 2 MB of the stream between two saves. It falls behind a controller that sends more than that, and the list doesn't say so.
 - A line counts as arriving when the daemon reads it. During a save it goes on reading, until it holds 32 KB of the stream.
 - A line of only spaces is blank however long it is. A tab isn't a space, so a line of tabs latches `unreadable:line`.

@@ -17,7 +17,7 @@ Then be a panel, in bash:
 
     exec 3<>/dev/tcp/127.0.0.1/7000; echo "ack 2 ann" >&3; timeout 1 cat <&3
 
-There's no sign-in or encryption, so anyone who can reach the port can acknowledge a fault, under any name. Listen only where every caller is trusted. Each latch, acknowledgment and unlatch is logged to standard error. The daemon needs about 270 open files. SIGTERM stops it, once it has read and saved what the controller had sent. It exits with 2 for a bad option or map, 3 if another daemon has the data, 4 if the data is damaged, and 1 for any other failure, such as stopping with changes or events that it couldn't save, `stopped` among them.
+There's no sign-in or encryption, so anyone who can reach the port can acknowledge a fault, under any name. Listen only where every caller is trusted. Each latch, acknowledgment and unlatch is logged to standard error. The daemon needs about 270 open files. SIGTERM stops it, once it has caught up with the controller and saved what it read. If it hasn't caught up in 2 seconds, it saves what it has read, logs that words went unread, records no `stopped`, and exits with 1. It exits with 2 for a bad option or map, 3 if another daemon has the data, 4 if the data is damaged, and 1 for any other failure, such as stopping with changes or events that it couldn't save, `stopped` among them.
 
 Keeping the data folder intact is the site's job. If it's removed or cut short, latches and events can be lost with no warning, and ids and event numbers may be used again. So a panel should take ids only from its current connection's lists. Data from an earlier version opens with every latch and id, and an empty history. Its latches start at `sets=1`, with `last_cleared=-`. There's no going back: a version without the history can't read what this one has saved, and exits with 4.
 

@@ -42,8 +42,9 @@ const save_patience = 500ms
 const new_fault_patience = 900ms
 const last_save_patience = 5s
 
-// How long a shutdown goes on reading the controller, for words that were sent before it.
+// How long a shutdown waits for words that are on their way, and may take to catch up with them.
 const last_read_time = 250ms
+const catch_up_timeout = 2s
 
 // How long a shutdown waits for the subscribers to take what they've been sent.
 const drain_timeout = 2s
@@ -88,7 +89,8 @@ pub fn Daemon.new(
   }
 }
 
-// Serves until the task is canceled. Returns whether every change has been saved.
+// Serves until the task is canceled. Returns whether every word has been read, and every change
+// saved.
 pub fn Daemon.run(edit self, controller_address: settings.Peer) -> Bool {
   // These are the only ways to acknowledge, to save and to send, so their claims cover the loop.
   claim never uses Latches.acknowledge except [Daemon.acknowledge]
@@ -99,7 +101,9 @@ pub fn Daemon.run(edit self, controller_address: settings.Peer) -> Bool {
   // A call on a file can block its thread for as long as the disk likes, so the loop makes none.
   claim never uses files
 
-  // It only reports a clean stop if the log's last record holds the latches, and has been synced.
+  // It only reports a clean stop if it caught up with the controller, and the log's last record
+  // holds the latches, and has been synced.
+  claim if result { Daemon.read_last_words returned true }
   claim if result {
     @journal.is_up_to_date() and identical(@journal.written, @latches)
   }
@@ -124,12 +128,18 @@ pub fn Daemon.run(edit self, controller_address: settings.Peer) -> Bool {
 
   @handle_held()
   @subscribers.close_all(edit @connections)
-  @read_last_words()
-  @journal.note_event(Clock.now(), "stopped")
+  has_caught_up = @read_last_words()
+  if has_caught_up {
+    @journal.note_event(Clock.now(), "stopped")
+  } else {
+    logging.error("words from the controller went unread")
+  }
+
+  @connections.abort(:controller)
   @journal.save_with_retries(@latches, last_save_patience)
   @journal.hand_over_rest(@latches)
   @drain()
-  @journal.is_up_to_date()
+  has_caught_up and @journal.is_up_to_date()
 }
 
 fn Daemon.run_round(edit self) {
@@ -206,7 +216,8 @@ fn Daemon.record_status(edit self, now: Moment) {
 // leave the daemon further and further behind it.
 fn Daemon.receive_backlog(edit self, timeout: Duration) {
   for count in 0..max_reads_per_round {
-    if @receive(if count == 0 { timeout } else { next_read_patience }) < large_read_size { return }
+    size = @receive(if count == 0 { timeout } else { next_read_patience })
+    if size < large_read_size or tasks.is_canceled() { return }
   }
 }
 
@@ -214,15 +225,22 @@ fn Daemon.receive_backlog(edit self, timeout: Duration) {
 fn Daemon.receive(edit self, timeout: Duration) -> Int {
   tasks.limit_waits(timeout, () => @connections.wait_and_accept([@listener.id()]))
   read_at = Clock.monotonic()
-  now = Clock.now()
-  var size = 0
-  while @connections.next() is some(event) {
-    size += controller_bytes(event)
-    @handle(event, read_at, now)
-  }
+  size = @handle_events(read_at) else 0
 
   // Words may have come while the events were handled, so that time doesn't count as silence.
   if @controller.is_overdue_at(read_at) { @connections.abort(:controller) }
+  size
+}
+
+// Returns how many bytes came from the controller, or none if the wait found nothing at all.
+fn Daemon.handle_events(edit self, read_at: MonotonicTime) -> Int? {
+  now = Clock.now()
+  var size: Int? = none
+  while @connections.next() is some(event) {
+    size = (size else 0) + controller_bytes(event)
+    @handle(event, read_at, now)
+  }
+
   size
 }
 
@@ -503,16 +521,25 @@ fn record(
   }
 }
 
-fn Daemon.read_last_words(edit self) {
-  tasks.uncanceled(last_read_time, () => {
-    while @controller.is_connected() and tasks.may_wait() {
-      @connections.wait()
-      read_at = Clock.monotonic()
-      while @connections.next() is some(event) { @handle(event, read_at, Clock.now()) }
-    }
-  })
+// Returns whether it caught up with the controller. A wait looks at the connection even if it has
+// no time, so one that finds nothing shows that every word that had arrived has been read.
+fn Daemon.read_last_words(edit self) -> Bool {
+  claim if result and @controller.is_connected() { last Daemon.handle_events returned none }
 
-  @connections.abort(:controller)
+  deadline = Clock.monotonic() + catch_up_timeout
+
+  // Only waiting uses this up, so a short gap in a long burst isn't taken for its end.
+  var patience = last_read_time
+  while @controller.is_connected() {
+    waiting_from = Clock.monotonic()
+    tasks.uncanceled(min(patience, deadline - waiting_from), () => @connections.wait())
+    read_at = Clock.monotonic()
+    patience -= read_at - waiting_from
+    size = @handle_events(read_at) else return true
+    if size > 0 and Clock.monotonic() >= deadline { return false }
+  }
+
+  true
 }
 
 fn Daemon.drain(edit self) {

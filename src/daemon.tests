@@ -302,7 +302,7 @@ test "whatever the backlog, a stop reads it all, or gives up after two seconds a
   backlog = List.filled_by(piece_count, i => "{padding}{i + 2} 0x1\n").join("")
   with Log = SlowRound { message: "latched", time: 100ms } {
     (is_clean, transcript) = stop_during([send(10, backlog + "0 0x2\n")])
-    expect is_clean == transcript.contains("overheat")
+    expect transcript.contains("overheat") or not is_clean
     expect is_clean == transcript.contains("Z stopped\n")
     expect is_clean == not Messages.has("went unread")
     expect is_clean or piece_count > 22

@@ -30,7 +30,7 @@ fn load_map(file: cli.File) -> RegisterMap {
   RegisterMap(definitions) catch e { fail settings.invalid("--map", "{e}") }
 }
 
-// Serves until a signal arrives, and returns whether every change has been saved.
+// Serves until a signal arrives, and returns whether the stop was clean.
 fn serve(options: Options, take map: RegisterMap, take restored: Restored) -> Bool {
   _serving = serving.begin()
   listener = net.listen(options.listen.host, options.listen.port)
@@ -43,14 +43,14 @@ fn serve(options: Options, take map: RegisterMap, take restored: Restored) -> Bo
 
 fn run_daemon(options: Options, map: RegisterMap) {
   restored = storage.wait_for_restored() else return
-  is_saved = serve(options, map, restored)
+  is_clean = serve(options, map, restored)
   if not storage.close(close_patience) {
     // Returning would wait for the disk's thread.
     logging.error("stopped without waiting any longer for the disk")
-    tasks.quit(if is_saved { 0 } else { 1 })
+    tasks.quit(if is_clean { 0 } else { 1 })
   }
 
-  if not is_saved { fail error.other("stopped with changes that weren't saved") }
+  if not is_clean { fail error.other("stopped with changes that weren't saved") }
 }
 
 fn main() {
