@@ -1179,6 +1179,35 @@ test "each connection's first word is recorded in its turn, before its faults" w
   })
 }
 
+test "a link that keeps dropping is recorded as chattering, until it has held" with scenarios {
+  scenarios.run(main, autostart: false, files: [("map.json", two_register_map)], () => {
+    listen_at("controller", 9000)
+    start(arguments + ["--silence=1s"])
+    words = "0 0x2\n1 0x0\n"
+    expect statuses_shown() == ["down"]
+    for _ in 0..15 {
+      keep_sending(words, 100ms)
+      reconnect()
+      expect statuses_shown() == ["up", "down"]
+    }
+
+    up_at = checkpoint().at
+    keep_sending(words, 12s)
+    close("controller")
+    events = history(20)
+    expect masked(events) == [
+      "events 5 oldest=1 newest=24",
+      "20 T controller down",
+      "21 T controller up",
+      "22 T controller chattering",
+      "23 T controller up",
+      "24 T controller down",
+    ]
+    expect time.parse(events[4][3..30]) is some(held_at)
+      and 10_000 <= held_at.ms() - up_at <= 10_020
+  })
+}
+
 // Two faults come and go, and one of them comes back before it's acknowledged.
 fn play_a_night() {
   for words in ["0 0x3\n", "0 0x1\n"] { stream(words) }
