@@ -472,12 +472,12 @@ test "whatever lines the controller sends, and when, a panel sees what the model
   var expected = TimedModel { silence: 4500ms }, script = List<Step>()
   var expected_lists: List<List<Text>> = [expected.list()]
   for (turn, register) in turns {
-    expected.now += 1s
+    expected.wait(1s)
     script.push(Step { ..take_turn(edit expected, turn), after_ms: 1000 })
     expected_lists.push(expected.list())
 
     // Each turn ends with a word, which keeps the connection alive.
-    expected.now += 1s
+    expected.wait(1s)
     script.push(Step { ..take_turn(edit expected, :word(register, 0)), after_ms: 1000 })
     expected_lists.push(expected.list())
   }
@@ -519,7 +519,18 @@ fn expect_as_modeled(
 
 type Seconds = Int where 1 <= it <= 2
 
-type LinkMove = word(AnyRegister, after: Seconds) | hang_up(after: Seconds)
+// Ten drops make the link chatter, and it has held after 25 seconds.
+type Drops = Int where 4 <= it <= 11
+type Hold = Int where 22 <= it <= 27
+
+type LinkMove =
+  | word(AnyRegister, after: Seconds)
+  | hang_up(after: Seconds)
+  | keep_dropping(Drops)
+  | keep_sending(Hold, has_dead_register: Bool)
+  | send_nothing(Hold)
+
+type LinkMoves = List<LinkMove> where it.size <= 16
 
 // What the controller does on each connection, and what the model makes of that.
 type LinkPlan { expected: TimedModel, lists: List<List<Text>>, scripts: List<List<Step>> = [[]] }
@@ -532,26 +543,34 @@ fn LinkPlan.add_step(edit self, take step: Step) {
 fn LinkPlan.add(edit self, move: LinkMove) {
   match move {
     :word(register, after) => {
-      @expected.now += 1s * after
+      @expected.wait(1s * after)
       @add_step(Step { ..take_turn(edit @expected, :word(register, 1)), after_ms: 1000 * after })
     }
     :hang_up(after) => {
-      @expected.now += 1s * after
+      @expected.wait(1s * after)
       @expected.hang_up()
       @add_step(Step { after_ms: 1000 * after, action: :close })
 
-      @expected.now += 1s
+      @expected.wait(1s)
       @expected.connect()
       @scripts.push([])
     }
+    :keep_dropping(count) => for i in 0..count {
+      @add(:word(i % 2, 1))
+      @add(:hang_up(1))
+    }
+    :keep_sending(seconds, has_dead_register) => for i in 0..seconds {
+      @add(:word(if has_dead_register { 0 } else { i % 2 }, 1))
+    }
+    :send_nothing(seconds) => for _ in 0..seconds / 2 { @add(:hang_up(1)) }
   }
 }
 
 test "however the link drops, a panel and the history say what the model does of it" (
-  moves: List<LinkMove>,
+  moves: LinkMoves,
 ) {
   // Moves take whole seconds, so no limit runs out just as one is made.
-  start = TimedModel { silence: 2450ms }
+  start = TimedModel { silence: 2470ms }
   var plan = LinkPlan { expected: start, lists: [start.list()] }
   for move in moves { plan.add(move) }
 

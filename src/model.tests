@@ -131,6 +131,15 @@ pub data TimedModel {
   silent_for: [Duration; 2] = [0s, 0s],  // for the registers that the map names
   counted_until: Duration = 0s,
   controller: Text = "down",
+  controller_since: Duration = 0s,
+  controller_changes: Int = 0,
+}
+
+pub fn TimedModel.wait(edit self, time: Duration) {
+  @now += time
+  if @now - @controller_since < @silence * 10 { return }
+  if @controller_changes >= 20 { @model.events.push("controller {@controller}") }
+  @controller_changes = 0
 }
 
 pub fn TimedModel.hear_word(edit self, register: Int, word: SmallWord) {
@@ -151,8 +160,12 @@ pub fn TimedModel.hang_up(edit self) { @show_controller("down") }
 pub fn TimedModel.connect(edit self) { @counted_until = @now }
 
 fn TimedModel.show_controller(edit self, status: Str) {
-  if status != @controller { @model.events.push("controller {status}") }
+  if status == @controller { return }
   @controller = status
+  @controller_since = @now
+  @controller_changes += 1
+  if @controller_changes < 20 { @model.events.push("controller {status}") }
+  if @controller_changes == 20 { @model.events.push("controller chattering") }
 }
 
 pub fn TimedModel.hear_bad_line(edit self) {
