@@ -16,7 +16,7 @@ There are none.
 10. An event is shown only once it's on disk. It then keeps its number and text through any restart or power cut, until it's too old to keep. No number is skipped or used twice.
 11. The history and the latches agree, even after a crash: a change is saved with its events, or neither is. `disk=ok`, `ok ID`, `ok all N` and a clean stop's exit code vouch for both.
 12. No amount of asking for history keeps a fault from the other panels, and a full history doesn't make new faults noticeably later.
-13. Only the newest 100,000 events are kept, so disk and memory stay bounded, and one latch that chatters can't push the others' events out.
+13. Only the newest 100,000 events are kept, so disk and memory stay bounded, and neither one latch that chatters nor a link that keeps dropping can push the others' events out.
 14. One `ack all` is never half done, in a list or after a crash: all of its acknowledgments are there, with their events, or none is.
 15. However slow the disk is, a panel that's reading has a new fault within a second, with its true time, and with `disk=failing` if it isn't saved yet.
 16. Whatever a subscriber asks, it gets each changed list once it has read what was already on its way. Nor do lists keep its replies from it.

@@ -95,6 +95,7 @@ FAULT is the id, severity and name that the fault had then, even if the map has 
 | `acknowledged FAULT by=OPERATOR` | It's first acknowledged. Each control character in the name is shown as `?` |
 | `unlatched FAULT sets=N` | It leaves the list. N is as in `detail` |
 | `controller up`, `controller partial`, `controller down` | The header's word changes. A connection's first word records this before its faults |
+| `controller chattering` | That word changes for the 20th time since the daemon started, or since it last held for ten times `--silence`. Later changes make no events, but the header stays exact. Once the word has held that long, it's recorded, at that time, and the count begins again |
 | `started`, `stopped` | The daemon starts, or stops cleanly. Neither comes with a `controller down` |
 
 An event is shown only once it's on disk. While the disk fails, events wait, with their true times. Only the newest 100,000 are kept. With those and all 16,384 bits latched, the data folder took up to 30 MB and the daemon about 55 MB of memory. With 1,000-byte operators' names in a quarter of the events, it was 160 MB and 120 MB. Each subscriber can also hold one page or one list that it has yet to take.

@@ -5,7 +5,7 @@ import logging
 import net
 import settings
 import tasks
-import ./controller { Controller, Status }
+import ./controller { Controller }
 import ./decoder { Line }
 import ./events
 import ./journal { Journal }
@@ -14,6 +14,7 @@ import ./listing { Health }
 import ./protocol { Reply, Request }
 import ./register_map { RegisterMap }
 import ./registers { Bit, Position, Source }
+import ./status_events { StatusTracker }
 import ./storage { Restored }
 import ./subscribers { Subscribers }
 
@@ -58,14 +59,14 @@ pub type Daemon {
   listener: net.Conn,
   map: RegisterMap,
   controller: Controller,
+  status_tracker: StatusTracker,
   journal: Journal,
   latches: Latches,
   unreadable_at: MonotonicTime,  // the last unreadable line, or else the start
   connections: Conns<Peer> = Conns<Peer>.new(limits),
   held: List<Arrival> = [],  // what was read during the last save
   subscribers: Subscribers = Subscribers(),
-  recorded_status: Status = :down,  // what the history last said of the controller in this run
-  published: Published? = none,     // It's none once the latches have changed.
+  published: Published? = none,  // It's none once the latches have changed.
 }
   // No change to the latches can be made without the journal's knowing.
   claim @journal.tracks(@latches)
@@ -82,6 +83,7 @@ pub fn Daemon.new(
   Daemon {
     listener,
     map,
+    status_tracker: StatusTracker(controller.silence_limit, Clock.monotonic()),
     controller,
     journal: Journal(restored),
     latches: restored.latches,
@@ -153,7 +155,7 @@ fn Daemon.run_round(edit self) {
   @handle_held()
   @receive_backlog(if held_for is none { @time_until_due() } else { 0s })
   @controller.log_stopped_registers()  // Until now, a register's word may have been in the backlog.
-  @record_status(Clock.now())
+  @record_status(Clock.monotonic(), Clock.now())
 
   if @journal.time_until_save() <= 0s {
     has_new_fault = @latches.next_id > first_new_id
@@ -165,7 +167,8 @@ fn Daemon.run_round(edit self) {
 }
 
 fn Daemon.time_until_due(self) -> Duration {
-  min(@controller.time_left(), @journal.time_until_save())
+  until_event = @status_tracker.time_until_event(Clock.monotonic())
+  min(min(@controller.time_left(), @journal.time_until_save()), until_event)
 }
 
 fn Daemon.save(edit self, patience: Duration) {
@@ -205,11 +208,10 @@ fn Daemon.handle_held(edit self) {
   }
 }
 
-fn Daemon.record_status(edit self, now: Moment) {
-  status = @controller.status()
-  if status == @recorded_status { return }
-  @journal.note_event(now, "controller {status.name}")
-  @recorded_status = status
+fn Daemon.record_status(edit self, at: MonotonicTime, now: Moment) {
+  for event in @status_tracker.update(@controller.status(), at) {
+    @journal.note_event(now, event.describe())
+  }
 }
 
 // Reads until the controller has no more waiting. With one read for each save, a slow disk would
@@ -245,8 +247,8 @@ fn Daemon.handle_events(edit self, read_at: MonotonicTime) -> Int? {
 }
 
 fn Daemon.publish(edit self) {
-  // The header says nothing of the controller that the history wasn't told.
-  proved require @recorded_status == @controller.status()
+  // The header says nothing of the controller that wasn't counted for the history.
+  proved require @status_tracker.status == @controller.status()
 
   // The subscribers are given the list of the latches as they are now. It and their replies say
   // that all is saved only if the log's last record holds those latches, and has been synced.
@@ -300,7 +302,7 @@ fn Daemon.handle(edit self, take event: conns.Event<Peer>, read_at: MonotonicTim
       for line in @controller.receive(bytes, read_at) {
         // A connection's first word is recorded before its faults. Any other change of status waits
         // for the end of the round, as the header does.
-        if @recorded_status is :down and line is :word(_) { @record_status(now) }
+        if @status_tracker.status is :down and line is :word(_) { @record_status(read_at, now) }
         @observe(line, read_at, now)
       }
     }
