@@ -57,7 +57,12 @@ fn Contents.replay(edit self, encoded: [u8]) -> Bool {
 // Records are numbered from the last one that was read at the start.
 pub const restored_number = 1
 
-pub data Restored { latches: Latches, earlier_events: History, last_events: History }
+pub type Restored {
+  pub readonly latches: Latches,
+  pub readonly earlier_events: History,
+  pub readonly last_events: History,  // These may not have been synced.
+}
+  claim @last_events.follows(@earlier_events)
 
 data Job { number: Int, record: Frozen<Record> }
 
