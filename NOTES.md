@@ -1,7 +1,7 @@
 # Notes
 
 ## Open questions
-There are none.
+Does "however slow the disk is" cover the disk that the log is on? It's taken to mean the data folder's. If standard error is a file on a disk whose writes are slow, each entry holds the list up for that long. README.md says to use a pipe or a socket, which never does.
 
 ## What must always hold
 1. Every set bit shows up as exactly one fault: the one that the register map names, or an unknown-bit fault that names its register and position.
@@ -46,6 +46,6 @@ There are none.
 - Apart from a connection's first word, the controller's events are recorded when the header changes, so they come after the faults that were read with them. A controller that hangs up while the daemon is stopping makes no event.
 - A word that clears `unreadable:line` does so before its own bits' events.
 - `detail` answers as of its turn among the requests, and like the list it may show changes that aren't saved yet. `history` answers as of when its reply is sent, so it has the events of every `ack` or `ack all` that got `ok` before it, and may have later ones.
-- While the disk fails, the history that was saved can still be had, and only the newest 100,000 events wait. Older ones use up their numbers, and are too old to keep by the time that they could be shown.
+- While the disk fails, the history that was saved can still be had, and only the newest 100,000 events wait behind the save that's being tried. Older ones use up their numbers, and are too old to keep by the time that they could be shown.
 - After a crash, the events of the last save are withheld, as ids are, until the disk has confirmed them. That can take until it has room for a copy of the data.
 - A stop that exits with 1 because the disk didn't confirm its last save in time can still leave `stopped` in the history, if that save turns out to have worked.

@@ -17,7 +17,9 @@ Then be a panel, in bash:
 
     exec 3<>/dev/tcp/127.0.0.1/7000; echo "ack 2 ann" >&3; timeout 1 cat <&3
 
-There's no sign-in or encryption, so anyone who can reach the port can acknowledge a fault, under any name. Listen only where every caller is trusted. Each latch, acknowledgment and unlatch is logged to standard error. The daemon needs about 270 open files. SIGTERM stops it, once it has caught up with the controller and saved what it read. If it hasn't caught up in 2 seconds, it saves what it has read, logs that words went unread, records no `stopped`, and exits with 1. It exits with 2 for a bad option or map, 3 if another daemon has the data, 4 if the data is damaged, and 1 for any other failure, such as stopping with changes or events that it couldn't save, `stopped` among them.
+There's no sign-in or encryption, so anyone who can reach the port can acknowledge a fault, under any name. Listen only where every caller is trusted. Each latch, acknowledgment and unlatch is logged to standard error. Send that to a pipe or a socket, as a service manager does, since the daemon has to wait for a log that's a file, however slow its disk is. It needs about 275 open files.
+
+SIGTERM stops it, once it has caught up with the controller and saved what it read. If it hasn't caught up in 2 seconds, it saves what it has read, logs that words went unread, records no `stopped`, and exits with 1. A slow disk can make a stop take half a minute. The daemon exits with 2 for a bad option or map, 3 if another daemon has the data, 4 if the data is damaged, and 1 for any other failure, such as stopping with changes or events that it couldn't save, `stopped` among them.
 
 Keeping the data folder intact is the site's job. If it's removed or cut short, latches and events can be lost with no warning, and ids and event numbers may be used again. So a panel should take ids only from its current connection's lists. Data from an earlier version opens with every latch and id, and an empty history. Its latches start at `sets=1`, with `last_cleared=-`. There's no going back: a version without the history can't read what this one has saved, and exits with 4.
 
@@ -41,7 +43,7 @@ A subscriber gets the whole list when it connects, and again whenever it changes
 The first line says how many faults follow, and how far to trust them:
 - `controller=down` means that no words are arriving, so the list may be out of date.
 - `controller=partial` means that words are arriving, but a register in the map has stopped, so its faults may be out of date. It's `up` again once none is overdue.
-- `disk=failing` means that a restart could undo recent changes, and that the history lacks their events. A new fault is still listed, but its id is `-` until it has been saved.
+- `disk=failing` means that a restart could undo recent changes, and that the history lacks their events. However slow the disk is, a new fault is still listed within a second, with its true time, but its id is `-` until it has been saved.
 - `unreadable` counts the controller's lines that couldn't be read, since the daemon started.
 
 Each fault has an id, a severity, a name, a state and the time when it latched, in UTC and always with six decimals. The state is `active` (set), `acknowledged` (and still set) or `cleared` (and not yet acknowledged).
@@ -64,7 +66,9 @@ A fault that comes back before it's acknowledged keeps its latch, so one acknowl
 | `history` | the same | The newest 1,000 |
 | anything else | `error bad-request` | The connection is then closed |
 
-ID and FROM are numbers from 1 up (`ack all` also takes 0), OPERATOR is one word, and a line is at most 1,024 bytes, with its ending. The replies to `ack`, `ack all`, `detail` and `history` keep their order, but lists don't take turns with them. A list may arrive before or after a reply, though never inside one, and several `list` requests may share one.
+ID and FROM are numbers from 1 up (`ack all` also takes 0), OPERATOR is one word, and a line is at most 1,024 bytes, with its ending. The replies to `ack`, `ack all`, `detail` and `history` keep their order, but lists don't take turns with them. A list may arrive before or after a reply, though never inside one, and several `list` requests may share one. Whatever a subscriber asks, it gets each changed list once it has read what was already on its way, and lists don't keep its replies from it.
+
+A very slow logger may see a fault late, behind the lists that are on their way. It may be dropped if its connection accepts nothing for a minute, even while it's reading older lists.
 
 To acknowledge the whole list, give `ack all` the highest id that's on it, wherever that stands, or 0 if it shows none. For the list above, that's:
 
@@ -98,7 +102,7 @@ FAULT is the id, severity and name that the fault had then, even if the map has 
 | `controller chattering` | That word changes for the 20th time since the daemon started, or since it last held for ten times `--silence`. Later changes make no events, but the header stays exact. Once the word has held that long, it's recorded, at that time, and the count begins again |
 | `started`, `stopped` | The daemon starts, or stops cleanly. Neither comes with a `controller down` |
 
-An event is shown only once it's on disk. While the disk fails, events wait, with their true times. Only the newest 100,000 are kept. With those and all 16,384 bits latched, the data folder took up to 30 MB and the daemon about 55 MB of memory. With 1,000-byte operators' names in a quarter of the events, it was 160 MB and 120 MB. Each subscriber can also hold one page or one list that it has yet to take.
+An event is shown only once it's on disk. While the disk fails, events wait, with their true times. Only the newest 100,000 are kept. With those and all 16,384 bits latched, the data folder took up to 30 MB and the daemon about 55 MB of memory. With 1,000-byte operators' names in a quarter of the events, it was 160 MB and 120 MB. Each subscriber can also hold one page and one list that it has yet to take.
 
 ## What's proved
 The numbers are those of the rules in NOTES.md. The proofs assume that memory doesn't run out, that a call isn't canceled partway, and that the storage library keeps what it says is on disk.
@@ -106,8 +110,9 @@ The numbers are those of the rules in NOTES.md. The proofs assume that memory do
 They cover what the daemon decides while it runs. For every rule below, these parts are only tested:
 - **Input:** reading the map's file, telling what each line from the controller or a panel says, and passing it to the code that acts on it.
 - **Output:** queuing each reply for the right panel and in its turn, the network, and the log's entries. So is the wording of times, events and replies, apart from the word `ok`.
+- **The disk's thread:** passing each save to it, in order, and passing back which one it has confirmed.
 - **Restarts:** compacting the data and reading it back, and so that anything outlasts a restart or a crash.
-- **Time:** that a save is ever tried, and how long anything takes. That includes all of rule 12.
+- **Time:** that a save is ever tried, and how long anything takes. That includes all of rule 12, and the times in rule 15.
 
 **Decoding (1).** A map is refused for a clash exactly when it repeats a bit or a name. Each bit decodes to the name and severity that the map gives it, or else to a critical fault named for its register and position. After a word, each of its set bits has a fault that isn't marked cleared. No clear bit gets a new fault, and other registers' faults are left alone.
 
@@ -117,22 +122,22 @@ They cover what the daemon decides while it runs. For every rule below, these pa
 
 **Acknowledging the whole list (2, 3, 14).** `ack all` refuses the same ids as `ack`, and then changes no fault. Otherwise each fault up to its id goes if it has cleared, and stays as `acknowledged` if it hasn't. A fault with a higher id is left alone, and none that's set leaves the list. Nothing is saved or sent until all of that is done. The count in its reply is only tested.
 
-**The list (4).** It has a header that counts the faults, and then one line for each, by severity and then in the order of latching. It's up to date when it's queued for sending, and every subscriber is due a new one when it changes. Lists and replies are sent whole, and are held back only while the connection is full. It isn't proved that the list then gets its turn: a panel that keeps its connection full of replies can go without a long list (see REVIEWS.md). The header's `unreadable` count is only tested.
+**The list (4, 16).** It has a header that counts the faults, and then one line for each, by severity and then in the order of latching. It's up to date when it's queued for sending, and every subscriber is due a new one when it changes. Lists and replies are sent whole, and are held back only while the connection is full. A subscriber that's owed both gets the list whenever it gets a reply, and a reply whenever it gets the list. That a connection takes the second along with the first is checked each time. No reply is queued ahead of a list that has been held back. The header's `unreadable` count is only tested.
 
-**Saving (5, 11).** Each save writes the faults as they are then, together with all the events that were waiting. The list says `disk=ok`, a reply says `ok`, or a stop counts as clean only if the disk has confirmed every change and event so far. Reading the controller's last words at a stop is only tested, and gives up after a quarter of a second.
+**Saving (5, 11, 15).** The loop that serves the panels makes no call on the data's files. That it has a thread to itself is only tested. Each save writes the faults as they are then, together with all the events that were waiting. The list says `disk=ok`, a reply says `ok`, or a stop counts as clean only if the disk has confirmed every change and event so far. A stop also counts as clean only if the connection to the controller has ended, or the last look at it found nothing waiting. That only such a stop records `stopped` is only tested.
 
 **Slow and broken subscribers (6).** A subscriber's requests aren't read while its replies are held back. The place that's chosen for a newcomer is the quietest in the newer half of an address that holds the most, and there's always a choice if some address holds two. Keeping track of addresses and of who's quiet, and handing the place over, are only tested. So is the rule itself, that no subscriber can keep a fault from the others.
 
 **Unreadable lines (7).** After an unreadable line, `unreadable:line` is listed as a critical fault, and isn't marked cleared. A word clears it exactly when the word is read at least `--silence` after the last such line. A blank line changes no fault, and no line removes a fault that nobody has acknowledged. Counting that time from the daemon's start is only tested.
 
-**Stopped registers (8).** The header says `up` only if each watched register was heard from less than `--silence` before the controller's last word. Only the register's own word, or the connection's start, counts as hearing from it. That the map's registers are the ones that are watched, and when the controller is `down`, are only tested.
+**Stopped registers (8).** The header says `up` only if each watched register has been silent for less than `--silence`. Each word adds the time since the last to the others' silence, and only a register's own word ends it. Connecting and hanging up leave it as it was. That a connection's time counts from its start, that the map's registers are the ones that are watched, and when the controller is `down`, are only tested.
 
-**A controller that never pauses (9).** The daemon stops reading to serve the subscribers after at most 32 reads. The size of a read, and that it saves then too, are only tested.
+**A controller that never pauses (9).** The daemon stops reading to serve the subscribers after at most 32 reads, besides what it read during the last save. How much that can be, the size of a read, and that it saves then too, are only tested.
 
-**The history (10, 13).** New events take the next numbers. An event keeps its number and text, and is dropped only when there are 100,000 newer ones. Subscribers are only shown events that the disk has confirmed, or that were read from it at the start. A page covers exactly the kept events among the 1,000 that were asked for. Chatter hides a fault's `cleared` and `returned` exactly from its 50th return on, and never hides `latched`, `acknowledged` or `unlatched`. That each change to a fault or to the controller's status gets the right events, in order, is only tested.
+**The history (10, 13).** New events take the next numbers. An event keeps its number and text, and is dropped only when there are 100,000 newer ones. Subscribers are only shown events that the disk has confirmed, or that were read from it at the start. A page covers exactly the kept events among the 1,000 that were asked for. Chatter hides a fault's `cleared` and `returned` exactly from its 50th return on, and never hides `latched`, `acknowledged` or `unlatched`. The controller's status makes an event for each change before the 20th, `controller chattering` for that one, and then none until it has held for ten times `--silence`. That each change to a fault or to the controller's status gets the right events, in order, is only tested.
 
 ## What's checked at run time
 At a start, the data's checksums are tested, each save's events are tested for numbers that are skipped or repeated, and the restored latches for ids that are repeated or not below the next id. The daemon exits with 4 if any test fails. After a kill or a power cut, the daemon can't tell damage to its last save from an unfinished write, nor a file that was cut short from one that ended there. It then starts from the last save that's left, possibly with no warning, and gives out the later ids and event numbers again.
 
 ## What's only tested
-Besides what's named above: reconnecting, the exit codes, the retries of a last save, and keeping latches, acknowledgments, ids and events through kills, power cuts and a failing disk. The whole daemon is compared with a model of the list, the history and `detail`, on random words, chatter, unreadable lines, registers that stop, acknowledgments of one fault or of all, restarts and a full disk. A record that an earlier version saved is opened. Keeping up with a busy controller is tested on disks from quick to stalled. The built daemon is run with all 16,384 bits latched, with 256 subscribers, with 256 leaked connections, with 255 panels that flood it with acknowledgments, with one `ack all` for all 16,384 faults, with 200 panels that flood it with those, with a full history that 200 panels ask for without pause, and with a controller that sends as fast as it can.
+Besides what's named above: reconnecting, the exit codes, the retries of a last save, and keeping latches, acknowledgments, ids and events through kills, power cuts and a failing disk. The whole daemon is compared with a model of the list, the history and `detail`, on random words, chatter, unreadable lines, registers that stop, a link that drops, acknowledgments of one fault or of all, restarts and a full disk. A record that an earlier version saved is opened. Keeping up with a busy controller is tested on disks from quick to stalled. The built daemon is run with all 16,384 bits latched, with 256 subscribers, with 256 leaked connections, with 255 panels that flood it with acknowledgments, with one `ack all` for all 16,384 faults, with 200 panels that flood it with those, with a full history that 200 panels ask for without pause, with a controller that sends as fast as it can, with a panel that asks faster than it reads, and with stops during a burst and a flood. Its disk is made slow with strace, in a script that is skipped where strace can't run. slow/disk.stet has longer runs, which are made by hand.
