@@ -469,7 +469,7 @@ test "whatever lines the controller sends, and when, a panel sees what the model
   turns: List<(Turn, AnyRegister)>,
 ) {
   // A turn takes two seconds, and no limit runs out just as a line arrives.
-  var expected = TimedModel { silence: 4500ms }, script = List<Step>()
+  var expected = TimedModel { silence: 4470ms }, script = List<Step>()
   var expected_lists: List<List<Text>> = [expected.list()]
   for (turn, register) in turns {
     expected.wait(1s)
