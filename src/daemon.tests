@@ -566,13 +566,28 @@ fn LinkPlan.add(edit self, move: LinkMove) {
   }
 }
 
-test "however the link drops, a panel and the history say what the model does of it" (
-  moves: LinkMoves,
-) {
+fn expect_link_as_modeled(moves: [LinkMove]) {
   // Moves take whole seconds, so no limit runs out just as one is made.
   start = TimedModel { silence: 2470ms }
   var plan = LinkPlan { expected: start, lists: [start.list()] }
   for move in moves { plan.add(move) }
 
   expect_as_modeled(plan.expected, plan.lists, plan.scripts)
+}
+
+test "however the link drops, a panel and the history say what the model does of it" (
+  moves: LinkMoves,
+) {
+  expect_link_as_modeled(moves)
+}
+
+test "a link can chatter, hold in any status or not quite, and chatter again" {
+  seconds = each(22..=27)
+  hold: LinkMove =
+    each(:keep_sending(seconds, false), :keep_sending(seconds, true), :send_nothing(seconds))
+  expect_link_as_modeled(List.filled_by(16, i => if i % 2 == 0 {
+    :keep_dropping(11)
+  } else {
+    hold
+  }))
 }
