@@ -48,7 +48,7 @@ The first line says how many faults follow, and how far to trust them:
 
 Each fault has an id, a severity, a name, a state and the time when it latched, in UTC and always with six decimals. The state is `active` (set), `acknowledged` (and still set) or `cleared` (and not yet acknowledged).
 
-A fault that comes back before it's acknowledged keeps its latch, so one acknowledgment covers both times, and the second is in the history but not the log. An acknowledgment also outlasts a gap in the stream, so a fault that clears and sets again while the daemon isn't connected stays acknowledged.
+A fault that comes back before it's acknowledged keeps its latch, with its id and time, and has to clear again. So one acknowledgment covers both times, and the second is in the history but not the log. An acknowledgment also outlasts a gap in the stream, so a fault that clears and sets again while the daemon isn't connected stays acknowledged.
 
 | Send | Reply | Meaning |
 |-|-|-|
@@ -105,36 +105,36 @@ FAULT is the id, severity and name that the fault had then, even if the map has 
 An event is shown only once it's on disk. While the disk fails, events wait, with their true times. Only the newest 100,000 are kept. With those and all 16,384 bits latched, the data folder took up to 30 MB and the daemon about 55 MB of memory. With 1,000-byte operators' names in a quarter of the events, it was 160 MB and 120 MB. Each subscriber can also hold one page and one list that it has yet to take.
 
 ## What's proved
-The numbers are those of the rules in NOTES.md. The proofs assume that memory doesn't run out, that a call isn't canceled partway, and that the storage library keeps what it says is on disk.
+The proofs assume that memory doesn't run out, that a call isn't canceled partway, and that the storage library keeps what it says is on disk.
 
 They cover what the daemon decides while it runs. For every rule below, these parts are only tested:
 - **Input:** reading the map's file, telling what each line from the controller or a panel says, and passing it to the code that acts on it.
 - **Output:** queuing each reply for the right panel and in its turn, the network, and the log's entries. So is the wording of times, events and replies, apart from the word `ok`.
 - **The disk's thread:** passing each save to it, in order, and passing back which one it has confirmed.
 - **Restarts:** compacting the data and reading it back, and so that anything outlasts a restart or a crash.
-- **Time:** that a save is ever tried, and how long anything takes. That includes all of rule 12, and the times in rule 15.
+- **Time:** that a save is ever tried, and how long anything takes. That includes how soon a fault is listed, on a slow disk or under a flood of requests.
 
-**Decoding (1).** A map is refused for a clash exactly when it repeats a bit or a name. Each bit decodes to the name and severity that the map gives it, or else to a critical fault named for its register and position. After a word, each of its set bits has a fault that isn't marked cleared. No clear bit gets a new fault, and other registers' faults are left alone.
+**Decoding.** A map is refused for a clash exactly when it repeats a bit or a name. Each bit decodes to the name and severity that the map gives it, or else to a critical fault named for its register and position. After a word, each of its set bits has a fault that isn't marked cleared. No clear bit gets a new fault, and other registers' faults are left alone.
 
-**Latching (2).** A word removes a fault exactly when its bit is clear and it has been acknowledged. `ack` removes the fault with its id if that has cleared, and otherwise marks it acknowledged. It changes no other. Each return adds one to a fault's count, and the times of its last return and clearing are kept. `detail` finds the fault with its id, and refuses the same ids as `ack`.
+**Latching.** A word removes a fault exactly when its bit is clear and it has been acknowledged. `ack` removes the fault with its id if that has cleared, and otherwise marks it acknowledged. It changes no other. Each return adds one to a fault's count, and the times of its last return and clearing are kept. `detail` finds the fault with its id, and refuses the same ids as `ack`.
 
-**Ids (3).** No two faults share an id, and a new fault's id is higher than any before it. Until an id is on disk, the list shows `-` for it, and `ack` refuses it and changes nothing. Once the list can show an id, `ack` accepts it, and no later fault gets it.
+**Ids.** No two faults share an id, and a new fault's id is higher than any before it. Until an id is on disk, the list shows `-` for it, and `ack` refuses it and changes nothing. Once the list can show an id, `ack` accepts it, and no later fault gets it.
 
-**Acknowledging the whole list (2, 3, 14).** `ack all` refuses the same ids as `ack`, and then changes no fault. Otherwise each fault up to its id goes if it has cleared, and stays as `acknowledged` if it hasn't. A fault with a higher id is left alone, and none that's set leaves the list. Nothing is saved or sent until all of that is done. The count in its reply is only tested.
+**Acknowledging the whole list.** `ack all` refuses the same ids as `ack`, and then changes no fault. Otherwise each fault up to its id goes if it has cleared, and stays as `acknowledged` if it hasn't. A fault with a higher id is left alone, and none that's set leaves the list. Nothing is saved or sent until all of that is done. The count in its reply is only tested.
 
-**The list (4, 16).** It has a header that counts the faults, and then one line for each, by severity and then in the order of latching. It's up to date when it's queued for sending, and every subscriber is due a new one when it changes. Lists and replies are sent whole, and are held back only while the connection is full. A subscriber that's owed both gets the list whenever it gets a reply, and a reply whenever it gets the list. That a connection takes the second along with the first is checked each time. No reply is queued ahead of a list that has been held back. The header's `unreadable` count is only tested.
+**The list.** It has a header that counts the faults, and then one line for each, by severity and then in the order of latching. It's up to date when it's queued for sending, and every subscriber is due a new one when it changes. Lists and replies are sent whole, and are held back only while the connection is full. A subscriber that's owed both gets the list whenever it gets a reply, and a reply whenever it gets the list. That a connection takes the second along with the first is checked each time. No reply is queued ahead of a list that has been held back. The header's `unreadable` count is only tested.
 
-**Saving (5, 11, 15).** The loop that serves the panels makes no call on the data's files. That it has a thread to itself is only tested. Each save writes the faults as they are then, together with all the events that were waiting. The list says `disk=ok`, a reply says `ok`, or a stop counts as clean only if the disk has confirmed every change and event so far. A stop also counts as clean only if the connection to the controller has ended, or the last look at it found nothing waiting. That only such a stop records `stopped` is only tested.
+**Saving.** The loop that serves the panels makes no call on the data's files. That it has a thread to itself is only tested. Each save writes the faults as they are then, together with all the events that were waiting. The list says `disk=ok`, a reply says `ok`, or a stop counts as clean only if the disk has confirmed every change and event so far. A stop also counts as clean only if the connection to the controller has ended, or the last look at it found nothing waiting. That only such a stop records `stopped` is only tested.
 
-**Slow and broken subscribers (6).** A subscriber's requests aren't read while its replies are held back. The place that's chosen for a newcomer is the quietest in the newer half of an address that holds the most, and there's always a choice if some address holds two. Keeping track of addresses and of who's quiet, and handing the place over, are only tested. So is the rule itself, that no subscriber can keep a fault from the others.
+**Slow and broken subscribers.** A subscriber's requests aren't read while its replies are held back. The place that's chosen for a newcomer is the quietest in the newer half of an address that holds the most, and there's always a choice if some address holds two. Keeping track of addresses and of who's quiet, and handing the place over, are only tested. So is the rule itself, that no subscriber can keep a fault from the others.
 
-**Unreadable lines (7).** After an unreadable line, `unreadable:line` is listed as a critical fault, and isn't marked cleared. A word clears it exactly when the word is read at least `--silence` after the last such line. A blank line changes no fault, and no line removes a fault that nobody has acknowledged. Counting that time from the daemon's start is only tested.
+**Unreadable lines.** After an unreadable line, `unreadable:line` is listed as a critical fault, and isn't marked cleared. A word clears it exactly when the word is read at least `--silence` after the last such line. A blank line changes no fault, and no line removes a fault that nobody has acknowledged. Counting that time from the daemon's start is only tested.
 
-**Stopped registers (8).** The header says `up` only if each watched register has been silent for less than `--silence`. Each word adds the time since the last to the others' silence, and only a register's own word ends it. Connecting and hanging up leave it as it was. That a connection's time counts from its start, that the map's registers are the ones that are watched, and when the controller is `down`, are only tested.
+**Stopped registers.** The header says `up` only if each watched register has been silent for less than `--silence`. Each word adds the time since the last to the others' silence, and only a register's own word ends it. Connecting and hanging up leave it as it was. That a connection's time counts from its start, that the map's registers are the ones that are watched, and when the controller is `down`, are only tested.
 
-**A controller that never pauses (9).** The daemon stops reading to serve the subscribers after at most 32 reads, besides what it read during the last save. How much that can be, the size of a read, and that it saves then too, are only tested.
+**A controller that never pauses.** The daemon stops reading to serve the subscribers after at most 32 reads, besides what it read during the last save. How much that can be, the size of a read, and that it saves then too, are only tested.
 
-**The history (10, 13).** New events take the next numbers. An event keeps its number and text, and is dropped only when there are 100,000 newer ones. Subscribers are only shown events that the disk has confirmed, or that were read from it at the start. A page covers exactly the kept events among the 1,000 that were asked for. Chatter hides a fault's `cleared` and `returned` exactly from its 50th return on, and never hides `latched`, `acknowledged` or `unlatched`. The controller's status makes an event for each change before the 20th, `controller chattering` for that one, and then none until it has held for ten times `--silence`. That each change to a fault or to the controller's status gets the right events, in order, is only tested.
+**The history.** New events take the next numbers. An event keeps its number and text, and is dropped only when there are 100,000 newer ones. Subscribers are only shown events that the disk has confirmed, or that were read from it at the start. A page covers exactly the kept events among the 1,000 that were asked for. Chatter hides a fault's `cleared` and `returned` exactly from its 50th return on, and never hides `latched`, `acknowledged` or `unlatched`. The controller's status makes an event for each change before the 20th, `controller chattering` for that one, and then none until it has held for ten times `--silence`. That each change to a fault or to the controller's status gets the right events, in order, is only tested.
 
 ## What's checked at run time
 At a start, the data's checksums are tested, each save's events are tested for numbers that are skipped or repeated, and the restored latches for ids that are repeated or not below the next id. The daemon exits with 4 if any test fails. After a kill or a power cut, the daemon can't tell damage to its last save from an unfinished write, nor a file that was cut short from one that ended there. It then starts from the last save that's left, possibly with no warning, and gives out the later ids and event numbers again.
