@@ -139,8 +139,8 @@ test "a panel's requests wait while it doesn't read, and then each is answered i
   // The last request was sent long before the second fault, but isn't read until after it.
   expect lists_in(transcripts["logger"]).last_items(3) == [
     ["1 minor fan_slow active"],
-    ["2 critical overheat active", "1 minor fan_slow active"],
-    ["2 critical overheat active", "1 minor fan_slow acknowledged"],
+    ["2 critical overtemperature active", "1 minor fan_slow active"],
+    ["2 critical overtemperature active", "1 minor fan_slow acknowledged"],
   ]
   replies = replies_in(transcripts["panel"])
   expect replies.size == flood_size + 1 and replies.last() == "ok 1"
@@ -161,7 +161,8 @@ test "a panel that reads many pages slowly gets a new list between two of them" 
     expect lines[at + 1..at + 1001].all(line => line.contains("Z "))
   }
 
-  expect lines.find_where(line => line.contains("overheat active")) is some(at) and at < pages[20]
+  expect lines.find_where(line => line.contains("overtemperature active")) is some(at)
+    and at < pages[20]
 }
 
 test "whatever a slow panel asks, it gets a new list after what was on its way, and its replies" {
@@ -179,7 +180,7 @@ test "whatever a slow panel asks, it gets a new list after what was on its way, 
   transcript = play(3200ms, script, [panel], may_be_unfinished: true)["panel"]
 
   // The fault came at 1.6 s. The buffers on the way and the list itself take about a second.
-  expect transcript.contains("overheat")
+  expect transcript.contains("overtemperature")
   expect transcript.last_bytes(300_000)
     .lines()
     .any(line => line.cut(' ').0 is "detail" | "ok" | "events")
@@ -211,7 +212,7 @@ test "a crowd of subscribers can't keep the controller out" {
   transcripts = play(5s, [send(0, "0 0x2\n")], clients, opens_at_ms: 1500)
   expect transcripts["extra"] == "error too-many-subscribers\n.\n"
   for name in ["panel-255", "later"] {
-    expect lists_in(transcripts[name]).last() == ["1 critical overheat active"]
+    expect lists_in(transcripts[name]).last() == ["1 critical overtemperature active"]
   }
 }
 
@@ -269,7 +270,7 @@ test "a controller isn't taken for silent because the daemon was busy" {
   with Log = SlowRound { message: each("acknowledged", "latched", "unlatched") } {
     transcripts = play(10s, words.map(word => send(100, word)), clients, silence: 1s)
     expect transcripts["panel"].count("controller=down") == 1  // before its first word
-    expect lists_in(transcripts["panel"]).last() == ["2 critical overheat cleared"]
+    expect lists_in(transcripts["panel"]).last() == ["2 critical overtemperature cleared"]
   }
 }
 
@@ -302,7 +303,7 @@ test "whatever the backlog, a stop reads it all, or gives up after two seconds a
   backlog = List.filled_by(piece_count, i => "{padding}{i + 2} 0x1\n").join("")
   with Log = SlowRound { message: "latched", time: 100ms } {
     (is_clean, transcript) = stop_during([send(10, backlog + "0 0x2\n")])
-    expect transcript.contains("overheat") or not is_clean
+    expect transcript.contains("overtemperature") or not is_clean
     expect is_clean == transcript.contains("Z stopped\n")
     expect is_clean == not Messages.has("went unread")
     expect is_clean or piece_count > 22
@@ -315,7 +316,7 @@ test "a controller that goes on sending at a rate that the daemon keeps up with 
   (gap_ms, word_count) = each((1, 1), (10, 2), (100, 256), (100, 10_000))
   words = "0 0x2\n".repeat(word_count)
   (is_clean, transcript) = stop_during(List.filled(4000 / gap_ms, send(gap_ms, words)))
-  expect is_clean and transcript.contains("overheat") and transcript.contains("Z stopped\n")
+  expect is_clean and transcript.contains("overtemperature") and transcript.contains("Z stopped\n")
 }
 
 // ## Leaked connections
@@ -338,7 +339,7 @@ test "a new panel is served, though a logger has leaked every place" {
   expect lists_in(transcripts["panel"]) == [
     ["1 minor fan_slow active"],
     ["1 minor fan_slow acknowledged"],
-    ["2 critical overheat active", "1 minor fan_slow acknowledged"],
+    ["2 critical overtemperature active", "1 minor fan_slow acknowledged"],
   ]
 }
 
@@ -351,7 +352,7 @@ test "a leak that goes on drops nobody who came before it, is elsewhere or keeps
   ]
   transcripts = play(9s, [send(8500, "0 0x2\n")], leaks(700, gap_ms: 10) + others)
   for Client { name, .. } in others {
-    expect lists_in(transcripts[name]).last() == ["1 critical overheat active"]
+    expect lists_in(transcripts[name]).last() == ["1 critical overtemperature active"]
     expect not transcripts[name].ends_with(".\n")
   }
 }
@@ -360,7 +361,7 @@ test "newcomers that arrive together each take one place, and leave the controll
   clients = List.filled_by(400, i => Client { name: "panel-{i}", steps: [dial] })
   transcripts = play(5s, [send(0, "0 0x2\n")], clients, opens_at_ms: each(0, 1500))
   expect transcripts.count((_, text) => text.ends_with(".\n")) == 400 - 256
-  expect transcripts.count((_, text) => text.contains("overheat")) >= 256
+  expect transcripts.count((_, text) => text.contains("overtemperature")) >= 256
   expect not transcripts.any((_, text) => text.contains("too-many-subscribers"))
 }
 

@@ -10,13 +10,13 @@ const healthy = Health {
   first_unsaved_id: 100,
 }
 
-fn sample_map() -> RegisterMap {
+fn every_severity_map() -> RegisterMap {
   RegisterMap([
     Definition { register: 0, bit: 0, name: "service_due", severity: :info },
     Definition { register: 0, bit: 1, name: "fan_slow", severity: :minor },
     Definition { register: 0, bit: 2, name: "coolant_low", severity: :major },
     Definition { register: 0, bit: 3, name: "door_open", severity: :critical },
-    Definition { register: 0, bit: 4, name: "overheat", severity: :critical },
+    Definition { register: 0, bit: 4, name: "overtemperature", severity: :critical },
   ])
 }
 
@@ -31,14 +31,15 @@ fn latches_after(words: [(u64, Int)]) -> Latches {
 }
 
 test "an empty list is only its header" {
-  expect text(Latches(), sample_map(), healthy) == "faults 0 controller=up disk=ok unreadable=0\n"
+  expect text(Latches(), every_severity_map(), healthy)
+    == "faults 0 controller=up disk=ok unreadable=0\n"
 }
 
 test "faults are listed by severity, and then by when they latched" {
   latches = latches_after([(0b1_0111, 1), (0b10_0000, 2), (0b1001, 3)])
-  expect text(latches, sample_map(), healthy) == """
+  expect text(latches, every_severity_map(), healthy) == """
     faults 6 controller=up disk=ok unreadable=0
-    4 critical overheat cleared 1970-01-01T00:00:01.000000Z
+    4 critical overtemperature cleared 1970-01-01T00:00:01.000000Z
     5 critical unknown:0:5 cleared 1970-01-01T00:00:02.000000Z
     6 critical door_open active 1970-01-01T00:00:03.000000Z
     3 major coolant_low cleared 1970-01-01T00:00:01.000000Z
@@ -50,8 +51,8 @@ test "faults are listed by severity, and then by when they latched" {
 
 test "the fault that latched first stays first if the clock stands still or is set back" {
   latches = latches_after([(0b1_0000, 100), (0b1000, each(100, 5))])
-  expect entries(latches, sample_map()).map(entry => entry.fault.name())
-    == ["overheat", "door_open"]
+  expect entries(latches, every_severity_map()).map(entry => entry.fault.name())
+    == ["overtemperature", "door_open"]
 }
 
 type SmallWord = Int where 0 <= it <= 63
@@ -71,9 +72,9 @@ test "the waiting entries are the list's, up to an id, without the acknowledged 
     }
   }
 
-  listed = entries(latches, sample_map())
+  listed = entries(latches, every_severity_map())
   for last_id in 0..=latches.next_id {
-    expect waiting_entries(latches, sample_map(), last_id) == listed.filter(
+    expect waiting_entries(latches, every_severity_map(), last_id) == listed.filter(
       entry => entry.latch.id <= last_id and entry.latch.state is not :acknowledged
     )
   }
@@ -88,5 +89,6 @@ test "a time always has six decimals" {
   )
   var latches = Latches()
   _ = latches.observe(Reading { register: 0, word: 1 }, time.parse(shown) else panic("it's a time"))
-  expect text(latches, sample_map(), healthy).lines()[1] == "1 info service_due active {shown}"
+  expect text(latches, every_severity_map(), healthy).lines()[1]
+    == "1 info service_due active {shown}"
 }

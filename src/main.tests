@@ -1,6 +1,7 @@
 // These tests run the real main on a simulated network, disk and clock.
 import bytes { Bytes }
 import codec
+import io
 import sim
 import tasks
 import time
@@ -13,10 +14,13 @@ import ./latches { Latch, LatchId }
 import ./registers { Bit }
 import ./model { Model, SmallId, SmallRegister, SmallWord }
 
-const sample_map = `
+const sample_map: Str = embed "../registers.json"
+
+// With this one, a controller that sends only register 0 stays `up`.
+const one_register_map = `
   [
     {"register": 0, "bit": 0, "name": "fan_slow", "severity": "minor"},
-    {"register": 0, "bit": 1, "name": "overheat", "severity": "critical"}
+    {"register": 0, "bit": 1, "name": "overtemperature", "severity": "critical"}
   ]
   `
 
@@ -27,13 +31,41 @@ const arguments: List<Text> = [
   "--data=data",
 ]
 
+// How a test's daemon is started.
+data Setup {
+  map: Text = one_register_map,
+  silence: Duration? = none,     // or else the daemon's default
+  has_controller: Bool = false,  // It's already listening, so the daemon connects at once.
+}
+
+// A patient daemon keeps a controller that has nothing to say, and an impatient one soon hangs up.
+const patient = Setup { map: sample_map, silence: 1h, has_controller: true }
+const impatient = Setup { ..patient, silence: 2s }
+
 const no_controller = "faults 0 controller=down disk=ok unreadable=0\n"
 
-fn with_daemon(scenario: fn()) {
-  scenarios.run(main, autostart: false, files: [("map.json", sample_map)], () => {
-    start(arguments)
+// Runs `scenario` on a machine that has the map, and no daemon yet.
+fn with_machine(map: Str = one_register_map, scenario: fn()) {
+  scenarios.run(
+    main,
+    autostart: false,
+    files: [("map.json", map)],
+    other_programs: _ => run_appender(),
+    scenario,
+  )
+}
+
+// Runs `scenario` just after the daemon has started.
+fn with_daemon(setup: Setup = Setup {}, scenario: fn()) {
+  with_machine(setup.map, () => {
+    if setup.has_controller { listen_at("controller", 9000) }
+    start_daemon(setup)
     scenario()
   })
+}
+
+fn start_daemon(setup: Setup = Setup {}) {
+  start(arguments + if setup.silence is some(limit) { ["--silence={limit}"] } else { [] })
 }
 
 // Sends text on the named connection, which stays open, and returns what arrives within a second.
@@ -159,7 +191,7 @@ test "a bit that's set in just one word of a long burst is latched" with scenari
   with_daemon(() => {
     quiet = "0 0x0\n".repeat(20_000)
     start_controller("{quiet}0 0x2\n{quiet}")
-    expect faults() == ["1 critical overheat cleared"]
+    expect faults() == ["1 critical overtemperature cleared"]
   })
 }
 
@@ -170,7 +202,7 @@ test "each change is pushed to every subscriber, and a repeated word isn't" with
     for name in ["panel", "logger"] {
       expect last_list(receive(name)) == [
         "faults 3 controller=up disk=ok unreadable=0",
-        "2 critical overheat active",
+        "2 critical overtemperature active",
         "3 critical unknown:7:8 active",
         "1 minor fan_slow cleared",
       ]
@@ -214,7 +246,7 @@ test "losing the controller clears no bit, even in the middle of a word" with sc
 
     start_controller("\n1 0x0\n")
     expect header() == "faults 1 controller=up disk=ok unreadable=1"
-    expect faults() == ["1 critical overheat active"]
+    expect faults() == ["1 critical overtemperature active"]
   })
 }
 
@@ -238,9 +270,9 @@ test "the daemon refuses a bad register map" with scenarios {
     (`"bit": 1`, `"bit": 0`, "bit 0 of register 0 is defined twice"),
     (`"bit": 1`, `"bit": 64`, "bit must be 0 to 63"),
     ("minor", "mild", "severity"),
-    ("overheat", "fan_slow", "is used twice"),
+    ("overtemperature", "fan_slow", "is used twice"),
   )
-  scenarios.run(main, autostart: false, files: [("map.json", sample_map.replace(from, to))], () => {
+  with_machine(one_register_map.replace(from, to), () => {
     outcome = run_to_end()
     expect outcome.exit_code == 2 and outcome.stderr.contains(complaint)
   })
@@ -272,7 +304,7 @@ test "a fault goes once it has cleared and been acknowledged, in either order" w
     start_controller("0 0x3\n0 0x2\n")
     expect ack(1) == "ok 1"
     expect ack(2) == "ok 2"
-    expect faults() == ["2 critical overheat acknowledged"]
+    expect faults() == ["2 critical overtemperature acknowledged"]
 
     stream("0 0x0\n")
     expect faults() == []
@@ -298,10 +330,10 @@ test "each latch, acknowledgment and unlatch is logged once" with scenarios {
     start_controller("0 0x2\n0 0x0\n0 0x2\n")
     for _ in 0..2 { _ = ack(1) }
     stream("0 0x0\n")
-    expect since.log_lines().filter(line => line.contains("overheat")) == [
-      `info: latched id=1 fault="overheat" severity="critical"`,
-      `info: acknowledged id=1 fault="overheat" severity="critical" operator="ann"`,
-      `info: unlatched id=1 fault="overheat" severity="critical"`,
+    expect since.log_lines().filter(line => line.contains("overtemperature")) == [
+      `info: latched id=1 fault="overtemperature" severity="critical"`,
+      `info: acknowledged id=1 fault="overtemperature" severity="critical" operator="ann"`,
+      `info: unlatched id=1 fault="overtemperature" severity="critical"`,
     ]
   })
 }
@@ -334,9 +366,9 @@ fn stop(how: Stop) {
   }
 }
 
-fn start_again(options: [Text] = []) {
+fn start_again(setup: Setup = Setup {}) {
   for name in ["panel", "viewer"] { connect_to(name, 8090) }
-  start(arguments + options)
+  start_daemon(setup)
 }
 
 test "latches, their times and their acknowledgments outlast the daemon" with scenarios {
@@ -380,13 +412,13 @@ test "a failing disk hides no fault, and the daemon catches up when it recovers"
     expect ack(2) == "error unknown-id 2"
     expect current_list() == [
       "faults 2 controller=up disk=failing unreadable=0",
-      "- critical overheat cleared",
+      "- critical overtemperature cleared",
       "1 minor fan_slow acknowledged",
     ]
 
     set_disk_fault(:ok)
     wait(2s)
-    saved: List<Text> = ["2 critical overheat cleared", "1 minor fan_slow acknowledged"]
+    saved: List<Text> = ["2 critical overtemperature cleared", "1 minor fan_slow acknowledged"]
     pushed = last_list(receive("viewer"))
     expect pushed[0] == "faults 2 controller=up disk=ok unreadable=0" and pushed[1..] == saved
     expect ack(1) == "ok 1"
@@ -404,11 +436,11 @@ test "a daemon that starts on a full disk still shows its latches" with scenario
     set_disk_fault(:full)
     start_again()
     start_controller("0 0x3\n")
-    expect faults() == ["- critical overheat active", "1 minor fan_slow active"]
+    expect faults() == ["- critical overtemperature active", "1 minor fan_slow active"]
 
     set_disk_fault(:ok)
     wait(2s)
-    expect faults() == ["2 critical overheat active", "1 minor fan_slow active"]
+    expect faults() == ["2 critical overtemperature active", "1 minor fan_slow active"]
   })
 }
 
@@ -436,7 +468,7 @@ test "stopping just after the disk has recovered saves what was waiting" with sc
 
     power_loss()
     start_again()
-    expect faults() == ["2 critical overheat active", "1 minor fan_slow active"]
+    expect faults() == ["2 critical overtemperature active", "1 minor fan_slow active"]
   })
 }
 
@@ -451,7 +483,7 @@ test "a fault that comes during a save is kept, though the daemon is then stoppe
 
     set_disk_fault(:ok)
     start_again()
-    expect faults() == ["2 critical overheat cleared", "1 minor fan_slow active"]
+    expect faults() == ["2 critical overtemperature cleared", "1 minor fan_slow active"]
   })
 }
 
@@ -489,7 +521,7 @@ test "whatever fails, what was shown as saved is kept" with scenarios {
     expect kept.has("2 critical unknown:1:0 cleared")
     if reply == "ok 1" { expect not kept.any(line => line.contains("fan_slow")) }
     if shown.any(line => line.starts_with("3 ")) {
-      expect kept.any(line => line.starts_with("3 critical overheat "))
+      expect kept.any(line => line.starts_with("3 critical overtemperature "))
     }
   })
 }
@@ -503,11 +535,11 @@ test "after a crash in the middle of a save, ids wait until the disk has room" w
     set_disk_fault(:full)
     start_again()
     expect header() == "faults 2 controller=down disk=failing unreadable=0"
-    expect faults() == ["- critical overheat active", "- minor fan_slow active"]
+    expect faults() == ["- critical overtemperature active", "- minor fan_slow active"]
 
     set_disk_fault(:ok)
     wait(1m)
-    expect faults() == ["2 critical overheat active", "1 minor fan_slow active"]
+    expect faults() == ["2 critical overtemperature active", "1 minor fan_slow active"]
   })
 }
 
@@ -520,12 +552,12 @@ test "a stalled disk holds a new fault back for less than a second" with scenari
     wait(500ms)
     expect last_list(receive("viewer")) == [
       "faults 2 controller=up disk=failing unreadable=0",
-      "- critical overheat active",
+      "- critical overtemperature active",
       "1 minor fan_slow active",
     ]
 
     wait(6s)
-    expect last_list(receive("viewer")).has("2 critical overheat active")
+    expect last_list(receive("viewer")).has("2 critical overtemperature active")
   })
 }
 
@@ -540,7 +572,7 @@ test "a stop keeps a fault that came while the disk was busy with an earlier one
 
     set_disk_fault(:ok)
     start_again()
-    expect faults() == ["2 critical overheat active", "1 minor fan_slow active"]
+    expect faults() == ["2 critical overtemperature active", "1 minor fan_slow active"]
   })
 }
 
@@ -561,20 +593,25 @@ fn chatter(kilobytes: Int) -> Text {
 }
 
 // Streams `words` and then a moment's overheating. Returns whether a viewer sees that in time.
-fn is_overheat_shown(words: Str, limit: Duration) -> Bool {
+fn is_overtemperature_shown(words: Str, limit: Duration) -> Bool {
   _ = receive("viewer")
   (_, received) = tasks.all(
     () => _ = write_bytes("controller", "{words}0 0x2\n0 0x0\n", limit),
-    () => write_bytes_until("viewer", "", limit, so_far => so_far.bytes().contains("overheat")),
+    () => write_bytes_until(
+      "viewer",
+      "",
+      limit,
+      so_far => so_far.bytes().contains("overtemperature"),
+    ),
   )
-  received.bytes().contains("overheat")
+  received.bytes().contains("overtemperature")
 }
 
 test "a slow disk doesn't leave the daemon behind a busy controller" with scenarios {
   with_daemon(() => {
     start_controller("")
     set_disk_fault(:slow(400ms))
-    expect is_overheat_shown(chatter(1000), 2s)
+    expect is_overtemperature_shown(chatter(1000), 2s)
   })
 }
 
@@ -583,7 +620,10 @@ test "whatever the disk's speed and the backlog, a fault waits two saves at most
     start_controller("")
     sync_time = each(10ms, 200ms, 490ms, 700ms, 5s)
     set_disk_fault(:slow(sync_time))
-    expect is_overheat_shown(chatter(each(1, 64, 200, 1500)), min(sync_time, 500ms) * 2 + 200ms)
+    expect is_overtemperature_shown(
+      chatter(each(1, 64, 200, 1500)),
+      min(sync_time, 500ms) * 2 + 200ms,
+    )
   })
 }
 
@@ -601,7 +641,7 @@ test "however slow the disk, a fault is listed within a second, with its true ti
     _ = write_bytes("controller", "0 0x2\n", 1ms)
     lines = (earlier + read_while_flapping(900ms)).lines().map(line => copy line)
 
-    at = lines.find_where(line => line.contains(" overheat "))
+    at = lines.find_where(line => line.contains(" overtemperature "))
       else panic("it wasn't listed in time")
     expect time.parse(lines[at].last_bytes(27)) is some(latched_at)
       and latched_at.ms() - sent_at <= 50
@@ -645,33 +685,13 @@ test "the latches and the next id outlast a checkpoint" with scenarios {
 
     start_again()
     start_controller("0 0x2\n")
-    expect faults() == ["3 critical overheat active", "1 minor fan_slow cleared"]
+    expect faults() == ["3 critical overtemperature active", "1 minor fan_slow cleared"]
   })
 }
 
 // ## Parts of the stream that were missed
 
-const two_register_map = `
-  [
-    {"register": 0, "bit": 0, "name": "fan_slow", "severity": "minor"},
-    {"register": 0, "bit": 1, "name": "overtemperature", "severity": "critical"},
-    {"register": 0, "bit": 2, "name": "coolant_low", "severity": "major"},
-    {"register": 1, "bit": 0, "name": "door_interlock", "severity": "critical"},
-    {"register": 1, "bit": 7, "name": "service_due", "severity": "info"}
-  ]
-  `
-
-const impatient = "--silence=2s"
 const steady = "0 0x0\n1 0x0\n"
-
-// Runs `scenario` just after the daemon has started and connected to the controller.
-fn with_impatient_daemon(scenario: fn()) {
-  scenarios.run(main, autostart: false, files: [("map.json", two_register_map)], () => {
-    listen_at("controller", 9000)
-    start(arguments + [impatient])
-    scenario()
-  })
-}
 
 // Sends `lines` every 100 ms.
 fn keep_sending(lines: Str, duration: Duration) {
@@ -679,7 +699,7 @@ fn keep_sending(lines: Str, duration: Duration) {
 }
 
 test "an unreadable line latches a fault, which is logged and kept like any other" with scenarios {
-  with_impatient_daemon(() => {
+  with_daemon(impatient, () => {
     keep_sending(steady, 3s)
     since = checkpoint()
     stream("256 0x1\n")
@@ -694,7 +714,7 @@ test "an unreadable line latches a fault, which is logged and kept like any othe
 
     before = copy receive("late").lines()[1]
     kill()
-    start_again([impatient])
+    start_again(impatient)
     expect receive("viewer") == "faults 1 controller=down disk=ok unreadable=0\n{before}\n"
     expect ack(1) == "ok 1"
     expect faults() == []
@@ -702,7 +722,7 @@ test "an unreadable line latches a fault, which is logged and kept like any othe
 }
 
 test "unreadable lines that keep coming share one latch and one acknowledgment" with scenarios {
-  with_impatient_daemon(() => {
+  with_daemon(impatient, () => {
     too_wide = "0 0x10000000000000001\n"
     keep_sending(steady + too_wide, 1s)
     expect faults() == ["1 critical unreadable:line active"]
@@ -718,7 +738,7 @@ test "unreadable lines that keep coming share one latch and one acknowledgment" 
 }
 
 test "an unreadable line latches in its turn, and time alone doesn't clear it" with scenarios {
-  with_impatient_daemon(() => {
+  with_daemon(impatient, () => {
     stream("0 0x1\njunk\n0 0x3\n")
     expected: List<Text> = [
       "2 critical unreadable:line active",
@@ -734,14 +754,14 @@ test "an unreadable line latches in its turn, and time alone doesn't clear it" w
 }
 
 test "a blank line is counted, and latches nothing" with scenarios {
-  with_impatient_daemon(() => {
+  with_daemon(impatient, () => {
     stream("{steady}\n  \n{steady}")
     expect current_list() == ["faults 0 controller=up disk=ok unreadable=2"]
   })
 }
 
 test "each line that latches is logged, though it's too long or isn't the first" with scenarios {
-  with_impatient_daemon(() => {
+  with_daemon(impatient, () => {
     since = checkpoint()
     stream("\nfirst\nsecond\n")
     expect ack(1) == "ok 1"
@@ -761,11 +781,11 @@ test "each line that latches is logged, though it's too long or isn't the first"
 }
 
 test "after a restart, the unreadable line's fault takes the whole time to clear" with scenarios {
-  with_impatient_daemon(() => {
+  with_daemon(impatient, () => {
     stream("junk\n")
     stop(each(Stop.all))
     wait(1m)
-    start_again([impatient])
+    start_again(impatient)
     keep_sending(steady, 1500ms)
     expect faults() == ["1 critical unreadable:line active"]
     keep_sending(steady, 1s)
@@ -803,7 +823,7 @@ fn stopped_registers(since: scenarios.Checkpoint) -> List<Text> {
 }
 
 test "a register that stops makes the list partial, until it's back" with scenarios {
-  with_impatient_daemon(() => {
+  with_daemon(impatient, () => {
     since = checkpoint()
     _ = receive("logger")
     stream("1 0x1\n")
@@ -824,7 +844,7 @@ test "a register that stops makes the list partial, until it's back" with scenar
 }
 
 test "only the map's registers are watched, and not between connections" with scenarios {
-  with_impatient_daemon(() => {
+  with_daemon(impatient, () => {
     stream("9 0x0\n")
     keep_sending(steady, 5s)
     expect header() == "faults 0 controller=up disk=ok unreadable=0"
@@ -842,7 +862,7 @@ test "only the map's registers are watched, and not between connections" with sc
 }
 
 test "the log names a register each time that it stops, and not if they all do" with scenarios {
-  with_impatient_daemon(() => {
+  with_daemon(impatient, () => {
     since = checkpoint()
     for words in ["0 0x0\n", "1 0x0\n", "9 0x0\n"] {
       keep_sending(words, 3s)
@@ -861,7 +881,7 @@ test "the log names a register each time that it stops, and not if they all do" 
 }
 
 test "a register isn't taken for stopped because its word is behind a backlog" with scenarios {
-  with_impatient_daemon(() => {
+  with_daemon(impatient, () => {
     since = checkpoint()
     stream(steady)
     keep_sending("0 0x0\n", 1500ms)
@@ -889,7 +909,7 @@ fn statuses_shown() -> List<Text> {
 }
 
 test "a link that keeps dropping doesn't hide a register that has stopped" with scenarios {
-  with_impatient_daemon(() => {
+  with_daemon(impatient, () => {
     since = checkpoint()
     expect statuses_shown() == ["down"]
     keep_sending("0 0x0\n", 1400ms)
@@ -912,7 +932,7 @@ test "a link that keeps dropping doesn't hide a register that has stopped" with 
 }
 
 test "the time after a connection's last word isn't a register's silence" with scenarios {
-  with_impatient_daemon(() => {
+  with_daemon(impatient, () => {
     since = checkpoint()
     _ = statuses_shown()
     stream(steady)
@@ -1016,7 +1036,7 @@ fn poll_while_flapping(edit asked_count: Int, duration: Duration) -> Text {
 
 test "a panel that polls gets a long list within a second, and every reply in order"
     with scenarios {
-  with_patient_daemon(() => {
+  with_daemon(patient, () => {
     set_disk_fault(:slow(each(100ms, 300ms)))
     stream(List.filled_by(20, i => "{i + 2} 0xffffffffffffffff\n").join(""))
     wait(1s)
@@ -1074,22 +1094,13 @@ test "a stop isn't clean if its event can't be saved" with scenarios {
   })
 }
 
-// Runs `scenario` just after the daemon has started and connected to the controller.
-fn with_patient_daemon(scenario: fn()) {
-  scenarios.run(main, autostart: false, files: [("map.json", two_register_map)], () => {
-    listen_at("controller", 9000)
-    start(arguments + [patient])
-    scenario()
-  })
-}
-
 // The events from `from` on, without their numbers and times.
 fn happenings(from: Int = 1) -> List<Text> {
   masked(history(from)[1..]).map(line => copy line.cut_text(" T ").1 else panic("it has a time"))
 }
 
 test "a word's events go from its lowest bit up, at the time that the list shows" with scenarios {
-  with_patient_daemon(() => {
+  with_daemon(patient, () => {
     stream("0 0x2\n")
     expect ack(1) == "ok 1"
     stream("0 0x5\n")
@@ -1104,7 +1115,7 @@ test "a word's events go from its lowest bit up, at the time that the list shows
 }
 
 test "the history that follows an acknowledgment has its event" with scenarios {
-  with_patient_daemon(() => {
+  with_daemon(patient, () => {
     stream("0 0x1\n")
     replies = ask("ack 2 eve\nack 1 ann\nack 1 bob\nhistory\n")
     expect replies[..3] == ["error unknown-id 2", "ok 1", "ok 1"]
@@ -1113,24 +1124,10 @@ test "the history that follows an acknowledgment has its event" with scenarios {
   })
 }
 
-// Runs `scenario` on a folder whose log has only `record`.
-fn with_only_record(record: [u8], scenario: fn()) {
-  files: List<(Str, [u8])> = [("map.json", sample_map)]
-  scenarios.run(
-    main,
-    autostart: false,
-    files: files,
-    other_programs: _ => append_record(record),
-    () => {
-      expect scenarios.run_command("", program: "append").exit_code == 0
-      start(arguments)
-      scenario()
-    },
-  )
-}
-
 test "data from before there was a history opens with an empty one" with scenarios {
-  with_only_record(earlier_record(), () => {
+  with_machine(() => {
+    append_record(earlier_record())
+    start_daemon()
     expect ask("detail 1\n")
       == ["detail 1 sets=1 last_set=2027-01-07T02:14:09.139000Z last_cleared=-"]
     expect ask("ack 1 a\u{1b}b\n") == ["ok 1"]
@@ -1144,7 +1141,7 @@ test "data from before there was a history opens with an empty one" with scenari
 }
 
 test "the history has each change of the header's word for the controller" with scenarios {
-  with_impatient_daemon(() => {
+  with_daemon(impatient, () => {
     keep_sending(steady, 1s)
     stream("junk\n")
     keep_sending(steady, 3s)
@@ -1164,7 +1161,7 @@ test "the history has each change of the header's word for the controller" with 
 }
 
 test "each connection's first word is recorded in its turn, before its faults" with scenarios {
-  with_patient_daemon(() => {
+  with_daemon(patient, () => {
     stream("junk\n0 0x1\n")
     close("controller")
     start_controller("0 0x0\n")
@@ -1180,9 +1177,7 @@ test "each connection's first word is recorded in its turn, before its faults" w
 }
 
 test "a link that keeps dropping is recorded as chattering, until it has held" with scenarios {
-  scenarios.run(main, autostart: false, files: [("map.json", two_register_map)], () => {
-    listen_at("controller", 9000)
-    start(arguments + ["--silence=1s"])
+  with_daemon(Setup { ..impatient, silence: 1s }, () => {
     words = "0 0x2\n1 0x0\n"
     expect statuses_shown() == ["down"]
     for _ in 0..15 {
@@ -1218,7 +1213,7 @@ fn play_a_night() {
 }
 
 test "the history tells what came first, how often, and who acknowledged it" with scenarios {
-  with_patient_daemon(() => {
+  with_daemon(patient, () => {
     play_a_night()
     expect masked(ask(each("history 1\n", "history\n"))) == [
       "events 12 oldest=1 newest=12",
@@ -1239,7 +1234,7 @@ test "the history tells what came first, how often, and who acknowledged it" wit
 }
 
 test "requests that are sent together are answered in order, up to a bad one" with scenarios {
-  with_patient_daemon(() => {
+  with_daemon(patient, () => {
     play_a_night()
     _ = receive("panel")
     reply = write_bytes("panel", "history 11\ndetail 1\nhistory 13\ndetail 3\nhistory 0\n", 1s)
@@ -1257,12 +1252,12 @@ test "requests that are sent together are answered in order, up to a bad one" wi
 }
 
 test "events stay as they were through restarts, though the map is edited" with scenarios {
-  with_patient_daemon(() => {
+  with_daemon(patient, () => {
     play_a_night()
     night = history()
     send_sigterm()
-    scenarios.write_file("map.json", two_register_map.replace("fan_slow", "fan_stalled"))
-    start_again([patient])
+    scenarios.write_file("map.json", sample_map.replace("fan_slow", "fan_stalled"))
+    start_again(patient)
     start_controller("0 0x1\n")
     morning = history()
     expect morning[1..13] == night[1..]
@@ -1271,14 +1266,14 @@ test "events stay as they were through restarts, though the map is edited" with 
 
     kill()
     close("controller")
-    start_again([patient])
+    start_again(patient)
     noon = history()
     expect noon[1..17] == morning[1..] and masked(noon[17..]) == ["17 T started"]
   })
 }
 
 test "a latch that chatters is only counted, even after a restart" with scenarios {
-  with_patient_daemon(() => {
+  with_daemon(patient, () => {
     pair = "0 0x2\n0 0x0\n"
     stream("1 0x1\n" + pair.repeat(250))
     fault = "2 critical overtemperature"
@@ -1292,7 +1287,7 @@ test "a latch that chatters is only counted, even after a restart" with scenario
     expect masked(details[1..]) == ["detail 2 sets=250 last_set=T last_cleared=T"]
 
     kill()
-    start_again([patient])
+    start_again(patient)
     expect ask("detail 1\ndetail 2\n") == details
     start_controller(pair)
     expect ack(2) == "ok 2"
@@ -1306,7 +1301,7 @@ test "a latch that chatters is only counted, even after a restart" with scenario
 }
 
 test "while the disk fails, events wait with their true times" with scenarios {
-  with_patient_daemon(() => {
+  with_daemon(patient, () => {
     stream("0 0x0\n")
     set_disk_fault(each(:full, :error, :slow(20s)))
     stream("0 0x2\n")
@@ -1366,14 +1361,14 @@ test "whatever fails, shown events are kept, and the history agrees with the lis
 }
 
 test "after a crash in the middle of a save, its events wait for the disk" with scenarios {
-  with_patient_daemon(() => {
+  with_daemon(patient, () => {
     stream("0 0x1\n")
     before = history()
     set_disk_fault(:slow(5s))
     stream("0 0x3\n")
     kill()
     set_disk_fault(:full)
-    start_again([patient])
+    start_again(patient)
     expect history() == before
 
     set_disk_fault(:ok)
@@ -1384,7 +1379,7 @@ test "after a crash in the middle of a save, its events wait for the disk" with 
 
 test "a crash during a checkpoint of a full history loses no event that was shown" with scenarios {
   set_time_limit(120s)
-  with_patient_daemon(() => {
+  with_daemon(patient, () => {
     // Sixteen registers flap until they chatter, which fills the history and starts a checkpoint.
     set_disk_fault(:slow(200ms))
     stream(List.filled_by(16, i => "{i + 2} 0xffffffffffffffff\n{i + 2} 0x0\n").join("").repeat(51))
@@ -1394,7 +1389,7 @@ test "a crash during a checkpoint of a full history loses no event that was show
 
     power_loss()
     set_disk_fault(:ok)
-    start_again([patient])
+    start_again(patient)
     first = shown[1].cut(' ').0.to_int() else panic("an event begins with its number")
     expect history(first)[1..] == shown[1..]
     expect history()[0].replace("=", " ").words().list() is [_, _, _, oldest, _, newest]
@@ -1405,7 +1400,7 @@ test "a crash during a checkpoint of a full history loses no event that was show
 // ## Acknowledging the whole list
 
 test "the whole list is acknowledged from the top down, and that's kept" with scenarios {
-  with_patient_daemon(() => {
+  with_daemon(patient, () => {
     for words in ["0 0x7\n", "1 0x81\n", "0 0x4\n"] { stream(words) }
     expect ask("ack all 5 ann\n") == ["ok all 5"]
     still_set: List<Text> = [
@@ -1429,7 +1424,7 @@ test "the whole list is acknowledged from the top down, and that's kept" with sc
     expect history(17) == ["events 0 oldest=1 newest=16"]
 
     stop(each(Stop.all))
-    start_again([patient])
+    start_again(patient)
     expect faults() == still_set
     start_controller("0 0x0\n1 0x0\n")
     expect faults() == []
@@ -1437,7 +1432,7 @@ test "the whole list is acknowledged from the top down, and that's kept" with sc
 }
 
 test "a fault that's already acknowledged keeps its operator, and isn't counted" with scenarios {
-  with_patient_daemon(() => {
+  with_daemon(patient, () => {
     since = checkpoint()
     stream("0 0x3\n")
     expect ask("ack 1 bob\n") == ["ok 1"]
@@ -1454,7 +1449,7 @@ test "a fault that's already acknowledged keeps its operator, and isn't counted"
 }
 
 test "the whole list includes unknown bits, unreadable lines and chatter" with scenarios {
-  with_patient_daemon(() => {
+  with_daemon(patient, () => {
     for words in ["junk\n", "9 0x1\n", "0 0x2\n0 0x0\n".repeat(250)] { stream(words) }
     expect ask("ack all 3 a\u{1b}b\n") == ["ok all 3"]
     expect masked(history(106)) == [
@@ -1468,7 +1463,7 @@ test "the whole list includes unknown bits, unreadable lines and chatter" with s
 }
 
 test "on a full disk, the whole list is acknowledged, and saved later" with scenarios {
-  with_patient_daemon(() => {
+  with_daemon(patient, () => {
     for words in ["0 0x3\n", "0 0x0\n"] { stream(words) }
     set_disk_fault(:full)
     expect ask("ack all 2 ann\n") == ["unsaved all 2"]
@@ -1485,7 +1480,7 @@ test "on a full disk, the whole list is acknowledged, and saved later" with scen
 }
 
 test "without an operator's name, none of the list is acknowledged" with scenarios {
-  with_patient_daemon(() => {
+  with_daemon(patient, () => {
     stream("0 0x1\n")
     _ = receive("panel")
     reply = write_bytes("panel", "ack all 1\n", 1s)
@@ -1495,7 +1490,7 @@ test "without an operator's name, none of the list is acknowledged" with scenari
 }
 
 test "a fault that latches while the operator types isn't acknowledged" with scenarios {
-  with_patient_daemon(() => {
+  with_daemon(patient, () => {
     stream("0 0x1\n")
     expect last_list(send("panel", "ack all 1 a"))[1..] == ["1 minor fan_slow active"]
     stream("0 0x3\n0 0x1\n")
@@ -1510,7 +1505,7 @@ test "a fault that latches while the operator types isn't acknowledged" with sce
 }
 
 test "the whole list can't be acknowledged up to an id that no list has shown" with scenarios {
-  with_patient_daemon(() => {
+  with_daemon(patient, () => {
     expect ask("ack all 0 ann\nack all 1 ann\n") == ["ok all 0", "error unknown-id 1"]
     stream("0 0x1\n")
     set_disk_fault(:full)
@@ -1523,7 +1518,7 @@ test "the whole list can't be acknowledged up to an id that no list has shown" w
 }
 
 test "the reply for the whole list takes its turn among the others" with scenarios {
-  with_patient_daemon(() => {
+  with_daemon(patient, () => {
     stream("0 0x7\n0 0x0\n")
     expect masked(ask("ack 3 bob\ndetail 1\nack all 3 ann\ndetail 1\nhistory 14\n")) == [
       "ok 3",
@@ -1537,15 +1532,17 @@ test "the reply for the whole list takes its turn among the others" with scenari
 }
 
 test "the whole of an earlier daemon's list can be acknowledged" with scenarios {
-  with_only_record(earlier_record(), () => {
+  with_machine(() => {
+    append_record(earlier_record())
+    start_daemon()
     expect ask("ack all 4 ann\n") == ["ok all 2"]
     expect faults()
-      == ["2 critical overheat acknowledged", "4 critical unknown:255:63 acknowledged"]
+      == ["2 critical overtemperature acknowledged", "4 critical unknown:255:63 acknowledged"]
   })
 }
 
 test "panels that acknowledge the whole list at once share out its faults" with scenarios {
-  with_patient_daemon(() => {
+  with_daemon(patient, () => {
     stream("0 0x7\n")
     since = checkpoint()
     sim.set_max_delay(50ms)  // Otherwise a sync can take many seconds, which is a stalled disk.
@@ -1565,7 +1562,7 @@ test "panels that acknowledge the whole list at once share out its faults" with 
 }
 
 test "whatever fails, the whole list is acknowledged with its events, or none is" with scenarios {
-  with_patient_daemon(() => {
+  with_daemon(patient, () => {
     stream("0 0x7\n1 0x81\n0 0x4\n")
     before = faults()
     after = before
@@ -1582,7 +1579,7 @@ test "whatever fails, the whole list is acknowledged with its events, or none is
     }
 
     power_loss()
-    start_again([patient])
+    start_again(patient)
     events = whole_history()
     is_kept = faults() == after
     expect is_kept or (faults() == before and not reply.starts_with("ok"))
@@ -1598,7 +1595,7 @@ fn run_to_end(options: [Text] = arguments) -> scenarios.CommandResult {
 }
 
 test "the daemon refuses to wait no time at all for the controller" with scenarios {
-  scenarios.run(main, autostart: false, files: [("map.json", sample_map)], () => {
+  with_machine(() => {
     outcome = run_to_end(arguments + ["--silence=0s"])
     expect outcome.exit_code == 2 and outcome.stderr.contains("--silence")
   })
@@ -1613,10 +1610,17 @@ test "a second daemon on the same data exits with 3, and the first carries on" w
   })
 }
 
-// Adds a record to the daemon's log, which is sound as far as the log can tell.
-fn append_record(record: [u8]) -> u8 {
-  var log = wal.open_blocking("data", "latches", _ => true) catch _ { return 1 }
-  log.append(record) catch _ { return 1 }
+// Adds a record to the data file, which is sound as far as the file's checksums can tell.
+fn append_record(record: [u8]) {
+  scenarios.write_file("record", record)
+  expect scenarios.run_command("", program: "appender").exit_code == 0
+}
+
+// Only a program on the simulated machine can open its data folder.
+fn run_appender() -> u8 {
+  record = io.read("record") catch _ { return 1 }
+  var file = wal.open_blocking("data", "latches", _ => true) catch _ { return 1 }
+  file.append(record) catch _ { return 1 }
   0
 }
 
@@ -1634,26 +1638,18 @@ fn forged_record(ids: [LatchId], next_id: Int) -> List<u8> {
 
 // Runs `scenario` once a daemon has latched a fault and stopped, and `record` has been added.
 fn with_last_record(record: [u8], scenario: fn()) {
-  files: List<(Str, [u8])> = [("map.json", sample_map)]
-  scenarios.run(
-    main,
-    autostart: false,
-    files: files,
-    other_programs: _ => append_record(record),
-    () => {
-      start(arguments)
-      start_controller("0 0x1\n")
-      send_sigterm()
-      expect scenarios.run_command("", program: "append").exit_code == 0
-      scenario()
-    },
-  )
+  with_daemon(() => {
+    start_controller("0 0x1\n")
+    send_sigterm()
+    append_record(record)
+    scenario()
+  })
 }
 
 test "the last record is the whole state" with scenarios {
   with_last_record(forged_record([4, 7], next_id: 8), () => {
     start_again()
-    expect faults() == ["7 critical overheat active", "4 minor fan_slow active"]
+    expect faults() == ["7 critical overtemperature active", "4 minor fan_slow active"]
   })
 }
 
@@ -1669,7 +1665,7 @@ test "an earlier daemon's data opens with every latch and id" with scenarios {
     start_again()
     start_controller("1 0x1\n")
     expect faults() == [
-      "2 critical overheat acknowledged",
+      "2 critical overtemperature acknowledged",
       "4 critical unknown:255:63 active",
       "5 critical unknown:1:0 active",
       "1 minor fan_slow cleared",
@@ -1681,7 +1677,7 @@ test "times that an earlier daemon saved are listed with six decimals" with scen
   with_last_record(earlier_record(), () => {
     start_again()
     expect receive("viewer").lines()[1..] == [
-      "2 critical overheat acknowledged 2027-01-07T02:14:09.139000Z",
+      "2 critical overtemperature acknowledged 2027-01-07T02:14:09.139000Z",
       "4 critical unknown:255:63 active 2027-01-07T02:15:00.000000Z",
       "1 minor fan_slow cleared 2027-01-07T02:14:09.139000Z",
     ]
@@ -1720,7 +1716,8 @@ test "if the log is damaged or cut short, the daemon exits with 4" with scenario
 
 // ## Against the model
 
-const patient = "--silence=1h"  // Many moves may pass with no word from the controller.
+// Many moves may pass with no word from the controller.
+const modeled = Setup { map: model.map_json, silence: 1h }
 
 type Flaps = Int where 48 <= it <= 52
 
@@ -1796,7 +1793,7 @@ fn Rig.make(edit self, move: Move) {
       }
 
       set_disk_fault(:ok)
-      start_again([patient])
+      start_again(modeled)
       start_controller("")
       if how is :sigterm and not @is_disk_full { @saved.events.push("stopped") }
       @saved.events.push("started")
@@ -1823,8 +1820,7 @@ fn Rig.make(edit self, move: Move) {
 
 test "through restarts and a full disk, a panel sees what the model does" (moves: Moves)
     with scenarios {
-  scenarios.run(main, autostart: false, files: [("map.json", model.map_json)], () => {
-    start(arguments + [patient])
+  with_daemon(modeled, () => {
     start_controller("")
     var rig = Rig { current: Model { events: ["started"] } }
     rig.saved = rig.current

@@ -10,7 +10,7 @@ pub type SmallId = Int where 1 <= it <= 9
 pub const map_json = `
   [
     {"register": 0, "bit": 0, "name": "fan_slow", "severity": "minor"},
-    {"register": 0, "bit": 1, "name": "overheat", "severity": "critical"},
+    {"register": 0, "bit": 1, "name": "overtemperature", "severity": "critical"},
     {"register": 1, "bit": 0, "name": "coolant_low", "severity": "minor"}
   ]
   `
@@ -94,7 +94,7 @@ fn Model.unlatch(edit self) {
 fn ModelFault.description(self) -> Text {
   match @cause {
     :bit(0, 0) => "minor fan_slow"
-    :bit(0, 1) => "critical overheat"
+    :bit(0, 1) => "critical overtemperature"
     :bit(1, 0) => "minor coolant_low"
     :bit(register, position) => "critical unknown:{register}:{position}"
     :bad_line => "critical unreadable:line"

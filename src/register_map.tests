@@ -1,19 +1,30 @@
-const overheat = Definition { register: 0, bit: 3, name: "overheat", severity: :major }
+const overtemperature = Definition {
+  register: 0,
+  bit: 3,
+  name: "overtemperature",
+  severity: :major,
+}
 
 test "a bit decodes to its named fault" {
-  fault = RegisterMap([overheat]).fault_at(Bit { register: 0, position: 3 })
-  expect fault.name() == "overheat" and fault.severity() == :major
+  fault = RegisterMap([overtemperature]).fault_at(Bit { register: 0, position: 3 })
+  expect fault.name() == "overtemperature" and fault.severity() == :major
 }
 
 test "any other bit is a critical fault that names its register and position" {
   (register, position) = each((0, 2), (3, 0), (255, 63))
-  fault = RegisterMap([overheat]).fault_at(Bit { register: u8(register), position })
+  fault = RegisterMap([overtemperature]).fault_at(Bit { register: u8(register), position })
   expect fault.name() == "unknown:{register}:{position}" and fault.severity() == :critical
 }
 
 test "a map can't repeat a bit or a name" {
-  expect RegisterMap([overheat, Definition { ..overheat, name: "hot" }]) fails :bit_defined_twice(_)
-  expect RegisterMap([overheat, Definition { ..overheat, bit: 4 }]) fails :name_used_twice(_)
+  expect RegisterMap([
+    overtemperature,
+    Definition { ..overtemperature, name: "hot" },
+  ]) fails :bit_defined_twice(_)
+  expect RegisterMap([
+    overtemperature,
+    Definition { ..overtemperature, bit: 4 },
+  ]) fails :name_used_twice(_)
 }
 
 test "a name is one word, and can't pass for an unknown bit's" {
