@@ -7,6 +7,8 @@ import system { FakeDisk }
 import test_peers { Client, Server, Step, send, with_peers }
 import ./model { Model, SmallId, SmallRegister, SmallWord, TimedModel }
 import ./register_map { Definition }
+import ./transcripts { replies_in }
+import ../test/words { fill_registers }
 
 with fake_net, Fs, Disk, FileInfo, FileControl = FakeDisk.new()
 
@@ -88,15 +90,9 @@ fn lists_in(transcript: Str) -> List<List<Text>> {
   lists
 }
 
-fn replies_in(transcript: Str) -> List<Text> {
-  transcript.lines()
-    .filter(line => line.cut(' ').0 is "ok" | "unsaved" | "error")
-    .map(line => copy line)
-}
-
 // Fills eight registers, and then flaps one bit 100 times, which makes over 3 MB of lists.
 fn busy_script() -> List<Step> {
-  var script = List.filled_by(8, i => send(100, "{i + 2} 0xffffffffffffffff\n"))
+  var script = List.filled_by(8, i => send(100, fill_registers(1, from: i + 2)))
   for flap in 1..=100 { script.push(send(move_gap_ms, "0 0x{flap % 2 * 2}\n")) }
   script
 }
@@ -150,9 +146,9 @@ test "a panel's requests wait while it doesn't read, and then each is answered i
 
 test "a panel that reads many pages slowly gets a new list between two of them" {
   // Eight registers are set, cleared and set again, which is more than a page of events.
-  words = List.filled_by(24, i => "{i % 8 + 2} 0x{if i / 8 == 1 { "0" } else { "f".repeat(16) }}\n")
+  words = fill_registers(8) + fill_registers(8, "0x0") + fill_registers(8)
   steps = [dial, Step { action: :limit_reads(20_000, 100) }, send(1000, "history\n".repeat(40))]
-  script = [send(100, words.join("")), send(3000, "0 0x2\n")]
+  script = [send(100, words), send(3000, "0 0x2\n")]
   lines = play(30s, script, [Client { name: "panel", steps }])["panel"].lines().map(l => copy l)
 
   pages = List.filled_by(lines.size, at => at).filter(at => lines[at].starts_with("events 1000 "))
@@ -174,7 +170,7 @@ test "whatever a slow panel asks, it gets a new list after what was on its way, 
   // It reads 400 KB a second, and sends more than it can be answered in that time.
   reading = Step { action: :limit_reads(4000, 10) }
   panel = Client { name: "panel", steps: [dial, reading, send(300, request.repeat(250_000))] }
-  words = List.filled_by(register_count, i => "{i + 2} 0xffffffffffffffff\n").join("")
+  words = fill_registers(register_count)
   flaps = List.filled_by(flap_count / 2, i => send(50, "1 0x{i % 2}\n"))
   script = [send(100, words)] + flaps + [send(1500 - 50 * flaps.size, "0 0x2\n")] + flaps
   transcript = play(3200ms, script, [panel], may_be_unfinished: true)["panel"]

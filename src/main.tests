@@ -13,6 +13,8 @@ import server/wal
 import ./latches { Latch, LatchId }
 import ./registers { Bit }
 import ./model { Model, SmallId, SmallRegister, SmallWord }
+import ./transcripts { is_time, last_list, masked, replies_in }
+import ../test/words { fill_registers }
 
 const sample_map: Str = embed "../registers.json"
 
@@ -84,13 +86,6 @@ fn start_controller(words: Str) {
 
 fn stream(words: Str) { _ = write_bytes("controller", words, 200ms) }
 
-// Returns the lines of the last list in `text`, with no times.
-fn last_list(text: Str) -> List<Text> {
-  lines = text.lines()
-  header_at = lines.find_last_where(line => line.starts_with("faults ")) else return []
-  [copy lines[header_at]] + lines[header_at + 1..].map(line => copy line.cut_last(' ').0)
-}
-
 fn current_list() -> List<Text> { last_list(send("viewer", "list\n")) }
 
 fn header() -> Text { current_list()[0] }
@@ -147,7 +142,7 @@ test "a logger that has been quiet for days is still told of a fault" with scena
 test "a subscriber that's behind gets the rest of its list as the daemon stops" with scenarios {
   with_daemon(() => {
     _ = receive("slow")
-    start_controller(List.filled_by(64, register => "{register} 0xffffffffffffffff\n").join(""))
+    start_controller(fill_registers(64, from: 0))
     (_, reply) = tasks.all(
       () => send_sigterm(),
       () => {
@@ -280,24 +275,25 @@ test "the daemon refuses a bad register map" with scenarios {
 
 // ## Acknowledging
 
-// Returns the reply, which may come after some lists.
-fn reply_to(request: Str, panel: Str) -> Text {
+// Returns the lines of the replies that come without a pause.
+fn ask(requests: Str, panel: Str = "panel") -> List<Text> { replies_in(send(panel, requests)) }
+
+// An acknowledgment's reply waits for the disk, so this waits through any pause.
+fn wait_for_reply(request: Str, panel: Str) -> Text {
   received = write_bytes_until(
     panel,
     request,
     5s,
-    so_far => so_far.bytes().utf8_lossy().lines().any(is_reply),
+    so_far => not replies_in(so_far.bytes().utf8_lossy()).is_empty(),
   )
-  copy received.bytes().utf8_lossy().lines().first_where(is_reply) else ""
+  copy replies_in(received.bytes().utf8_lossy()).first() else ""
 }
 
-fn ack(id: Int, panel: Str = "panel") -> Text { reply_to("ack {id} ann\n", panel) }
+fn ack(id: Int, panel: Str = "panel") -> Text { wait_for_reply("ack {id} ann\n", panel) }
 
 fn ack_all(last_id: Int, panel: Str = "panel") -> Text {
-  reply_to("ack all {last_id} ann\n", panel)
+  wait_for_reply("ack all {last_id} ann\n", panel)
 }
-
-fn is_reply(line: Str) -> Bool { line.cut(' ').0 is "ok" | "unsaved" | "error" }
 
 test "a fault goes once it has cleared and been acknowledged, in either order" with scenarios {
   with_daemon(() => {
@@ -631,7 +627,7 @@ test "however slow the disk, a fault is listed within a second, with its true ti
   set_time_limit(120s)
   with_daemon(() => {
     // The longer list is several times what a connection holds.
-    start_controller(List.filled_by(each(0, 60), i => "{i + 2} 0xffffffffffffffff\n").join(""))
+    start_controller(fill_registers(each(0, 60)))
     _ = receive("logger")
     set_disk_fault(:slow(each(10ms, 300ms, 490ms, 700ms, 5s)))
 
@@ -951,36 +947,6 @@ test "the time after a connection's last word isn't a register's silence" with s
 
 // ## A fault's detail
 
-// Returns the lines of the replies, without any lists that came between them.
-fn ask(requests: Str, panel: Str = "panel") -> List<Text> {
-  var replies = List<Text>(), list_lines_left = 0
-  for line in send(panel, requests).lines() {
-    if list_lines_left > 0 {
-      list_lines_left -= 1
-    } else if line.words().list() is ["faults", count, ..] {
-      list_lines_left = count.to_int() else panic("a list begins with its size")
-    } else {
-      replies.push(line)
-    }
-  }
-
-  replies
-}
-
-fn is_time(word: Str) -> Bool { word.size == 27 and time.parse(word) is not none }
-
-// Puts a T in place of each time.
-fn masked(lines: [Text]) -> List<Text> {
-  lines.map(
-    line => line.split(' ')
-      .map(word => {
-        value = word.cut('=').1 else word
-        if is_time(value) { word.replace(value, "T") } else { copy word }
-      })
-      .join(" ")
-  )
-}
-
 // The time that the list shows for the fault with this name.
 fn listed_time(name: Str) -> Text {
   list = send("viewer", "list\n")
@@ -1038,7 +1004,7 @@ test "a panel that polls gets a long list within a second, and every reply in or
     with scenarios {
   with_daemon(patient, () => {
     set_disk_fault(:slow(each(100ms, 300ms)))
-    stream(List.filled_by(20, i => "{i + 2} 0xffffffffffffffff\n").join(""))
+    stream(fill_registers(20))
     wait(1s)
 
     var asked_count = 0
@@ -1382,7 +1348,7 @@ test "a crash during a checkpoint of a full history loses no event that was show
   with_daemon(patient, () => {
     // Sixteen registers flap until they chatter, which fills the history and starts a checkpoint.
     set_disk_fault(:slow(200ms))
-    stream(List.filled_by(16, i => "{i + 2} 0xffffffffffffffff\n{i + 2} 0x0\n").join("").repeat(51))
+    stream((fill_registers(16) + fill_registers(16, "0x0")).repeat(51))
     for register in 20..20 + each(1, 2, 4) { stream("{register} 0x1\n") }
     shown = ask("history\n")
     expect shown.size == 1001

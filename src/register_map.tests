@@ -17,14 +17,10 @@ test "any other bit is a critical fault that names its register and position" {
 }
 
 test "a map can't repeat a bit or a name" {
-  expect RegisterMap([
-    overtemperature,
-    Definition { ..overtemperature, name: "hot" },
-  ]) fails :bit_defined_twice(_)
-  expect RegisterMap([
-    overtemperature,
-    Definition { ..overtemperature, bit: 4 },
-  ]) fails :name_used_twice(_)
+  same_bit = Definition { ..overtemperature, name: "hot" }
+  same_name = Definition { ..overtemperature, bit: 4 }
+  expect RegisterMap([overtemperature, same_bit]) fails :bit_defined_twice(_)
+  expect RegisterMap([overtemperature, same_name]) fails :name_used_twice(_)
 }
 
 test "a name is one word, and can't pass for an unknown bit's" {
