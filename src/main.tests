@@ -1,4 +1,4 @@
-// These tests run the real main on a simulated network, disk and clock.
+// What the tests in scenes/ share, to run the real main on a simulated network, disk and clock.
 import bytes { Bytes }
 import codec
 import io
@@ -11,10 +11,12 @@ import server/scenarios {
 }
 import server/wal
 import ./latches { Latch, LatchId }
-import ./registers { Bit }
 import ./model { Model, SmallId, SmallRegister, SmallWord }
+import ./registers { Bit }
 import ./transcripts { is_time, last_list, masked, replies_in }
 import ../test/words { fill_registers }
+
+// ## Starting and stopping
 
 const sample_map: Str = embed "../registers.json"
 
@@ -34,17 +36,16 @@ const arguments: List<Text> = [
 ]
 
 // How a test's daemon is started.
-data Setup {
+pub data Setup {
   map: Text = one_register_map,
   silence: Duration? = none,     // or else the daemon's default
   has_controller: Bool = false,  // It's already listening, so the daemon connects at once.
 }
 
 // A patient daemon keeps a controller that has nothing to say, and an impatient one soon hangs up.
-const patient = Setup { map: sample_map, silence: 1h, has_controller: true }
-const impatient = Setup { ..patient, silence: 2s }
+pub const patient = Setup { map: sample_map, silence: 1h, has_controller: true }
 
-const no_controller = "faults 0 controller=down disk=ok unreadable=0\n"
+pub const impatient = Setup { ..patient, silence: 2s }
 
 // Runs `scenario` on a machine that has the map, and no daemon yet.
 fn with_machine(map: Str = one_register_map, scenario: fn()) {
@@ -58,7 +59,7 @@ fn with_machine(map: Str = one_register_map, scenario: fn()) {
 }
 
 // Runs `scenario` just after the daemon has started.
-fn with_daemon(setup: Setup = Setup {}, scenario: fn()) {
+pub fn with_daemon(setup: Setup = Setup {}, scenario: fn()) {
   with_machine(setup.map, () => {
     if setup.has_controller { listen_at("controller", 9000) }
     start_daemon(setup)
@@ -70,46 +71,135 @@ fn start_daemon(setup: Setup = Setup {}) {
   start(arguments + if setup.silence is some(limit) { ["--silence={limit}"] } else { [] })
 }
 
-// Sends text on the named connection, which stays open, and returns what arrives within a second.
-fn send(connection: Str, text: Str) -> Text {
-  write_bytes(connection, text, 1s).bytes().utf8_lossy()
+pub fn start_again(setup: Setup = Setup {}) {
+  for name in ["panel", "viewer"] { connect_to(name, 8090) }
+  start_daemon(setup)
 }
 
-fn receive(connection: Str) -> Text { send(connection, "") }
+pub type Stop = sigterm | kill | power_loss
+
+pub fn stop(how: Stop) {
+  match how {
+    :sigterm => send_sigterm()
+    :kill => kill()
+    :power_loss => power_loss()
+  }
+}
+
+// Adds a record to the data file, which is sound as far as the file's checksums can tell.
+fn append_record(record: [u8]) {
+  scenarios.write_file("record", record)
+  expect scenarios.run_command("", program: "appender").exit_code == 0
+}
+
+// Only a program on the simulated machine can open its data folder.
+fn run_appender() -> u8 {
+  record = io.read("record") catch _ { return 1 }
+  var file = wal.open_blocking("data", "latches", _ => true) catch _ { return 1 }
+  file.append(record) catch _ { return 1 }
+  0
+}
+
+// ## Playing the controller
+
+pub const steady = "0 0x0\n1 0x0\n"
+
+// Words in which one bit chatters, so that each read has something to save.
+fn chatter(kilobytes: Int) -> Text {
+  ("1 0x1\n1 0x0\n" + "2 0x0000000000000000\n".repeat(48)).repeat(kilobytes)
+}
 
 // Plays a controller that has just come up, and sends its first words.
-fn start_controller(words: Str) {
+pub fn start_controller(words: Str) {
   listen_at("controller", 9000)
   wait(2s)
   stream(words)
 }
 
-fn stream(words: Str) { _ = write_bytes("controller", words, 200ms) }
+pub fn stream(words: Str) { _ = write_bytes("controller", words, 200ms) }
 
-fn current_list() -> List<Text> { last_list(send("viewer", "list\n")) }
-
-fn header() -> Text { current_list()[0] }
-
-fn faults() -> List<Text> { copy current_list()[1..] }
-
-test "a subscriber gets the list when it connects, and when it asks" with scenarios {
-  with_daemon(() => {
-    expect receive("panel") == no_controller
-    expect send("panel", "li") == ""
-    expect send("panel", "st\r\n") == no_controller
-  })
+// Sends `lines` every 100 ms.
+pub fn keep_sending(lines: Str, duration: Duration) {
+  for _ in 0..duration.ms() / 100 { _ = write_bytes("controller", lines, 100ms) }
 }
 
-test "a bad line closes only its own connection" with scenarios {
-  with_daemon(() => {
-    _ = receive("panel")
-    _ = receive("stranger")
-    reply = write_bytes("stranger", each("POST / HTTP/1.1\r\nlist\n", "x".repeat(2000) + "\n"), 1s)
-    expect reply.bytes() == "error bad-request\n"
-    expect reply.is_closed()
-    expect send("panel", "list\n") == no_controller
-  })
+// ## Playing a subscriber
+
+pub const no_controller = "faults 0 controller=down disk=ok unreadable=0\n"
+
+// Sends text on the named connection, which stays open, and returns what arrives within a second.
+pub fn send(connection: Str, text: Str) -> Text {
+  write_bytes(connection, text, 1s).bytes().utf8_lossy()
 }
+
+pub fn receive(connection: Str) -> Text { send(connection, "") }
+
+pub fn current_list() -> List<Text> { last_list(send("viewer", "list\n")) }
+
+pub fn header() -> Text { current_list()[0] }
+
+pub fn faults() -> List<Text> { copy current_list()[1..] }
+
+// The time that the list shows for the fault with this name.
+fn listed_time(name: Str) -> Text {
+  list = send("viewer", "list\n")
+  line = list.lines().last_where(line => line.contains(" {name} ")) else panic("it isn't listed")
+  copy line.last_bytes(27)
+}
+
+// Returns the lines of the replies that come without a pause.
+fn ask(requests: Str, panel: Str = "panel") -> List<Text> { replies_in(send(panel, requests)) }
+
+// An acknowledgment's reply waits for the disk, so this waits through any pause.
+fn wait_for_reply(request: Str, panel: Str) -> Text {
+  received = write_bytes_until(
+    panel,
+    request,
+    5s,
+    so_far => not replies_in(so_far.bytes().utf8_lossy()).is_empty(),
+  )
+  copy replies_in(received.bytes().utf8_lossy()).first() else ""
+}
+
+pub fn ack(id: Int, panel: Str = "panel") -> Text { wait_for_reply("ack {id} ann\n", panel) }
+
+fn ack_all(last_id: Int, panel: Str = "panel") -> Text {
+  wait_for_reply("ack all {last_id} ann\n", panel)
+}
+
+pub fn history(from: Int = 1) -> List<Text> { ask("history {from}\n", "viewer") }
+
+fn whole_history() -> List<Text> {
+  var events = List<Text>()
+  loop {
+    page = history(events.size + 1)
+    events.extend(page[1..])
+    if page.size <= 1000 { return events }
+  }
+}
+
+// The events from `from` on, without their numbers and times.
+pub fn happenings(from: Int = 1) -> List<Text> {
+  masked(history(from)[1..]).map(line => copy line.cut_text(" T ").1 else panic("it has a time"))
+}
+
+// The list that these events lead to, in the order of latching. No latch may have chattered.
+fn list_after(events: [Text]) -> List<Text> {
+  var states = Map<Text, Text>()
+  for event in events {
+    [_, _, verb, id, severity, name, ..] = event.words().list() else continue
+    fault = "{id} {severity} {name}"
+    match verb {
+      "latched" | "returned" => states[fault] = "active"
+      "unlatched" => states.retain((other, _) => other != fault)
+      else => states[fault] = verb
+    }
+  }
+
+  states.map((fault, state) => "{fault} {state}")
+}
+
+// ## Scenes that have yet to move to scenes/
 
 test "SIGTERM stops the daemon cleanly, though a subscriber is connected" with scenarios {
   with_daemon(() => {
@@ -118,24 +208,6 @@ test "SIGTERM stops the daemon cleanly, though a subscriber is connected" with s
     send_sigterm()
     expect since.exit_codes() == [0]
     expect write_bytes("panel", "", 1s).is_closed()
-  })
-}
-
-test "a request may be 1,024 bytes with its line ending, and no more" with scenarios {
-  with_daemon(() => {
-    _ = receive("panel")
-    expect send("panel", "list".pad_end(1023) + "\n") == no_controller
-    expect send("panel", "list".pad_end(1024) + "\n") == "error bad-request\n"
-  })
-}
-
-test "a logger that has been quiet for days is still told of a fault" with scenarios {
-  with_daemon(() => {
-    _ = receive("logger")
-    wait(72h)
-    expect not write_bytes("logger", "", 1s).is_closed()
-    start_controller("0 0x1\n")
-    expect last_list(receive("logger"))[1..] == ["1 minor fan_slow active"]
   })
 }
 
@@ -155,111 +227,6 @@ test "a subscriber that's behind gets the rest of its list as the daemon stops" 
   })
 }
 
-test "dropping subscribers is logged once each time that the places fill up" with scenarios {
-  with_daemon(
-    () => for round in 0..2 {
-      since = checkpoint()
-      names = List.filled_by(260, i => "leak-{round}-{i}")
-      for name in names { _ = write_bytes(name, "", 10ms) }
-      expect since.log_lines().count(line => line.contains("too many subscribers")) == 1
-      for name in names { close(name) }
-      wait(3s)
-    }
-  )
-}
-
-// ## The controller
-
-test "a fault has the time when its bit first set" with scenarios {
-  with_daemon(() => {
-    start_controller("")
-    before = checkpoint().at
-    stream("0 0x1\n")
-    after = checkpoint().at
-    for word in ["0 0x0\n", "0 0x1\n"] { stream(word) }
-    shown = receive("panel").trim().cut_last(' ').1 else ""
-    expect time.parse(shown) is some(latched_at) and before <= latched_at.ms() <= after
-  })
-}
-
-test "a bit that's set in just one word of a long burst is latched" with scenarios {
-  with_daemon(() => {
-    quiet = "0 0x0\n".repeat(20_000)
-    start_controller("{quiet}0 0x2\n{quiet}")
-    expect faults() == ["1 critical overtemperature cleared"]
-  })
-}
-
-test "each change is pushed to every subscriber, and a repeated word isn't" with scenarios {
-  with_daemon(() => {
-    for name in ["panel", "logger"] { _ = receive(name) }
-    start_controller("0 0x1\n0 0x2\n7 0x100\n")
-    for name in ["panel", "logger"] {
-      expect last_list(receive(name)) == [
-        "faults 3 controller=up disk=ok unreadable=0",
-        "2 critical overtemperature active",
-        "3 critical unknown:7:8 active",
-        "1 minor fan_slow cleared",
-      ]
-    }
-
-    stream("0 0x2\n7 0x100\n")
-    expect receive("panel") == ""
-  })
-}
-
-test "a word whose end arrives with the next word is kept, and they share a list" with scenarios {
-  with_daemon(() => {
-    start_controller("0 0x1\n1 0")
-    _ = receive("logger")
-    stream("x1\n0 0x0\n")
-    received = receive("logger")
-    expect received.lines().size == 3
-    expect last_list(received)[1..] == ["2 critical unknown:1:0 active", "1 minor fan_slow cleared"]
-  })
-}
-
-test "an unreadable line is counted, and the words around it are kept" with scenarios {
-  with_daemon(() => {
-    since = checkpoint()
-    start_controller("0 0x1\n0 oops\n{"0".repeat(5000)}\n1 0x1\n")
-    expect header() == "faults 3 controller=up disk=ok unreadable=2"
-    expect since.log_lines().count(line => line.contains("unreadable line")) == 1
-    expect faults() == [
-      "2 critical unreadable:line active",
-      "3 critical unknown:1:0 active",
-      "1 minor fan_slow active",
-    ]
-  })
-}
-
-test "losing the controller clears no bit, even in the middle of a word" with scenarios {
-  with_daemon(() => {
-    start_controller("0 0x02\n0 0x0")
-    close("controller")
-    expect header() == "faults 1 controller=down disk=ok unreadable=0"
-
-    start_controller("\n1 0x0\n")
-    expect header() == "faults 1 controller=up disk=ok unreadable=1"
-    expect faults() == ["1 critical overtemperature active"]
-  })
-}
-
-test "a controller that sends no word for ten seconds is shown as down" with scenarios {
-  with_daemon(() => {
-    start_controller("0 0x0\n")
-    wait(8s)
-    stream("0 0x0\n")
-    wait(8s)
-    stream("noise\n")
-    expect header() == "faults 1 controller=up disk=ok unreadable=1"
-
-    wait(2s)
-    expect last_list(receive("viewer"))
-      == ["faults 1 controller=down disk=ok unreadable=1", "1 critical unreadable:line active"]
-  })
-}
-
 test "the daemon refuses a bad register map" with scenarios {
   (from, to, complaint) = each(
     (`"bit": 1`, `"bit": 0`, "bit 0 of register 0 is defined twice"),
@@ -271,28 +238,6 @@ test "the daemon refuses a bad register map" with scenarios {
     outcome = run_to_end()
     expect outcome.exit_code == 2 and outcome.stderr.contains(complaint)
   })
-}
-
-// ## Acknowledging
-
-// Returns the lines of the replies that come without a pause.
-fn ask(requests: Str, panel: Str = "panel") -> List<Text> { replies_in(send(panel, requests)) }
-
-// An acknowledgment's reply waits for the disk, so this waits through any pause.
-fn wait_for_reply(request: Str, panel: Str) -> Text {
-  received = write_bytes_until(
-    panel,
-    request,
-    5s,
-    so_far => not replies_in(so_far.bytes().utf8_lossy()).is_empty(),
-  )
-  copy replies_in(received.bytes().utf8_lossy()).first() else ""
-}
-
-fn ack(id: Int, panel: Str = "panel") -> Text { wait_for_reply("ack {id} ann\n", panel) }
-
-fn ack_all(last_id: Int, panel: Str = "panel") -> Text {
-  wait_for_reply("ack all {last_id} ann\n", panel)
 }
 
 test "a fault goes once it has cleared and been acknowledged, in either order" with scenarios {
@@ -348,23 +293,6 @@ test "panels that acknowledge at once, as the bit clears, are all confirmed" wit
     expect faults() == ["1 minor fan_slow active"]
     expect since.log_lines().count(line => line.contains("acknowledged")) == 1
   })
-}
-
-// ## Restarts and the disk
-
-type Stop = sigterm | kill | power_loss
-
-fn stop(how: Stop) {
-  match how {
-    :sigterm => send_sigterm()
-    :kill => kill()
-    :power_loss => power_loss()
-  }
-}
-
-fn start_again(setup: Setup = Setup {}) {
-  for name in ["panel", "viewer"] { connect_to(name, 8090) }
-  start_daemon(setup)
 }
 
 test "latches, their times and their acknowledgments outlast the daemon" with scenarios {
@@ -583,11 +511,6 @@ test "a disk that has hung doesn't prevent a stop" with scenarios {
   })
 }
 
-// Words in which one bit chatters, so that each read has something to save.
-fn chatter(kilobytes: Int) -> Text {
-  ("1 0x1\n1 0x0\n" + "2 0x0000000000000000\n".repeat(48)).repeat(kilobytes)
-}
-
 // Streams `words` and then a moment's overheating. Returns whether a viewer sees that in time.
 fn is_overtemperature_shown(words: Str, limit: Duration) -> Bool {
   _ = receive("viewer")
@@ -655,23 +578,6 @@ fn read_while_flapping(duration: Duration) -> Text {
   received.bytes().utf8_lossy()
 }
 
-test "a controller that never pauses can't put off saving and publishing" with scenarios {
-  with_daemon(() => {
-    start_controller("")
-    _ = receive("logger")
-
-    // Work takes no time here, so the delay is measured in bytes. The long lines keep this quick.
-    megabyte = ("1 0x0".pad_end(1023) + "\n").repeat(1024)
-    words = "{megabyte.repeat(each(0, 1, 3))}0 0x1\n{megabyte.repeat(3)}0 0x0\n{megabyte}"
-    _ = write_bytes("controller", words, 5s)
-
-    // The fault is shown with its id, so it was saved, before the word that clears it is read.
-    received = receive("logger")
-    expect received.contains("\n1 minor fan_slow active ")
-    expect last_list(received)[1..] == ["1 minor fan_slow cleared"]
-  })
-}
-
 test "the latches and the next id outlast a checkpoint" with scenarios {
   with_daemon(() => {
     start_controller("0 0x3\n0 0x0\n")
@@ -683,275 +589,6 @@ test "the latches and the next id outlast a checkpoint" with scenarios {
     start_controller("0 0x2\n")
     expect faults() == ["3 critical overtemperature active", "1 minor fan_slow cleared"]
   })
-}
-
-// ## Parts of the stream that were missed
-
-const steady = "0 0x0\n1 0x0\n"
-
-// Sends `lines` every 100 ms.
-fn keep_sending(lines: Str, duration: Duration) {
-  for _ in 0..duration.ms() / 100 { _ = write_bytes("controller", lines, 100ms) }
-}
-
-test "an unreadable line latches a fault, which is logged and kept like any other" with scenarios {
-  with_daemon(impatient, () => {
-    keep_sending(steady, 3s)
-    since = checkpoint()
-    stream("256 0x1\n")
-    expect current_list()
-      == ["faults 1 controller=up disk=ok unreadable=1", "1 critical unreadable:line active"]
-    expect since.was_logged("256 0x1")
-
-    keep_sending(steady, 1s)
-    expect faults() == ["1 critical unreadable:line active"]
-    keep_sending(steady, 2s)
-    expect faults() == ["1 critical unreadable:line cleared"]
-
-    before = copy receive("late").lines()[1]
-    kill()
-    start_again(impatient)
-    expect receive("viewer") == "faults 1 controller=down disk=ok unreadable=0\n{before}\n"
-    expect ack(1) == "ok 1"
-    expect faults() == []
-  })
-}
-
-test "unreadable lines that keep coming share one latch and one acknowledgment" with scenarios {
-  with_daemon(impatient, () => {
-    too_wide = "0 0x10000000000000001\n"
-    keep_sending(steady + too_wide, 1s)
-    expect faults() == ["1 critical unreadable:line active"]
-    expect ack(1) == "ok 1"
-    keep_sending(steady + too_wide, 5s)
-    expect faults() == ["1 critical unreadable:line acknowledged"]
-
-    keep_sending(steady, 3s)
-    expect faults() == []
-    stream(too_wide)
-    expect faults() == ["2 critical unreadable:line active"]
-  })
-}
-
-test "an unreadable line latches in its turn, and time alone doesn't clear it" with scenarios {
-  with_daemon(impatient, () => {
-    stream("0 0x1\njunk\n0 0x3\n")
-    expected: List<Text> = [
-      "2 critical unreadable:line active",
-      "3 critical overtemperature active",
-      "1 minor fan_slow active",
-    ]
-    expect faults() == expected
-
-    close("controller")
-    wait(5s)
-    expect faults() == expected
-  })
-}
-
-test "a blank line is counted, and latches nothing" with scenarios {
-  with_daemon(impatient, () => {
-    stream("{steady}\n  \n{steady}")
-    expect current_list() == ["faults 0 controller=up disk=ok unreadable=2"]
-  })
-}
-
-test "each line that latches is logged, though it's too long or isn't the first" with scenarios {
-  with_daemon(impatient, () => {
-    since = checkpoint()
-    stream("\nfirst\nsecond\n")
-    expect ack(1) == "ok 1"
-    keep_sending(steady, 3s)
-    stream("third{"!".repeat(5000)}\n")
-
-    fault = `fault="unreadable:line" severity="critical"`
-    logged = since.log_lines().filter(line => line.contains(fault))
-    expect logged.size == 4
-      and logged[..3] == [
-        "info: latched id=1 {fault} line=\"first\"",
-        "info: acknowledged id=1 {fault} operator=\"ann\"",
-        "info: unlatched id=1 {fault}",
-      ]
-    expect logged[3].starts_with("info: latched id=2 {fault} line=\"third!!!")
-  })
-}
-
-test "after a restart, the unreadable line's fault takes the whole time to clear" with scenarios {
-  with_daemon(impatient, () => {
-    stream("junk\n")
-    stop(each(Stop.all))
-    wait(1m)
-    start_again(impatient)
-    keep_sending(steady, 1500ms)
-    expect faults() == ["1 critical unreadable:line active"]
-    keep_sending(steady, 1s)
-    expect faults() == ["1 critical unreadable:line cleared"]
-  })
-}
-
-test "a new connection neither hastens nor puts off the clearing" with scenarios {
-  with_daemon(() => {
-    start_controller("junk\n")
-    close("controller")
-    start_controller(steady)
-    wait(6s)
-    stream(steady)
-    expect faults() == ["1 critical unreadable:line active"]
-    wait(2s)
-    stream(steady)
-    expect faults() == ["1 critical unreadable:line cleared"]
-  })
-}
-
-test "an unreadable line that's cut off by a disconnect is dropped" with scenarios {
-  with_daemon(() => {
-    start_controller("?".repeat(each(1, 5000)))
-    close("controller")
-    start_controller(steady)
-    expect current_list() == ["faults 0 controller=up disk=ok unreadable=0"]
-  })
-}
-
-fn stopped_registers(since: scenarios.Checkpoint) -> List<Text> {
-  since.log_lines().filter_map(
-    line => line.strip_prefix("warn: a register has stopped register=").map(n => copy n)
-  )
-}
-
-test "a register that stops makes the list partial, until it's back" with scenarios {
-  with_daemon(impatient, () => {
-    since = checkpoint()
-    _ = receive("logger")
-    stream("1 0x1\n")
-    keep_sending("0 0x0\n", 1s)
-    expect header() == "faults 1 controller=up disk=ok unreadable=0"
-
-    keep_sending("0 0x0\n", 1700ms)
-    expect last_list(receive("logger"))
-      == ["faults 1 controller=partial disk=ok unreadable=0", "1 critical door_interlock active"]
-    keep_sending("0 0x0\n", 5s)
-    expect stopped_registers(since) == ["1"]
-
-    stream("1 0x0\n")
-    expect last_list(receive("logger"))
-      == ["faults 1 controller=up disk=ok unreadable=0", "1 critical door_interlock cleared"]
-    expect not since.was_logged("lost the controller")
-  })
-}
-
-test "only the map's registers are watched, and not between connections" with scenarios {
-  with_daemon(impatient, () => {
-    stream("9 0x0\n")
-    keep_sending(steady, 5s)
-    expect header() == "faults 0 controller=up disk=ok unreadable=0"
-
-    close("controller")
-    listen_at("controller", 9000)
-    wait(1s)  // The daemon connects again now.
-    keep_sending("0 0x0\n", 1s)
-    expect header() == "faults 0 controller=up disk=ok unreadable=0"
-    keep_sending("0 0x0\n", 2s)
-    expect header() == "faults 0 controller=partial disk=ok unreadable=0"
-    wait(3s)
-    expect header() == "faults 0 controller=down disk=ok unreadable=0"
-  })
-}
-
-test "the log names a register each time that it stops, and not if they all do" with scenarios {
-  with_daemon(impatient, () => {
-    since = checkpoint()
-    for words in ["0 0x0\n", "1 0x0\n", "9 0x0\n"] {
-      keep_sending(words, 3s)
-      stream(steady)
-    }
-
-    expect stopped_registers(since) == ["1", "0", "0", "1"]
-
-    _ = receive("logger")
-    stream("1 0x0\n")
-    stream("0 0x0\n")
-    wait(3s)
-    expect receive("logger") == no_controller
-    expect stopped_registers(since).size == 4
-  })
-}
-
-test "a register isn't taken for stopped because its word is behind a backlog" with scenarios {
-  with_daemon(impatient, () => {
-    since = checkpoint()
-    stream(steady)
-    keep_sending("0 0x0\n", 1500ms)
-    set_disk_fault(:slow(450ms))
-    stream("0 0x1\n")  // Register 1's time runs out during this save, while its word is waiting.
-    stream("{"0 0x1\n".repeat(20_000)}1 0x0\n")
-    wait(500ms)
-    expect header() == "faults 1 controller=up disk=ok unreadable=0"
-    expect stopped_registers(since) == []
-    expect not happenings().has("controller partial")
-  })
-}
-
-// Hangs up, and returns as the daemon connects again.
-fn reconnect() {
-  close("controller")
-  listen_at("controller", 9000)
-  wait(1s)
-}
-
-// What each list that the logger has been sent says of the controller.
-fn statuses_shown() -> List<Text> {
-  shown = write_bytes("logger", "", 1ms).bytes().utf8_lossy()
-  shown.words().filter_map(word => word.strip_prefix("controller=")).map(status => copy status)
-}
-
-test "a link that keeps dropping doesn't hide a register that has stopped" with scenarios {
-  with_daemon(impatient, () => {
-    since = checkpoint()
-    expect statuses_shown() == ["down"]
-    keep_sending("0 0x0\n", 1400ms)
-    reconnect()
-    expect statuses_shown() == ["up", "down"]
-
-    keep_sending("0 0x0\n", 300ms)
-    expect statuses_shown() == ["up"]
-    keep_sending("0 0x0\n", 300ms)
-    expect statuses_shown() == ["partial"]
-    keep_sending("0 0x0\n", 600ms)
-    reconnect()
-    keep_sending("0 0x0\n", 1500ms)
-    expect statuses_shown() == ["down", "partial"]
-    expect stopped_registers(since) == ["1"]
-
-    stream("1 0x0\n")
-    expect statuses_shown() == ["up"]
-  })
-}
-
-test "the time after a connection's last word isn't a register's silence" with scenarios {
-  with_daemon(impatient, () => {
-    since = checkpoint()
-    _ = statuses_shown()
-    stream(steady)
-    for _ in 0..3 {
-      _ = write_bytes_until("controller", "", 3s, so_far => so_far.is_closed())
-      reconnect()
-    }
-
-    _ = write_bytes("controller", "0 0x0\n", 500ms)
-    stream("1 0x0\n")
-    expect statuses_shown() == ["up", "down", "up"]
-    expect since.log_lines().count(line => line.contains("connected to the controller")) == 3
-    expect stopped_registers(since) == []
-  })
-}
-
-// ## A fault's detail
-
-// The time that the list shows for the fault with this name.
-fn listed_time(name: Str) -> Text {
-  list = send("viewer", "list\n")
-  line = list.lines().last_where(line => line.contains(" {name} ")) else panic("it isn't listed")
-  copy line.last_bytes(27)
 }
 
 test "a fault's detail counts its sets, has their last times, and is saved" with scenarios {
@@ -980,60 +617,6 @@ test "a request for detail is answered as of its turn" with scenarios {
   })
 }
 
-// Returns what a panel gets while it asks for each id's detail in turn, 20 times a second, and a
-// bit changes as often. A write can take 100 ms, so the requests go in twos.
-fn poll_while_flapping(edit asked_count: Int, duration: Duration) -> Text {
-  var received = ""
-  _ = tasks.all(
-    () => {
-      end = Clock.monotonic() + duration
-      while Clock.monotonic() + 110ms < end {
-        next_at = Clock.monotonic() + 100ms
-        requests = "detail {asked_count + 1}\ndetail {asked_count + 2}\n"
-        asked_count += 2
-        received.add(write_bytes("panel", requests, 1ms).bytes().utf8_lossy())
-        _ = tasks.sleep(next_at - Clock.monotonic())
-      }
-    },
-    () => for i in 1..=duration.ms() / 50 { _ = write_bytes("controller", "1 0x{i % 2}\n", 48ms) },
-  )
-  received
-}
-
-test "a panel that polls gets a long list within a second, and every reply in order"
-    with scenarios {
-  with_daemon(patient, () => {
-    set_disk_fault(:slow(each(100ms, 300ms)))
-    stream(fill_registers(20))
-    wait(1s)
-
-    var asked_count = 0
-    before = poll_while_flapping(edit asked_count, 2s)
-    _ = write_bytes("controller", "0 0x2\n", 1ms)
-    after = poll_while_flapping(edit asked_count, 1s)
-    expect after.contains(" overtemperature ")
-
-    rest = write_bytes_until("panel", "", 2s, _ => false).bytes().utf8_lossy()
-    expect (before + after + rest).lines()
-        .filter_map(line => line.strip_prefix("detail "))
-        .map(reply => copy reply.cut(' ').0)
-      == List.filled_by(asked_count, i => "{i + 1}")
-  })
-}
-
-// ## The history
-
-fn history(from: Int = 1) -> List<Text> { ask("history {from}\n", "viewer") }
-
-fn whole_history() -> List<Text> {
-  var events = List<Text>()
-  loop {
-    page = history(events.size + 1)
-    events.extend(page[1..])
-    if page.size <= 1000 { return events }
-  }
-}
-
 test "each start is in the history, and so is a clean stop" with scenarios {
   with_daemon(() => {
     first = history()
@@ -1058,11 +641,6 @@ test "a stop isn't clean if its event can't be saved" with scenarios {
     send_sigterm()
     expect since.exit_codes() == [1]
   })
-}
-
-// The events from `from` on, without their numbers and times.
-fn happenings(from: Int = 1) -> List<Text> {
-  masked(history(from)[1..]).map(line => copy line.cut_text(" T ").1 else panic("it has a time"))
 }
 
 test "a word's events go from its lowest bit up, at the time that the list shows" with scenarios {
@@ -1103,69 +681,6 @@ test "data from before there was a history opens with an empty one" with scenari
       "2 T acknowledged 1 minor fan_slow by=a?b",
       "3 T unlatched 1 minor fan_slow sets=1",
     ]
-  })
-}
-
-test "the history has each change of the header's word for the controller" with scenarios {
-  with_daemon(impatient, () => {
-    keep_sending(steady, 1s)
-    stream("junk\n")
-    keep_sending(steady, 3s)
-    keep_sending("0 0x0\n", 3s)
-    keep_sending(steady, 1s)
-    if each(true, false) { close("controller") } else { wait(10s) }
-    expect happenings() == [
-      "started",
-      "controller up",
-      "latched 1 critical unreadable:line",
-      "cleared 1 critical unreadable:line",
-      "controller partial",
-      "controller up",
-      "controller down",
-    ]
-  })
-}
-
-test "each connection's first word is recorded in its turn, before its faults" with scenarios {
-  with_daemon(patient, () => {
-    stream("junk\n0 0x1\n")
-    close("controller")
-    start_controller("0 0x0\n")
-    expect happenings(2) == [
-      "latched 1 critical unreadable:line",
-      "controller up",
-      "latched 2 minor fan_slow",
-      "controller down",
-      "controller up",
-      "cleared 2 minor fan_slow",
-    ]
-  })
-}
-
-test "a link that keeps dropping is recorded as chattering, until it has held" with scenarios {
-  with_daemon(Setup { ..impatient, silence: 1s }, () => {
-    words = "0 0x2\n1 0x0\n"
-    expect statuses_shown() == ["down"]
-    for _ in 0..15 {
-      keep_sending(words, 100ms)
-      reconnect()
-      expect statuses_shown() == ["up", "down"]
-    }
-
-    up_at = checkpoint().at
-    keep_sending(words, 12s)
-    close("controller")
-    events = history(20)
-    expect masked(events) == [
-      "events 5 oldest=1 newest=24",
-      "20 T controller down",
-      "21 T controller up",
-      "22 T controller chattering",
-      "23 T controller up",
-      "24 T controller down",
-    ]
-    expect time.parse(events[4][3..30]) is some(held_at)
-      and 10_000 <= held_at.ms() - up_at <= 10_020
   })
 }
 
@@ -1285,22 +800,6 @@ test "while the disk fails, events wait with their true times" with scenarios {
   })
 }
 
-// The list that these events lead to, in the order of latching. No latch may have chattered.
-fn list_after(events: [Text]) -> List<Text> {
-  var states = Map<Text, Text>()
-  for event in events {
-    [_, _, verb, id, severity, name, ..] = event.words().list() else continue
-    fault = "{id} {severity} {name}"
-    match verb {
-      "latched" | "returned" => states[fault] = "active"
-      "unlatched" => states.retain((other, _) => other != fault)
-      else => states[fault] = verb
-    }
-  }
-
-  states.map((fault, state) => "{fault} {state}")
-}
-
 test "whatever fails, shown events are kept, and the history agrees with the list" with scenarios {
   with_daemon(() => {
     start_controller("0 0x1\n")
@@ -1362,8 +861,6 @@ test "a crash during a checkpoint of a full history loses no event that was show
       and oldest.to_int().map(number => number + 99_999) == newest.to_int()
   })
 }
-
-// ## Acknowledging the whole list
 
 test "the whole list is acknowledged from the top down, and that's kept" with scenarios {
   with_daemon(patient, () => {
@@ -1554,8 +1051,6 @@ test "whatever fails, the whole list is acknowledged with its events, or none is
   })
 }
 
-// ## Refusing to start
-
 fn run_to_end(options: [Text] = arguments) -> scenarios.CommandResult {
   scenarios.run_command(options.join(" "))
 }
@@ -1574,20 +1069,6 @@ test "a second daemon on the same data exits with 3, and the first carries on" w
     expect ack(1) == "ok 1"
     expect faults() == ["1 minor fan_slow acknowledged"]
   })
-}
-
-// Adds a record to the data file, which is sound as far as the file's checksums can tell.
-fn append_record(record: [u8]) {
-  scenarios.write_file("record", record)
-  expect scenarios.run_command("", program: "appender").exit_code == 0
-}
-
-// Only a program on the simulated machine can open its data folder.
-fn run_appender() -> u8 {
-  record = io.read("record") catch _ { return 1 }
-  var file = wal.open_blocking("data", "latches", _ => true) catch _ { return 1 }
-  file.append(record) catch _ { return 1 }
-  0
 }
 
 // These have the same layout as the saved latches, and none of their rules.
@@ -1679,8 +1160,6 @@ test "if the log is damaged or cut short, the daemon exits with 4" with scenario
     expect run_to_end().exit_code == 4
   })
 }
-
-// ## Against the model
 
 // Many moves may pass with no word from the controller.
 const modeled = Setup { map: model.map_json, silence: 1h }
