@@ -2,23 +2,22 @@
 import bytes { Bytes }
 import codec
 import io
-import sim
 import tasks
 import time
 import server/scenarios {
-  checkpoint, close, connect_to, kill, listen_at, power_loss, send_sigterm, set_disk_fault, start,
-  wait, write_bytes, write_bytes_until,
+  checkpoint, connect_to, kill, listen_at, power_loss, send_sigterm, set_disk_fault, start, wait,
+  write_bytes, write_bytes_until,
 }
 import server/wal
 import ./latches { Latch, LatchId }
 import ./model { Model, SmallId, SmallRegister, SmallWord }
 import ./registers { Bit }
-import ./transcripts { is_time, last_list, masked, replies_in }
+import ./transcripts { last_list, masked, replies_in }
 import ../test/words { fill_registers }
 
 // ## Starting and stopping
 
-const sample_map: Str = embed "../registers.json"
+pub const sample_map: Str = embed "../registers.json"
 
 // With this one, a controller that sends only register 0 stays `up`.
 const one_register_map = `
@@ -141,14 +140,14 @@ pub fn header() -> Text { current_list()[0] }
 pub fn faults() -> List<Text> { copy current_list()[1..] }
 
 // The time that the list shows for the fault with this name.
-fn listed_time(name: Str) -> Text {
+pub fn listed_time(name: Str) -> Text {
   list = send("viewer", "list\n")
   line = list.lines().last_where(line => line.contains(" {name} ")) else panic("it isn't listed")
   copy line.last_bytes(27)
 }
 
 // Returns the lines of the replies that come without a pause.
-fn ask(requests: Str, panel: Str = "panel") -> List<Text> { replies_in(send(panel, requests)) }
+pub fn ask(requests: Str, panel: Str = "panel") -> List<Text> { replies_in(send(panel, requests)) }
 
 // An acknowledgment's reply waits for the disk, so this waits through any pause.
 fn wait_for_reply(request: Str, panel: Str) -> Text {
@@ -163,13 +162,13 @@ fn wait_for_reply(request: Str, panel: Str) -> Text {
 
 pub fn ack(id: Int, panel: Str = "panel") -> Text { wait_for_reply("ack {id} ann\n", panel) }
 
-fn ack_all(last_id: Int, panel: Str = "panel") -> Text {
+pub fn ack_all(last_id: Int, panel: Str = "panel") -> Text {
   wait_for_reply("ack all {last_id} ann\n", panel)
 }
 
 pub fn history(from: Int = 1) -> List<Text> { ask("history {from}\n", "viewer") }
 
-fn whole_history() -> List<Text> {
+pub fn whole_history() -> List<Text> {
   var events = List<Text>()
   loop {
     page = history(events.size + 1)
@@ -184,7 +183,7 @@ pub fn happenings(from: Int = 1) -> List<Text> {
 }
 
 // The list that these events lead to, in the order of latching. No latch may have chattered.
-fn list_after(events: [Text]) -> List<Text> {
+pub fn list_after(events: [Text]) -> List<Text> {
   var states = Map<Text, Text>()
   for event in events {
     [_, _, verb, id, severity, name, ..] = event.words().list() else continue
@@ -237,93 +236,6 @@ test "the daemon refuses a bad register map" with scenarios {
   with_machine(one_register_map.replace(from, to), () => {
     outcome = run_to_end()
     expect outcome.exit_code == 2 and outcome.stderr.contains(complaint)
-  })
-}
-
-test "a fault goes once it has cleared and been acknowledged, in either order" with scenarios {
-  with_daemon(() => {
-    start_controller("0 0x3\n0 0x2\n")
-    expect ack(1) == "ok 1"
-    expect ack(2) == "ok 2"
-    expect faults() == ["2 critical overtemperature acknowledged"]
-
-    stream("0 0x0\n")
-    expect faults() == []
-  })
-}
-
-test "an acknowledgment can be repeated, and never counts for a later latch" with scenarios {
-  with_daemon(() => {
-    expect ack(1) == "error unknown-id 1"
-    start_controller("0 0x1\n0 0x0\n")
-    expect faults() == ["1 minor fan_slow cleared"]
-    expect ack(1) == "ok 1"
-
-    stream("0 0x1\n0 0x0\n")
-    expect ack(1) == "ok 1"
-    expect faults() == ["2 minor fan_slow cleared"]
-  })
-}
-
-test "each latch, acknowledgment and unlatch is logged once" with scenarios {
-  with_daemon(() => {
-    since = checkpoint()
-    start_controller("0 0x2\n0 0x0\n0 0x2\n")
-    for _ in 0..2 { _ = ack(1) }
-    stream("0 0x0\n")
-    expect since.log_lines().filter(line => line.contains("overtemperature")) == [
-      `info: latched id=1 fault="overtemperature" severity="critical"`,
-      `info: acknowledged id=1 fault="overtemperature" severity="critical" operator="ann"`,
-      `info: unlatched id=1 fault="overtemperature" severity="critical"`,
-    ]
-  })
-}
-
-test "panels that acknowledge at once, as the bit clears, are all confirmed" with scenarios {
-  with_daemon(() => {
-    start_controller("0 0x3\n")
-    since = checkpoint()
-    sim.set_max_delay(50ms)  // Otherwise a sync can take many seconds, which is a stalled disk.
-    (_, replies) = simulate(
-      only: [],
-      () => tasks.all(() => stream("0 0x1\n"), () => tasks.map_index(3, i => ack(2, "panel-{i}"))),
-    )
-
-    expect replies == ["ok 2", "ok 2", "ok 2"]
-    expect faults() == ["1 minor fan_slow active"]
-    expect since.log_lines().count(line => line.contains("acknowledged")) == 1
-  })
-}
-
-test "latches, their times and their acknowledgments outlast the daemon" with scenarios {
-  with_daemon(() => {
-    start_controller("0 0x3\n0 0x2\n1 0x3\n1 0x1\n")
-    expect ack(2) == "ok 2" and ack(4) == "ok 4"
-    before = copy send("late", "").lines()[1..].join("\n")
-
-    stop(each(Stop.all))
-    start_again()
-    expect receive("viewer") == "faults 3 controller=down disk=ok unreadable=0\n{before}\n"
-
-    // The acknowledged fault cleared meanwhile, and the id 4 isn't used again.
-    start_controller("0 0x0\n1 0x3\n")
-    expect faults() == [
-      "3 critical unknown:1:0 active",
-      "5 critical unknown:1:1 active",
-      "1 minor fan_slow cleared",
-    ]
-  })
-}
-
-test "a bit that set again is still set after a restart, so its fault stays" with scenarios {
-  with_daemon(() => {
-    start_controller("0 0x1\n")
-    for word in ["0 0x0\n", "0 0x1\n"] { stream(word) }  // Each is saved by itself.
-    stop(each(Stop.all))
-    start_again()
-    expect faults() == ["1 minor fan_slow active"]
-    expect ack(1) == "ok 1"
-    expect faults() == ["1 minor fan_slow acknowledged"]
   })
 }
 
@@ -428,42 +340,6 @@ test "a clean stop keeps every fault that the controller had sent" with scenario
     set_disk_fault(:ok)
     start_again()
     expect faults().count(line => not line.contains("unknown:1:0")) == fault_count
-  })
-}
-
-test "whatever fails, what was shown as saved is kept" with scenarios {
-  with_daemon(() => {
-    start_controller("0 0x1\n0 0x0\n1 0x1\n1 0x0\n")
-    (reply, shown) = simulate(() => {
-      stream("0 0x2\n0 0x0\n")
-      (ack(1), current_list())
-    })
-
-    power_loss()
-    start_again()
-    kept = faults()
-    expect kept.has("2 critical unknown:1:0 cleared")
-    if reply == "ok 1" { expect not kept.any(line => line.contains("fan_slow")) }
-    if shown.any(line => line.starts_with("3 ")) {
-      expect kept.any(line => line.starts_with("3 critical overtemperature "))
-    }
-  })
-}
-
-test "after a crash in the middle of a save, ids wait until the disk has room" with scenarios {
-  with_daemon(() => {
-    start_controller("0 0x1\n")
-    set_disk_fault(:slow(5s))
-    stream("0 0x3\n")
-    kill()
-    set_disk_fault(:full)
-    start_again()
-    expect header() == "faults 2 controller=down disk=failing unreadable=0"
-    expect faults() == ["- critical overtemperature active", "- minor fan_slow active"]
-
-    set_disk_fault(:ok)
-    wait(1m)
-    expect faults() == ["2 critical overtemperature active", "1 minor fan_slow active"]
   })
 }
 
@@ -578,61 +454,6 @@ fn read_while_flapping(duration: Duration) -> Text {
   received.bytes().utf8_lossy()
 }
 
-test "the latches and the next id outlast a checkpoint" with scenarios {
-  with_daemon(() => {
-    start_controller("0 0x3\n0 0x0\n")
-    expect ack(2) == "ok 2"
-    wait(2h)  // The log makes a checkpoint within an hour of a write.
-    power_loss()
-
-    start_again()
-    start_controller("0 0x2\n")
-    expect faults() == ["3 critical overtemperature active", "1 minor fan_slow cleared"]
-  })
-}
-
-test "a fault's detail counts its sets, has their last times, and is saved" with scenarios {
-  with_daemon(() => {
-    start_controller("0 0x1\n")
-    latched_at = listed_time("fan_slow")
-    expect ask("detail 1\n") == ["detail 1 sets=1 last_set={latched_at} last_cleared=-"]
-
-    for words in ["0 0x0\n0 0x1\n0 0x0\n", "0 0x1\n"] { stream(words) }
-    detail = ask("detail 1\n")
-    expect masked(detail) == ["detail 1 sets=3 last_set=T last_cleared=T"]
-    expect detail[0].split('=').list() is [_, _, last_set, last_cleared]
-      and latched_at < last_cleared < last_set[..27]
-
-    stop(each(Stop.all))
-    start_again()
-    expect ask("detail 1\n") == detail
-  })
-}
-
-test "a request for detail is answered as of its turn" with scenarios {
-  with_daemon(() => {
-    start_controller("0 0x1\n0 0x0\n")
-    expect masked(ask("detail 1\nack 1 ann\ndetail 1\ndetail 2\n"))
-      == ["detail 1 sets=1 last_set=T last_cleared=T", "ok 1", "gone 1", "error unknown-id 2"]
-  })
-}
-
-test "each start is in the history, and so is a clean stop" with scenarios {
-  with_daemon(() => {
-    first = history()
-    expect masked(first) == ["events 1 oldest=1 newest=1", "1 T started"]
-
-    stop(each(:kill, :power_loss))
-    start_again()
-    send_sigterm()
-    power_loss()
-    start_again()
-    expect history()[1] == first[1]
-    expect masked(history(2))
-      == ["events 3 oldest=1 newest=4", "2 T started", "3 T stopped", "4 T started"]
-  })
-}
-
 test "a stop isn't clean if its event can't be saved" with scenarios {
   with_daemon(() => {
     _ = history()
@@ -640,31 +461,6 @@ test "a stop isn't clean if its event can't be saved" with scenarios {
     since = checkpoint()
     send_sigterm()
     expect since.exit_codes() == [1]
-  })
-}
-
-test "a word's events go from its lowest bit up, at the time that the list shows" with scenarios {
-  with_daemon(patient, () => {
-    stream("0 0x2\n")
-    expect ack(1) == "ok 1"
-    stream("0 0x5\n")
-    expect happenings().last_items(4) == [
-      "latched 2 minor fan_slow",
-      "cleared 1 critical overtemperature",
-      "unlatched 1 critical overtemperature sets=1",
-      "latched 3 major coolant_low",
-    ]
-    expect history().last()?.contains(listed_time("coolant_low")) == true
-  })
-}
-
-test "the history that follows an acknowledgment has its event" with scenarios {
-  with_daemon(patient, () => {
-    stream("0 0x1\n")
-    replies = ask("ack 2 eve\nack 1 ann\nack 1 bob\nhistory\n")
-    expect replies[..3] == ["error unknown-id 2", "ok 1", "ok 1"]
-    expect replies.count(line => line.contains(" acknowledged ")) == 1
-    expect replies[replies.size - 1].ends_with(" acknowledged 1 minor fan_slow by=ann")
   })
 }
 
@@ -680,103 +476,6 @@ test "data from before there was a history opens with an empty one" with scenari
       "1 T started",
       "2 T acknowledged 1 minor fan_slow by=a?b",
       "3 T unlatched 1 minor fan_slow sets=1",
-    ]
-  })
-}
-
-// Two faults come and go, and one of them comes back before it's acknowledged.
-fn play_a_night() {
-  for words in ["0 0x3\n", "0 0x1\n"] { stream(words) }
-  expect ask("ack 2 ann\n") == ["ok 2"]
-  for words in ["0 0x0\n", "0 0x1\n"] { stream(words) }
-  expect ask("ack 1 bob\n") == ["ok 1"] and ask("ack 1 cy\n") == ["ok 1"]
-  stream("0 0x0\n")
-}
-
-test "the history tells what came first, how often, and who acknowledged it" with scenarios {
-  with_daemon(patient, () => {
-    play_a_night()
-    expect masked(ask(each("history 1\n", "history\n"))) == [
-      "events 12 oldest=1 newest=12",
-      "1 T started",
-      "2 T controller up",
-      "3 T latched 1 minor fan_slow",
-      "4 T latched 2 critical overtemperature",
-      "5 T cleared 2 critical overtemperature",
-      "6 T acknowledged 2 critical overtemperature by=ann",
-      "7 T unlatched 2 critical overtemperature sets=1",
-      "8 T cleared 1 minor fan_slow",
-      "9 T returned 1 minor fan_slow",
-      "10 T acknowledged 1 minor fan_slow by=bob",
-      "11 T cleared 1 minor fan_slow",
-      "12 T unlatched 1 minor fan_slow sets=2",
-    ]
-  })
-}
-
-test "requests that are sent together are answered in order, up to a bad one" with scenarios {
-  with_daemon(patient, () => {
-    play_a_night()
-    _ = receive("panel")
-    reply = write_bytes("panel", "history 11\ndetail 1\nhistory 13\ndetail 3\nhistory 0\n", 1s)
-    expect masked(reply.bytes().utf8_lossy().lines().map(line => copy line)) == [
-      "events 2 oldest=1 newest=12",
-      "11 T cleared 1 minor fan_slow",
-      "12 T unlatched 1 minor fan_slow sets=2",
-      "gone 1",
-      "events 0 oldest=1 newest=12",
-      "error unknown-id 3",
-      "error bad-request",
-    ]
-    expect reply.is_closed()
-  })
-}
-
-test "events stay as they were through restarts, though the map is edited" with scenarios {
-  with_daemon(patient, () => {
-    play_a_night()
-    night = history()
-    send_sigterm()
-    scenarios.write_file("map.json", sample_map.replace("fan_slow", "fan_stalled"))
-    start_again(patient)
-    start_controller("0 0x1\n")
-    morning = history()
-    expect morning[1..13] == night[1..]
-    expect masked(morning[13..])
-      == ["13 T stopped", "14 T started", "15 T controller up", "16 T latched 3 minor fan_stalled"]
-
-    kill()
-    close("controller")
-    start_again(patient)
-    noon = history()
-    expect noon[1..17] == morning[1..] and masked(noon[17..]) == ["17 T started"]
-  })
-}
-
-test "a latch that chatters is only counted, even after a restart" with scenarios {
-  with_daemon(patient, () => {
-    pair = "0 0x2\n0 0x0\n"
-    stream("1 0x1\n" + pair.repeat(250))
-    fault = "2 critical overtemperature"
-    expect happenings(3)
-      == ["latched 1 critical door_interlock", "latched {fault}", "cleared {fault}"]
-        + List.filled_by(98, i => if i % 2 == 0 { "returned {fault}" } else { "cleared {fault}" })
-        + ["chattering {fault}"]
-
-    details = ask("detail 1\ndetail 2\n")
-    expect details[0] == "detail 1 sets=1 last_set={listed_time("door_interlock")} last_cleared=-"
-    expect masked(details[1..]) == ["detail 2 sets=250 last_set=T last_cleared=T"]
-
-    kill()
-    start_again(patient)
-    expect ask("detail 1\ndetail 2\n") == details
-    start_controller(pair)
-    expect ack(2) == "ok 2"
-    expect masked(history(105)[1..]) == [
-      "105 T started",
-      "106 T controller up",
-      "107 T acknowledged {fault} by=ann",
-      "108 T unlatched {fault} sets=251",
     ]
   })
 }
@@ -800,200 +499,6 @@ test "while the disk fails, events wait with their true times" with scenarios {
   })
 }
 
-test "whatever fails, shown events are kept, and the history agrees with the list" with scenarios {
-  with_daemon(() => {
-    start_controller("0 0x1\n")
-    (reply, received) = simulate(() => {
-      stream("0 0x2\n0 0x0\n0 0x6\n")
-      reply = ack(1)
-      stream("0 0x4\n")
-      (reply, send("logger", "history 1\n"))
-    })
-
-    power_loss()
-    start_again()
-    events = whole_history()
-    for at, event in events { expect event.starts_with("{at + 1} ") }
-    for line in received.split('\n').list().first_items(received.count("\n")) {
-      if line.words().list() is [_, time, ..] and is_time(time) { expect events.has(line) }
-    }
-
-    expect list_after(events) == faults().sorted()
-    if reply == "ok 1" {
-      expect events.any(event => event.ends_with("fan_slow by=ann"))
-    }
-  })
-}
-
-test "after a crash in the middle of a save, its events wait for the disk" with scenarios {
-  with_daemon(patient, () => {
-    stream("0 0x1\n")
-    before = history()
-    set_disk_fault(:slow(5s))
-    stream("0 0x3\n")
-    kill()
-    set_disk_fault(:full)
-    start_again(patient)
-    expect history() == before
-
-    set_disk_fault(:ok)
-    wait(1m)
-    expect happenings(4) == ["latched 2 critical overtemperature", "started"]
-  })
-}
-
-test "a crash during a checkpoint of a full history loses no event that was shown" with scenarios {
-  set_time_limit(120s)
-  with_daemon(patient, () => {
-    // Sixteen registers flap until they chatter, which fills the history and starts a checkpoint.
-    set_disk_fault(:slow(200ms))
-    stream((fill_registers(16) + fill_registers(16, "0x0")).repeat(51))
-    for register in 20..20 + each(1, 2, 4) { stream("{register} 0x1\n") }
-    shown = ask("history\n")
-    expect shown.size == 1001
-
-    power_loss()
-    set_disk_fault(:ok)
-    start_again(patient)
-    first = shown[1].cut(' ').0.to_int() else panic("an event begins with its number")
-    expect history(first)[1..] == shown[1..]
-    expect history()[0].replace("=", " ").words().list() is [_, _, _, oldest, _, newest]
-      and oldest.to_int().map(number => number + 99_999) == newest.to_int()
-  })
-}
-
-test "the whole list is acknowledged from the top down, and that's kept" with scenarios {
-  with_daemon(patient, () => {
-    for words in ["0 0x7\n", "1 0x81\n", "0 0x4\n"] { stream(words) }
-    expect ask("ack all 5 ann\n") == ["ok all 5"]
-    still_set: List<Text> = [
-      "4 critical door_interlock acknowledged",
-      "3 major coolant_low acknowledged",
-      "5 info service_due acknowledged",
-    ]
-    expect faults() == still_set
-    expect masked(history(10)) == [
-      "events 7 oldest=1 newest=16",
-      "10 T acknowledged 2 critical overtemperature by=ann",
-      "11 T unlatched 2 critical overtemperature sets=1",
-      "12 T acknowledged 4 critical door_interlock by=ann",
-      "13 T acknowledged 3 major coolant_low by=ann",
-      "14 T acknowledged 1 minor fan_slow by=ann",
-      "15 T unlatched 1 minor fan_slow sets=1",
-      "16 T acknowledged 5 info service_due by=ann",
-    ]
-
-    expect ask("ack all 5 bob\n") == ["ok all 0"]
-    expect history(17) == ["events 0 oldest=1 newest=16"]
-
-    stop(each(Stop.all))
-    start_again(patient)
-    expect faults() == still_set
-    start_controller("0 0x0\n1 0x0\n")
-    expect faults() == []
-  })
-}
-
-test "a fault that's already acknowledged keeps its operator, and isn't counted" with scenarios {
-  with_daemon(patient, () => {
-    since = checkpoint()
-    stream("0 0x3\n")
-    expect ask("ack 1 bob\n") == ["ok 1"]
-    expect ask("ack all 2 ann\n") == ["ok all 1"]
-    expect masked(history(5)[1..]) == [
-      "5 T acknowledged 1 minor fan_slow by=bob",
-      "6 T acknowledged 2 critical overtemperature by=ann",
-    ]
-    expect since.log_lines().filter(line => line.contains("acknowledged")) == [
-      `info: acknowledged id=1 fault="fan_slow" severity="minor" operator="bob"`,
-      `info: acknowledged id=2 fault="overtemperature" severity="critical" operator="ann"`,
-    ]
-  })
-}
-
-test "the whole list includes unknown bits, unreadable lines and chatter" with scenarios {
-  with_daemon(patient, () => {
-    for words in ["junk\n", "9 0x1\n", "0 0x2\n0 0x0\n".repeat(250)] { stream(words) }
-    expect ask("ack all 3 a\u{1b}b\n") == ["ok all 3"]
-    expect masked(history(106)) == [
-      "events 4 oldest=1 newest=109",
-      "106 T acknowledged 1 critical unreadable:line by=a?b",
-      "107 T acknowledged 2 critical unknown:9:0 by=a?b",
-      "108 T acknowledged 3 critical overtemperature by=a?b",
-      "109 T unlatched 3 critical overtemperature sets=250",
-    ]
-  })
-}
-
-test "on a full disk, the whole list is acknowledged, and saved later" with scenarios {
-  with_daemon(patient, () => {
-    for words in ["0 0x3\n", "0 0x0\n"] { stream(words) }
-    set_disk_fault(:full)
-    expect ask("ack all 2 ann\n") == ["unsaved all 2"]
-    expect current_list() == ["faults 0 controller=up disk=failing unreadable=0"]
-    expect history(7) == ["events 0 oldest=1 newest=6"]
-    expect ask("ack all 2 ann\n") == ["unsaved all 0"]
-
-    set_disk_fault(:ok)
-    wait(2s)
-    expect current_list() == ["faults 0 controller=up disk=ok unreadable=0"]
-    expect masked(history(10))
-      == ["events 1 oldest=1 newest=10", "10 T unlatched 1 minor fan_slow sets=1"]
-  })
-}
-
-test "without an operator's name, none of the list is acknowledged" with scenarios {
-  with_daemon(patient, () => {
-    stream("0 0x1\n")
-    _ = receive("panel")
-    reply = write_bytes("panel", "ack all 1\n", 1s)
-    expect reply.bytes() == "error bad-request\n" and reply.is_closed()
-    expect faults() == ["1 minor fan_slow active"]
-  })
-}
-
-test "a fault that latches while the operator types isn't acknowledged" with scenarios {
-  with_daemon(patient, () => {
-    stream("0 0x1\n")
-    expect last_list(send("panel", "ack all 1 a"))[1..] == ["1 minor fan_slow active"]
-    stream("0 0x3\n0 0x1\n")
-    expect ask("nn\n") == ["ok all 1"]
-    expect faults() == ["2 critical overtemperature cleared", "1 minor fan_slow acknowledged"]
-
-    // Nor does a repeat count for the next latch of a bit that it covered.
-    stream("0 0x0\n0 0x1\n")
-    expect ask("ack all 1 ann\n") == ["ok all 0"]
-    expect faults() == ["2 critical overtemperature cleared", "3 minor fan_slow active"]
-  })
-}
-
-test "the whole list can't be acknowledged up to an id that no list has shown" with scenarios {
-  with_daemon(patient, () => {
-    expect ask("ack all 0 ann\nack all 1 ann\n") == ["ok all 0", "error unknown-id 1"]
-    stream("0 0x1\n")
-    set_disk_fault(:full)
-    stream("0 0x3\n")
-    expect ask("ack all 2 ann\nack all 99 ann\n") == ["error unknown-id 2", "error unknown-id 99"]
-    expect faults() == ["- critical overtemperature active", "1 minor fan_slow active"]
-    expect ask("ack all 1 ann\n") == ["unsaved all 1"]
-    expect faults() == ["- critical overtemperature active", "1 minor fan_slow acknowledged"]
-  })
-}
-
-test "the reply for the whole list takes its turn among the others" with scenarios {
-  with_daemon(patient, () => {
-    stream("0 0x7\n0 0x0\n")
-    expect masked(ask("ack 3 bob\ndetail 1\nack all 3 ann\ndetail 1\nhistory 14\n")) == [
-      "ok 3",
-      "detail 1 sets=1 last_set=T last_cleared=T",
-      "ok all 2",
-      "gone 1",
-      "events 1 oldest=1 newest=14",
-      "14 T unlatched 1 minor fan_slow sets=1",
-    ]
-  })
-}
-
 test "the whole of an earlier daemon's list can be acknowledged" with scenarios {
   with_machine(() => {
     append_record(earlier_record())
@@ -1001,53 +506,6 @@ test "the whole of an earlier daemon's list can be acknowledged" with scenarios 
     expect ask("ack all 4 ann\n") == ["ok all 2"]
     expect faults()
       == ["2 critical overtemperature acknowledged", "4 critical unknown:255:63 acknowledged"]
-  })
-}
-
-test "panels that acknowledge the whole list at once share out its faults" with scenarios {
-  with_daemon(patient, () => {
-    stream("0 0x7\n")
-    since = checkpoint()
-    sim.set_max_delay(50ms)  // Otherwise a sync can take many seconds, which is a stalled disk.
-    (_, replies) = simulate(
-      only: [],
-      () => tasks.all(
-        () => stream("0 0x1\n1 0x1\n"),
-        () => tasks.map_index(3, i => ack_all(i + 1, "panel-{i}")),
-      ),
-    )
-
-    counts = replies.filter_map(reply => reply.strip_prefix("ok all ")?.to_int())
-    expect counts.size == 3 and counts.sum() == 3
-    expect faults() == ["4 critical door_interlock active", "1 minor fan_slow acknowledged"]
-    expect since.log_lines().count(line => line.contains("acknowledged")) == 3
-  })
-}
-
-test "whatever fails, the whole list is acknowledged with its events, or none is" with scenarios {
-  with_daemon(patient, () => {
-    stream("0 0x7\n1 0x81\n0 0x4\n")
-    before = faults()
-    after = before
-      .filter(line => line.ends_with(" active"))
-      .map(line => line.replace(" active", " acknowledged"))
-    _ = receive("logger")
-    (reply, received) = simulate(() => (ack_all(5), receive("logger")))
-
-    // No list has the job half done. The last may have been cut off by a fault.
-    for list in received.split_text("faults ").list()[1..] {
-      is_untouched = list.starts_with("5") and not list.contains(" acknowledged ")
-      is_done = list.starts_with("3") and not list.contains(" active ")
-      expect is_untouched or is_done or list.is_empty()
-    }
-
-    power_loss()
-    start_again(patient)
-    events = whole_history()
-    is_kept = faults() == after
-    expect is_kept or (faults() == before and not reply.starts_with("ok"))
-    expect events.count(event => event.ends_with(" by=ann")) == if is_kept { 5 } else { 0 }
-    expect list_after(events) == faults().sorted()
   })
 }
 
