@@ -1,10 +1,10 @@
 // The requests `ack` and `ack all`.
 import sim
 import tasks
-import server/scenarios { checkpoint, power_loss, set_disk_fault, wait, write_bytes }
+import server/scenarios { checkpoint, close, power_loss, set_disk_fault, wait, write_bytes }
 import ../main {
-  Stop, ack, ack_all, ask, current_list, faults, history, list_after, patient, receive, send,
-  start_again, start_controller, stop, stream, whole_history, with_daemon,
+  Stop, ack, ack_all, ask, current_list, faults, header, history, list_after, patient, receive,
+  send, start_again, start_controller, stop, stream, whole_history, with_daemon,
 }
 import ../transcripts { last_list, masked }
 
@@ -32,6 +32,20 @@ test "an acknowledgment can be repeated, and never counts for a later latch" wit
     stream("0 0x1\n0 0x0\n")
     expect ack(1) == "ok 1"
     expect faults() == ["2 minor fan_slow cleared"]
+  })
+}
+
+test "faults can be acknowledged while the controller is down, and that lasts" with scenarios {
+  with_daemon(patient, () => {
+    stream("0 0x3\n0 0x2\n")
+    close("controller")
+    expect header() == "faults 2 controller=down disk=ok unreadable=0"
+    expect ack(1) == "ok 1" and ack(2) == "ok 2"
+    expect faults() == ["2 critical overtemperature acknowledged"]
+
+    start_controller("0 0x3\n")
+    expect faults() == ["2 critical overtemperature acknowledged", "3 minor fan_slow active"]
+    expect masked(ask("detail 2\n")) == ["detail 2 sets=1 last_set=T last_cleared=-"]
   })
 }
 

@@ -1,11 +1,11 @@
 // What the header, the log and the history say of the link to the controller.
 import time
 import server/scenarios {
-  checkpoint, close, listen_at, set_disk_fault, wait, write_bytes, write_bytes_until,
+  checkpoint, close, listen_at, send_sigterm, set_disk_fault, wait, write_bytes, write_bytes_until,
 }
 import ../main {
-  Setup, faults, happenings, header, history, impatient, keep_sending, no_controller, patient,
-  receive, start_controller, steady, stream, with_daemon,
+  Setup, current_list, faults, happenings, header, history, impatient, keep_sending, no_controller,
+  patient, receive, start_again, start_controller, steady, stream, with_daemon,
 }
 import ../transcripts { last_list, masked }
 
@@ -98,6 +98,16 @@ test "only the map's registers are watched, and not between connections" with sc
   })
 }
 
+test "with an empty map, no register is watched" with scenarios {
+  with_daemon(Setup { ..impatient, map: "[]", silence: 1s }, () => {
+    since = checkpoint()
+    keep_sending("0 0x1\n", 3s)
+    expect current_list()
+      == ["faults 1 controller=up disk=ok unreadable=0", "1 critical unknown:0:0 active"]
+    expect stopped_registers(since) == []
+  })
+}
+
 test "the log names a register each time that it stops, and not if they all do" with scenarios {
   with_daemon(impatient, () => {
     since = checkpoint()
@@ -173,6 +183,22 @@ test "the time after a connection's last word isn't a register's silence" with s
   })
 }
 
+test "a restart begins a register's silence again" with scenarios {
+  with_daemon(impatient, () => {
+    since = checkpoint()
+    keep_sending("0 0x0\n", 3s)
+    expect header().contains(" controller=partial ") and stopped_registers(since) == ["1"]
+
+    send_sigterm()
+    listen_at("controller", 9000)
+    start_again(impatient)
+    keep_sending("0 0x0\n", 1s)
+    expect header().contains(" controller=up ")
+    keep_sending("0 0x0\n", 2s)
+    expect header().contains(" controller=partial ") and stopped_registers(since) == ["1", "1"]
+  })
+}
+
 // ## The link's events
 
 test "the history has each change of the header's word for the controller" with scenarios {
@@ -235,5 +261,30 @@ test "a link that keeps dropping is recorded as chattering, until it has held" w
     ]
     expect time.parse(events[4][3..30]) is some(held_at)
       and 10_000 <= held_at.ms() - up_at <= 10_020
+  })
+}
+
+test "a restart ends a link's chatter" with scenarios {
+  with_daemon(patient, () => {
+    for _ in 0..11 {
+      keep_sending(steady, 100ms)
+      reconnect()
+    }
+
+    stream("0 0x2\n")
+    since = checkpoint()
+    send_sigterm()
+    expect since.exit_codes() == [0]
+
+    start_again(patient)
+    start_controller("0 0x2\n")
+    expect masked(history(21)) == [
+      "events 5 oldest=1 newest=25",
+      "21 T controller chattering",
+      "22 T latched 1 critical overtemperature",
+      "23 T stopped",
+      "24 T started",
+      "25 T controller up",
+    ]
   })
 }

@@ -1,10 +1,10 @@
 // What outlasts a restart, a kill or a power cut.
-import server/scenarios { kill, power_loss, set_disk_fault, wait }
+import server/scenarios { kill, power_loss, send_sigterm, set_disk_fault, wait }
 import ../main {
-  Stop, ack, ask, current_list, faults, happenings, header, history, list_after, patient, receive,
-  send, start_again, start_controller, stop, stream, whole_history, with_daemon,
+  Stop, ack, ask, current_list, faults, happenings, header, history, list_after, listed_time,
+  patient, receive, send, start_again, start_controller, stop, stream, whole_history, with_daemon,
 }
-import ../transcripts { is_time }
+import ../transcripts { is_time, masked }
 import /test/words { fill_registers }
 
 // ## Between saves
@@ -51,6 +51,34 @@ test "the latches and the next id outlast a checkpoint" with scenarios {
     start_again()
     start_controller("0 0x2\n")
     expect faults() == ["3 critical overtemperature active", "1 minor fan_slow cleared"]
+  })
+}
+
+test "after the map is edited, a latch takes its bit's new name, or becomes unknown"
+    with scenarios {
+  with_daemon(patient, () => {
+    stream("0 0x3\n")
+    latched_at = listed_time("fan_slow")
+    send_sigterm()
+    scenarios.write_file(
+      "map.json",
+      `[{"register": 0, "bit": 0, "name": "fan_stalled", "severity": "critical"}]`,
+    )
+    start_again(patient)
+    expect receive("viewer").lines()[1..] == [
+      "1 critical fan_stalled active {latched_at}",
+      "2 critical unknown:0:1 active {latched_at}",
+    ]
+
+    expect ack(1) == "ok 1"
+    expect masked(history(3)) == [
+      "events 5 oldest=1 newest=7",
+      "3 T latched 1 minor fan_slow",
+      "4 T latched 2 critical overtemperature",
+      "5 T stopped",
+      "6 T started",
+      "7 T acknowledged 1 critical fan_stalled by=ann",
+    ]
   })
 }
 

@@ -2,7 +2,7 @@
 import time
 import server/scenarios { checkpoint, close, kill, wait, write_bytes }
 import ../main {
-  Stop, ack, current_list, faults, header, impatient, keep_sending, receive, start_again,
+  Stop, ack, current_list, faults, header, impatient, keep_sending, patient, receive, start_again,
   start_controller, steady, stop, stream, with_daemon,
 }
 import ../transcripts { last_list }
@@ -54,6 +54,23 @@ test "a controller that never pauses can't put off saving and publishing" with s
     received = receive("logger")
     expect received.contains("\n1 minor fan_slow active ")
     expect last_list(received)[1..] == ["1 minor fan_slow cleared"]
+  })
+}
+
+test "a word may have leading zeros and extra spaces, but no sign or other prefix" with scenarios {
+  with_daemon(patient, () => {
+    for line in ["007 0x1\n", " 6\t0xA \r\n", "5 0x00000000000000000001\n"] { stream(line) }
+    latched: List<Text> = [
+      "1 critical unknown:7:0 active",
+      "2 critical unknown:6:1 active",
+      "3 critical unknown:6:3 active",
+      "4 critical unknown:5:0 active",
+    ]
+    expect header() == "faults 4 controller=up disk=ok unreadable=0" and faults() == latched
+
+    for line in ["3 0X1\n", "4 1\n", "+8 0x1\n"] { stream(line) }
+    expect header() == "faults 5 controller=up disk=ok unreadable=3"
+    expect faults() == latched + ["5 critical unreadable:line active"]
   })
 }
 
