@@ -2,8 +2,8 @@
 // PROGRAM and PORT set as for the scripts in test/.
 import exec
 import tasks
-import ../test/disk_rig { Logger, Rig, check_new_faults, syncs, writes }
-import ../test/rig { Panel }
+import ../test/rig { Logger, Panel, Rig }
+import ../test/strace { check_new_faults, expect_unsaved, slow_down, syncs, writes }
 
 // A hundred saves make the daemon compact its data about 306 s after its start.
 fn check_timed_compaction() {
@@ -19,7 +19,7 @@ fn check_timed_compaction() {
     _ = tasks.sleep(1s)
   }
 
-  tracer = rig.slow_down(syncs, 3s)
+  tracer = slow_down(rig, syncs, 3s)
   var logger = Logger(rig.port), panel = Panel(rig.port), has_overheated = false
   panel.skip_to("faults ")
   while Clock.monotonic() - started_at < 330s {
@@ -29,14 +29,15 @@ fn check_timed_compaction() {
     if Clock.monotonic() - asked_at > 1s { panic("the daemon froze") }
 
     if not has_overheated and Clock.monotonic() - started_at >= 308s {
-      logger.expect_unsaved(rig.controller, "0 0x2\n", "overtemperature")
+      expect_unsaved(edit logger, rig.controller, "0 0x2\n", "overtemperature")
       has_overheated = true
     }
 
-    _ = logger.find("nothing", 100ms)
+    logger.read_for(100ms)
   }
 
   _ = exec.stop(tracer, :term, 10s)
+  rig.kill()
 }
 
 fn main() {

@@ -2,17 +2,22 @@
 // simulator's don't.
 import net
 import tasks
-import ./disk_rig { Logger, Rig }
+import ./rig { Logger, Rig }
+import ./words { fill_registers }
 
-// With 1,280 faults, a panel asks for their detail much faster than it reads, at 1 MB a second.
+// Their list is more than the daemon queues for one connection.
+const register_count = 20
+const fault_count = register_count * 64
+
+// A panel asks for the faults' detail much faster than it reads, at 1 MB a second.
 fn main() {
   rig = Rig("greedy")
   var logger = Logger(rig.port)
-  rig.controller.add(List.filled_by(20, i => "{i + 2} 0xffffffffffffffff\n").join(""))
-  if logger.find("1280 critical ", 30s) is none { panic("they weren't saved") }
+  rig.controller.add(fill_registers(register_count))
+  if logger.find("{fault_count} critical ", 30s) is none { panic("they weren't saved") }
 
   panel = net.connect("127.0.0.1", rig.port)
-  requests = List.filled_by(1280, i => "detail {i + 1}\n").join("")
+  requests = List.filled_by(fault_count, i => "detail {i + 1}\n").join("")
   tasks.cancel_when(
     () => {
       _ = read_slowly(panel, 1s)

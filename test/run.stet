@@ -1,79 +1,137 @@
 // Tries the built daemon over real sockets, at its largest: every bit of every register latched,
-// a full history, and as many subscribers as it allows. PROGRAM is its path, and PORT and the next
-// two ports are free.
-import exec
-import io
+// a full history, and as many subscribers as it allows.
 import net
-import settings
 import tasks
-import ./rig { Panel, start_daemon }
+import ./rig { Panel, Rig }
+import ./words { all_bits, fill_registers }
 
-const fault_count = 256 * 64
+// These are the limits that README.md gives.
+const register_count = 256
+const word_size = 64
+const subscriber_count = 256
+const kept_events = 100_000
+const page_size = 1000
+
+const fault_count = register_count * word_size
+
+// Every history here begins with `started` and `controller up`.
+const opening_events = 2
+
+// The one named fault is minor, so it's the last line of any list that has it.
+const one_fault_map = `[{"register": 0, "bit": 0, "name": "fan_slow", "severity": "minor"}]`
+
+fn send_every_register(rig: Rig, word: Str) {
+  rig.controller.add(fill_registers(register_count, word, from: 0))
+}
+
+// ## A full list
 
 // Reads the full list, in which the named fault is last and the unknown ones are in latching order.
-fn check_full_list(edit panel: Panel, state: Str) {
+fn read_full_list(edit panel: Panel, status: Str) {
+  panel.skip_to("faults {fault_count} controller={status} disk=ok")
   for id in 2..=fault_count {
-    expected = "{id} critical unknown:{(id - 1) / 64}:{(id - 1) % 64} {state} "
+    expected = "{id} critical unknown:{(id - 1) / word_size}:{(id - 1) % word_size} active "
     if not panel.next_line().starts_with(expected) { panic("fault {id} is wrong") }
   }
 
-  if not panel.next_line().starts_with("1 minor fan_slow {state} ") { panic("fault 1 is wrong") }
+  if not panel.next_line().starts_with("1 minor fan_slow active ") { panic("fault 1 is wrong") }
 }
 
-fn send_every_register(controller_listener: net.Conn, word: Str) -> net.Conn {
-  :ok(controller) = Net.accept(controller_listener) else panic("the daemon didn't dial")
-  controller.add(List.filled_by(256, register => "{register} {word}\n").join(""))
-  controller
+fn check_every_subscriber_gets_every_fault(rig: Rig) {
+  var panels = List.filled_by(subscriber_count, _ => Panel(rig.port))
+  send_every_register(rig, all_bits)
+  for edit panel in panels { read_full_list(edit panel, "up") }
 }
 
-// Every place but the logger's is taken by a panel that repeats an acknowledgment, as fast as it
-// can. A bit clears meanwhile, and the logger has to be told. That takes well under a second.
-fn check_flood(port: net.Port, controller: net.Conn) {
+// Leaked connections take every place, and never read. A new panel still gets the list that was
+// restored, and acknowledges its faults one by one.
+fn check_panel_among_leaks(rig: Rig) {
+  _leaked = List.filled_by(subscriber_count, _ => Panel(rig.port))
+  var panel = Panel(rig.port)
+  read_full_list(edit panel, "down")
+
+  send_every_register(rig, "0x0")
+  panel.connection.add(List.filled_by(fault_count, i => "ack {i + 1} ann\n").join(""))
+  panel.skip_to("faults 0 controller=up disk=ok")
+  rig.stop(is_clean: true)
+}
+
+// Every bit latches for the second time. Every place but the logger's is taken by a panel that
+// repeats an acknowledgment, as fast as it can. A bit clears meanwhile, and the logger has to be
+// told. That takes well under a second.
+fn check_flood(rig: Rig) {
+  send_every_register(rig, all_bits)
   fan_line = "{fault_count + 1} minor fan_slow"
-  var logger = Panel(port)
+  var logger = Panel(rig.port)
   logger.skip_to("faults {fault_count} controller=up disk=ok")
-  var flooders = List.filled_by(255, _ => Panel(port))
+  var flooders = List.filled_by(subscriber_count - 1, _ => Panel(rig.port))
   for edit flooder in flooders { flooder.skip_to(fan_line) }
 
   started_at = Clock.monotonic()
   flood = "ack {fault_count} x\n".repeat(10_000)
   for flooder in flooders { flooder.connection.add(flood) }
-  controller.add("0 0xfffffffffffffffe\n")
+  rig.controller.add("0 0xfffffffffffffffe\n")
   logger.skip_to("{fan_line} cleared ")
 
   delay = Clock.monotonic() - started_at
   if delay > 5s { panic("a flood of requests hid a change for {delay}") }
 }
 
+// Each of these goes on from the data that the one before left.
+fn check_full_list() {
+  var rig = Rig("data", one_fault_map)
+  check_every_subscriber_gets_every_fault(rig)
+  rig.kill()
+
+  rig.start_again()
+  check_panel_among_leaks(rig)
+
+  rig.start_again()
+  check_flood(rig)
+  rig.kill()
+}
+
+// ## A controller that never pauses
+
 // The controller sends as fast as the daemon will take it, for ten seconds, and sets one bit
 // after two. The logger has to be told while that goes on, which takes about a tenth of a second.
-fn check_endless_stream(port: net.Port, controller_listener: net.Conn) {
-  controller = send_every_register(controller_listener, "0x0")
-  var logger = Panel(port)
+fn check_endless_stream() {
+  rig = Rig("endless", one_fault_map)
+  send_every_register(rig, "0x0")
+  var logger = Panel(rig.port)
   words = "1 0x0\n".repeat(10_000)
   started_at = Clock.monotonic()
-  while Clock.monotonic() - started_at < 2s { controller.add(words) }
-  controller.add("0 0x1\n")
+  while Clock.monotonic() - started_at < 2s { rig.controller.add(words) }
+  rig.controller.add("0 0x1\n")
 
   (told_after, _) = tasks.all(
     () => {
       logger.skip_to("1 minor fan_slow active ")
       Clock.monotonic() - started_at
     },
-    () => while Clock.monotonic() - started_at < 10s { controller.add(words) },
+    () => while Clock.monotonic() - started_at < 10s { rig.controller.add(words) },
   )
   if told_after > 7s {
     panic("a controller that never paused hid a fault for {told_after - 2s}")
   }
+
+  rig.kill()
 }
 
-// Returns the events of the next page, which has to have this header and go on from `first`.
-fn read_page(edit panel: Panel, header: Str, first: Int) -> List<Text> {
+// ## A full history
+
+fn oldest_kept(newest: Int) -> Int { max(newest - kept_events + 1, 1) }
+
+// Returns the events of the next page, which has to be full and begin at `first`, in a history that
+// ends at `newest`.
+fn read_page(edit panel: Panel, first: Int, newest: Int) -> List<Text> {
   var line = panel.next_line()
   while not line.starts_with("events ") { line = panel.next_line() }
-  if line != header { panic("a page began with {line}") }
+  if line != "events {page_size} oldest={oldest_kept(newest)} newest={newest}" {
+    panic("a page began with {line}")
+  }
 
-  events = List.filled_by(1000, _ => panel.next_line())
+  events = List.filled_by(page_size, _ => panel.next_line())
   for at, event in events {
     if not event.starts_with("{first + at} 2") { panic("event {first + at} is {event}") }
   }
@@ -81,29 +139,29 @@ fn read_page(edit panel: Panel, header: Str, first: Int) -> List<Text> {
   events
 }
 
-const full_header = "events 1000 oldest=14691 newest=114690"
+// Every bit sets and clears in turn this many times, which is more events than the history keeps.
+const pass_count = 7
+const newest_when_filled = opening_events + pass_count * fault_count
 
-// Sets every bit four times, and clears it three times, which is more than the history keeps.
-// Returns the controller's connection, and the oldest events that are left.
-fn fill_history(port: net.Port, controller_listener: net.Conn) -> (net.Conn, List<Text>) {
-  var panel = Panel(port)
-  controller = send_every_register(controller_listener, "0xffffffffffffffff")
-  for pass in 0..6 {
-    word = if pass % 2 == 0 { "0x0" } else { "0xffffffffffffffff" }
-    controller.add(List.filled_by(256, register => "{register} {word}\n").join(""))
+// Returns the oldest page that's left.
+fn fill_history(rig: Rig) -> List<Text> {
+  var panel = Panel(rig.port)
+  for pass in 0..pass_count {
+    send_every_register(rig, if pass % 2 == 0 { all_bits } else { "0x0" })
   }
 
+  newest = newest_when_filled
   loop {
-    panel.connection.add("history 114690\n")
+    panel.connection.add("history {newest}\n")
     panel.skip_to("events ")
     if panel.lines.line().starts_with("events 1 ") { break }
     _ = tasks.sleep(50ms)
   }
 
   panel.connection.add("history 1\nhistory\n")
-  oldest = read_page(edit panel, full_header, 14691)
-  _ = read_page(edit panel, full_header, 113691)
-  (controller, oldest)
+  oldest_page = read_page(edit panel, oldest_kept(newest), newest)
+  _ = read_page(edit panel, newest - page_size + 1, newest)
+  oldest_page
 }
 
 fn keep_asking(connection: net.Conn) {
@@ -118,18 +176,18 @@ fn keep_reading(connection: net.Conn) {
   while Net.read(connection, edit received, 1 << 20) is :ok(_) { received.clear() }
 }
 
-// 200 panels ask for history without pause, and half of them never read. A bit clears meanwhile,
-// and the logger has to be told. That takes about a twentieth of a second.
-fn check_history_flood(port: net.Port, controller: net.Conn) {
-  var logger = Panel(port)
+// 200 panels ask for history without pause, and half of them never read. Register 0 clears
+// meanwhile, and the logger has to be told. That takes about a twentieth of a second.
+fn check_history_flood(rig: Rig) {
+  var logger = Panel(rig.port)
   logger.skip_to("1 minor fan_slow active ")
-  flooders = List.filled_by(200, _ => net.connect("127.0.0.1", port))
+  flooders = List.filled_by(200, _ => net.connect("127.0.0.1", rig.port))
 
   delay = tasks.cancel_when(
     () => {
       _ = tasks.sleep(2s)
       started_at = Clock.monotonic()
-      controller.add("0 0x0\n")
+      rig.controller.add("0 0x0\n")
       logger.skip_to("1 minor fan_slow cleared ")
       Clock.monotonic() - started_at
     },
@@ -143,27 +201,31 @@ fn check_history_flood(port: net.Port, controller: net.Conn) {
   }
 }
 
-fn check_full_history(port: net.Port, controller_port: net.Port, controller_listener: net.Conn) {
-  daemon = start_daemon(port, controller_port, "full")
-  (controller, oldest) = fill_history(port, controller_listener)
-  check_history_flood(port, controller)
-  _ = exec.stop(daemon, :kill, 10s)
+fn check_full_history() {
+  var rig = Rig("full", one_fault_map)
+  oldest_page = fill_history(rig)
+  check_history_flood(rig)
+  rig.kill()
+  rig.start_again()
 
-  // Register 0's 64 bits have cleared since, and the daemon has started again.
-  restarted = start_daemon(port, controller_port, "full")
-  var panel = Panel(port)
+  // Register 0's bits have cleared since, and the daemon has started again. Each of those events
+  // pushed an old one out.
+  added = word_size + 1
+  newest = newest_when_filled + added
+  var panel = Panel(rig.port)
   panel.connection.add("history 1\n")
-  kept = read_page(edit panel, "events 1000 oldest=14756 newest=114755", 14756)
-  if kept[..935] != oldest[65..] { panic("a restart changed the history") }
-  _ = exec.stop(restarted, :kill, 10s)
+  page = read_page(edit panel, oldest_kept(newest), newest)
+  if page[..page_size - added] != oldest_page[added..] { panic("a restart changed the history") }
+  rig.kill()
 }
 
+// ## Acknowledging the whole list
+
 // Every bit sets and clears, and one request acknowledges them all. That takes about a tenth of a
-// second. Returns the controller's connection.
-fn check_whole_list(port: net.Port, controller_listener: net.Conn) -> net.Conn {
-  var logger = Panel(port), panel = Panel(port)
-  controller = send_every_register(controller_listener, "0xffffffffffffffff")
-  controller.add(List.filled_by(256, register => "{register} 0x0\n").join(""))
+// second.
+fn check_one_ack_all(rig: Rig) {
+  var logger = Panel(rig.port), panel = Panel(rig.port)
+  for word in [all_bits, "0x0"] { send_every_register(rig, word) }
   logger.skip_to("{fault_count} critical unknown:255:63 cleared ")
   logger.skip_to("1 minor fan_slow cleared ")
   panel.skip_to("{fault_count} critical unknown:255:63 cleared ")
@@ -175,25 +237,27 @@ fn check_whole_list(port: net.Port, controller_listener: net.Conn) -> net.Conn {
   if delay > 2s { panic("acknowledging the whole list took {delay}") }
 
   if not logger.next_line().starts_with("faults 0 ") { panic("the next list wasn't empty") }
-  _ = read_page(edit panel, "events 1000 oldest=1 newest=65538", 64539)
-  controller
+
+  // Each fault was latched, cleared, acknowledged and unlatched.
+  newest = opening_events + 4 * fault_count
+  _ = read_page(edit panel, newest - page_size + 1, newest)
 }
 
-// With every bit latched again, 200 panels acknowledge the list up to each of its ids in turn. A
-// bit sets meanwhile, and the logger has to be told. That takes under a second.
-fn check_whole_list_flood(port: net.Port, controller: net.Conn) {
+// With every bit but one latched again, 200 panels acknowledge the list up to each of its ids in
+// turn. That bit sets meanwhile, and the logger has to be told. That takes under a second.
+fn check_ack_all_flood(rig: Rig) {
   last_id = 2 * fault_count - 1
-  var logger = Panel(port)
-  controller.add("0 0xfffffffffffffffe\n")
-  controller.add(List.filled_by(255, i => "{i + 1} 0xffffffffffffffff\n").join(""))
+  var logger = Panel(rig.port)
+  rig.controller.add("0 0xfffffffffffffffe\n")
+  rig.controller.add(fill_registers(register_count - 1, from: 1))
   logger.skip_to("{last_id} critical unknown:255:63 active ")
-  var flooders = List.filled_by(200, _ => Panel(port))
+  var flooders = List.filled_by(200, _ => Panel(rig.port))
   for edit flooder in flooders { flooder.skip_to("{last_id} critical ") }
 
   started_at = Clock.monotonic()
   flood = List.filled_by(8000, i => "ack all {fault_count + 1 + i} x\n").join("")
   for flooder in flooders { flooder.connection.add(flood) }
-  controller.add("0 0xffffffffffffffff\n")
+  rig.controller.add("0 {all_bits}\n")
   logger.skip_to("{last_id + 1} minor fan_slow active ")
 
   delay = Clock.monotonic() - started_at
@@ -202,35 +266,24 @@ fn check_whole_list_flood(port: net.Port, controller: net.Conn) {
   }
 }
 
-const pair = "5 0xffffffffffffffff\n5 0x0\n"
-
-fn start_connected(
-  port: net.Port,
-  controller_port: net.Port,
-  folder: Str,
-) -> (exec.Child, net.Conn) {
-  controller_listener = net.listen("127.0.0.1", controller_port)
-  daemon = start_daemon(port, controller_port, folder)
-  :ok(controller) = Net.accept(controller_listener) else panic("the daemon didn't dial")
-  (daemon, controller)
+fn check_whole_list() {
+  rig = Rig("tripped", one_fault_map)
+  check_one_ack_all(rig)
+  check_ack_all_flood(rig)
+  rig.kill()
 }
 
-// Sends SIGTERM, and expects the daemon to have kept register 5's 64 faults and the one that
-// `0 0x2` sets.
-fn check_stop(
-  daemon: exec.Child,
-  port: net.Port,
-  controller_port: net.Port,
-  folder: Str,
-  is_clean: Bool,
-) {
-  :exited(code) = exec.stop(daemon, :term, 10s) else panic("the daemon didn't exit in time")
-  if code != (if is_clean { 0 } else { 1 }) { panic("the daemon's exit code was wrong") }
+// ## Stopping
 
-  restarted = start_daemon(port, controller_port, folder)
-  var panel = Panel(port), has_stopped = false
+const flap = "5 {all_bits}\n5 0x0\n"
+
+// Starts a stopped daemon again, and expects it to have kept a fault for each bit of register 5,
+// and the one that `0 0x2` sets.
+fn check_kept(edit rig: Rig, was_clean: Bool) {
+  rig.start_again()
+  var panel = Panel(rig.port), has_stopped = false
   panel.skip_to("faults ")
-  if not panel.lines.line().starts_with("faults 65 ") { panic("a stop lost a fault") }
+  if not panel.lines.line().starts_with("faults {word_size + 1} ") { panic("a stop lost a fault") }
 
   panel.connection.add("history\n")
   panel.skip_to("events ")
@@ -238,83 +291,40 @@ fn check_stop(
     has_stopped = panel.lines.line().ends_with(" stopped")
   }
 
-  if has_stopped != is_clean { panic("the history is wrong about the stop") }
-  _ = exec.stop(restarted, :kill, 10s)
+  if has_stopped != was_clean { panic("the history is wrong about the stop") }
+  rig.kill()
 }
 
 // What's left of the burst takes about half a second to read.
-fn check_stop_after_burst(port: net.Port, controller_port: net.Port) {
-  (daemon, controller) = start_connected(port, controller_port, "burst")
-  controller.add(pair.repeat(200_000) + "0 0x2\n")
-  check_stop(daemon, port, controller_port, "burst", is_clean: true)
+fn check_stop_after_burst() {
+  var rig = Rig("burst", one_fault_map)
+  rig.controller.add(flap.repeat(200_000) + "0 0x2\n")
+  rig.stop(is_clean: true)
+  check_kept(edit rig, was_clean: true)
 }
 
 // The controller keeps sending `words`, with `gap` between, until the daemon hangs up.
-fn check_stop_in_stream(
-  port: net.Port,
-  controller_port: net.Port,
-  words: Str,
-  gap: Duration,
-  is_clean: Bool,
-) {
-  folder = "stream-{is_clean}"
-  (daemon, controller) = start_connected(port, controller_port, folder)
-  controller.add("0 0x2\n")
+fn check_stop_in_stream(words: Str, gap: Duration, is_clean: Bool) {
+  var rig = Rig("stream-{is_clean}", one_fault_map)
+  rig.controller.add("0 0x2\n")
   _ = tasks.all(
     () => {
       _ = tasks.sleep(1s)
-      check_stop(daemon, port, controller_port, folder, is_clean)
+      rig.stop(is_clean)
     },
     () => while tasks.sleep(gap) is :woke {
-      controller.add(words) catch _ { return }
+      rig.controller.add(words) catch _ { return }
     },
   )
+  check_kept(edit rig, is_clean)
 }
 
 fn main() {
-  port = settings.port("PORT") else panic("PORT isn't set")
-  controller_port = net.Port.of(port.number() + 1) else panic("PORT is too high")
-  controller_listener = net.listen("127.0.0.1", controller_port)
-  io.save("map.json", `[{"register": 0, "bit": 0, "name": "fan_slow", "severity": "minor"}]`)
-
-  first_daemon = start_daemon(port, controller_port)
-  var panels = List<Panel>()
-  for _ in 0..256 { panels.push(Panel(port)) }
-  _first_controller = send_every_register(controller_listener, "0xffffffffffffffff")
-  for edit panel in panels {
-    panel.skip_to("faults {fault_count} controller=up disk=ok")
-    check_full_list(edit panel, "active")
-  }
-
-  _ = exec.stop(first_daemon, :kill, 10s)
-  daemon = start_daemon(port, controller_port)
-  _leaked = List.filled_by(256, _ => Panel(port))  // These take every place, and never read.
-  var panel = Panel(port)
-  panel.skip_to("faults {fault_count} controller=down disk=ok")
-  check_full_list(edit panel, "active")
-
-  _controller = send_every_register(controller_listener, "0x0")
-  panel.connection.add(List.filled_by(fault_count, i => "ack {i + 1} ann\n").join(""))
-  panel.skip_to("faults 0 controller=up disk=ok")
-
-  if exec.stop(daemon, :term, 10s) is not :exited(0) { panic("the daemon didn't stop cleanly") }
-
-  last_daemon = start_daemon(port, controller_port)
-  check_flood(port, send_every_register(controller_listener, "0xffffffffffffffff"))
-  _ = exec.stop(last_daemon, :kill, 10s)
-
-  fresh_daemon = start_daemon(port, controller_port, "fresh")
-  check_endless_stream(port, controller_listener)
-  _ = exec.stop(fresh_daemon, :kill, 10s)
-
-  tripped_daemon = start_daemon(port, controller_port, "tripped")
-  check_whole_list_flood(port, check_whole_list(port, controller_listener))
-  _ = exec.stop(tripped_daemon, :kill, 10s)
-
-  check_full_history(port, controller_port, controller_listener)
-
-  other_port = net.Port.of(port.number() + 2) else panic("PORT is too high")
-  check_stop_after_burst(port, other_port)
-  check_stop_in_stream(port, other_port, pair.repeat(100_000), gap: 0s, is_clean: false)
-  check_stop_in_stream(port, other_port, pair, gap: 10ms, is_clean: true)
+  check_full_list()
+  check_endless_stream()
+  check_full_history()
+  check_whole_list()
+  check_stop_after_burst()
+  check_stop_in_stream(flap.repeat(100_000), gap: 0s, is_clean: false)
+  check_stop_in_stream(flap, gap: 10ms, is_clean: true)
 }

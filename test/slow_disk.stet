@@ -1,6 +1,6 @@
 // However slow its disk is, the built daemon lists a new fault within a second. slow/disk.stet has
 // longer runs.
-import ./disk_rig { check_new_faults, syncs, writes }
+import ./strace { check_new_faults, syncs, writes }
 
 // Every call that names a file, or that's only made on one.
 const every_call = "%file,%fstat,/sync,/^p(read|write),ftruncate,fallocate,flock,getdents64"
