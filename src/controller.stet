@@ -46,7 +46,7 @@ pub type Controller {
   // How long each watched register has gone without a word. A connection counts from its start to
   // its last word, so a controller that falls silent as a whole isn't partial first.
   silences: Map<Register, Duration>,
-  logged_as_stopped: List<Register> = [],
+  logged_as_overdue: List<Register> = [],
   pub readonly unreadable_lines: Int = 0,
 }
 
@@ -62,7 +62,7 @@ pub fn Controller.new(silence_limit: Duration, watched: Set<Register>) -> Contro
 
 pub fn Controller.is_connected(self) -> Bool { @link is not none }
 
-fn Controller.stopped_registers(self) -> List<Register> {
+fn Controller.overdue_registers(self) -> List<Register> {
   @silences.keys().filter(register => @silences[register] >= @silence_limit)
 }
 
@@ -77,21 +77,21 @@ pub fn Controller.status(self) -> Status {
 
   link = @link else return :down
   if not link.has_sent_word { return :down }
-  if @stopped_registers().is_empty() { :up } else { :partial }
+  if @overdue_registers().is_empty() { :up } else { :partial }
 }
 
-// Names each register that has stopped since the last call.
-pub fn Controller.log_stopped_registers(edit self) {
+// Names each register that has become overdue since the last call.
+pub fn Controller.log_overdue_registers(edit self) {
   claim @silences == old @silences
 
-  stopped = @stopped_registers()
-  for register in stopped {
-    if not @logged_as_stopped.has(register) {
+  overdue = @overdue_registers()
+  for register in overdue {
+    if not @logged_as_overdue.has(register) {
       logging.warn("a register has stopped", [("register", "{register}")])
     }
   }
 
-  @logged_as_stopped = stopped
+  @logged_as_overdue = overdue
 }
 
 // How much longer the controller may go without sending a word.
@@ -99,7 +99,8 @@ pub fn Controller.time_left(self) -> Duration {
   if @link is some(link) { link.last_word_at + @silence_limit - Clock.monotonic() } else { forever }
 }
 
-pub fn Controller.is_overdue_at(self, time: MonotonicTime) -> Bool {
+// Whether the connection as a whole has gone too long without a word.
+pub fn Controller.has_timed_out_at(self, time: MonotonicTime) -> Bool {
   @link is some(link) and link.last_word_at + @silence_limit <= time
 }
 

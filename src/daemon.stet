@@ -154,7 +154,7 @@ fn Daemon.run_round(edit self) {
   held_for = if @held.is_empty() { none } else { some(Clock.monotonic() - @held[0].read_at) }
   @handle_held()
   @receive_backlog(if held_for is none { @time_until_due() } else { 0s })
-  @controller.log_stopped_registers()  // Until now, a register's word may have been in the backlog.
+  @controller.log_overdue_registers()  // Until now, a register's word may have been in the backlog.
   @record_status(Clock.monotonic(), Clock.now())
 
   if @journal.time_until_save() <= 0s {
@@ -230,7 +230,7 @@ fn Daemon.receive(edit self, timeout: Duration) -> Int {
   size = @handle_events(read_at) else 0
 
   // Words may have come while the events were handled, so that time doesn't count as silence.
-  if @controller.is_overdue_at(read_at) { @connections.abort(:controller) }
+  if @controller.has_timed_out_at(read_at) { @connections.abort(:controller) }
   size
 }
 
@@ -511,7 +511,7 @@ fn record(
       :latched => "latched"
       :acknowledged => "acknowledged"
       :unlatched => "unlatched"
-      :cleared | :set_again => continue  // A bit that flaps would flood the log.
+      :cleared | :returned => continue  // A bit that flaps would flood the log.
     }
 
     fault = map.fault_of(change.source)

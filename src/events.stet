@@ -23,8 +23,8 @@ pub fn of_change(change: Change, operator: Str?) -> List<FaultEvent> {
   }
 
   // Each clearing and return is told until the 50th return, and none is from then on.
-  claim result.has(:chattering) == (change.kind is :set_again and change.sets == 51)
-  claim result.has(:returned) == (change.kind is :set_again and change.sets <= 50)
+  claim result.has(:chattering) == (change.kind is :returned and change.sets == 51)
+  claim result.has(:returned) == (change.kind is :returned and change.sets <= 50)
   claim result.has(:cleared)
     == (change.sets <= 50
       and (change.kind is :cleared or (change.kind is :unlatched and operator is none)))
@@ -34,8 +34,8 @@ pub fn of_change(change: Change, operator: Str?) -> List<FaultEvent> {
   match change.kind {
     :latched => [:latched]
     :cleared => if is_chattering { [] } else { [:cleared] }
-    :set_again if returns == chattering_return => [:chattering]
-    :set_again => if is_chattering { [] } else { [:returned] }
+    :returned if returns == chattering_return => [:chattering]
+    :returned => if is_chattering { [] } else { [:returned] }
     :acknowledged => [:acknowledged(operator else panic("only an operator acknowledges"))]
 
     // The controller unlatches a fault by clearing it.

@@ -5,9 +5,9 @@ fn events_of(kind: ChangeKind, sets: Int, operator: Str? = none) -> List<FaultEv
 }
 
 test "a latch's 50th return is chatter, and nothing is said of its bit after that" {
-  expect events_of(:set_again, 50) == [:returned] and events_of(:cleared, 50) == [:cleared]
-  expect events_of(:set_again, 51) == [:chattering] and events_of(:cleared, 51) == []
-  expect events_of(:set_again, 52) == []
+  expect events_of(:returned, 50) == [:returned] and events_of(:cleared, 50) == [:cleared]
+  expect events_of(:returned, 51) == [:chattering] and events_of(:cleared, 51) == []
+  expect events_of(:returned, 52) == []
 }
 
 test "a fault that the controller unlatches has cleared, unless it chatters" {

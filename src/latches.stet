@@ -157,7 +157,7 @@ pub Latches is StandIn {
   }
 }
 
-pub type ChangeKind = latched | cleared | set_again | acknowledged | unlatched
+pub type ChangeKind = latched | cleared | returned | acknowledged | unlatched
 
 // `sets` is the latch's count once the change has been made.
 pub data Change { kind: ChangeKind, source: Source, id: LatchId, sets: Int }
@@ -199,7 +199,7 @@ spec fn change_between(source: Source, before: Latch?, after: Latch?) -> Change?
       none
     } else {
       Change {
-        kind: if latch.state is :cleared { :cleared } else { :set_again },
+        kind: if latch.state is :cleared { :cleared } else { :returned },
         source,
         id: was.id,
         sets: latch.sets,
@@ -326,7 +326,7 @@ fn Latches.set(edit self, source: Source, now: Moment) -> Change? {
   if edit @by_source.get(source) is some(latch) {
     if latch.state is not :cleared { return none }
     latch = Latch { ..latch, state: :active, sets: latch.sets + 1, returned_at: now }
-    return Change { kind: :set_again, source, id: latch.id, sets: latch.sets }
+    return Change { kind: :returned, source, id: latch.id, sets: latch.sets }
   }
 
   id = @next_id

@@ -30,7 +30,7 @@ test "a fault that's acknowledged stays until it clears" {
 test "a bit that sets again has to clear again" {
   var latches = Latches()
   for word in [u64(1), 0] { _ = latches.report(word) }
-  expect latches.report(1) == [:set_again]
+  expect latches.report(1) == [:returned]
   expect latches.ack(1) == [:acknowledged]
   expect latches.by_source[lowest_bit].id == 1
 }

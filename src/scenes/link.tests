@@ -53,7 +53,7 @@ test "a controller that sends no word for ten seconds is shown as down" with sce
 
 // ## Overdue registers
 
-fn stopped_registers(since: scenarios.Checkpoint) -> List<Text> {
+fn logged_as_overdue(since: scenarios.Checkpoint) -> List<Text> {
   since.log_lines().filter_map(
     line => line.strip_prefix("warn: a register has stopped register=").map(n => copy n)
   )
@@ -71,7 +71,7 @@ test "a register that stops makes the list partial, until it's back" with scenar
     expect last_list(receive("logger"))
       == ["faults 1 controller=partial disk=ok unreadable=0", "1 critical door_interlock active"]
     keep_sending("0 0x0\n", 5s)
-    expect stopped_registers(since) == ["1"]
+    expect logged_as_overdue(since) == ["1"]
 
     stream("1 0x0\n")
     expect last_list(receive("logger"))
@@ -104,7 +104,7 @@ test "with an empty map, no register is watched" with scenarios {
     keep_sending("0 0x1\n", 3s)
     expect current_list()
       == ["faults 1 controller=up disk=ok unreadable=0", "1 critical unknown:0:0 active"]
-    expect stopped_registers(since) == []
+    expect logged_as_overdue(since) == []
   })
 }
 
@@ -116,14 +116,14 @@ test "the log names a register each time that it stops, and not if they all do" 
       stream(steady)
     }
 
-    expect stopped_registers(since) == ["1", "0", "0", "1"]
+    expect logged_as_overdue(since) == ["1", "0", "0", "1"]
 
     _ = receive("logger")
     stream("1 0x0\n")
     stream("0 0x0\n")
     wait(3s)
     expect receive("logger") == no_controller
-    expect stopped_registers(since).size == 4
+    expect logged_as_overdue(since).size == 4
   })
 }
 
@@ -137,7 +137,7 @@ test "a register isn't taken for stopped because its word is behind a backlog" w
     stream("{"0 0x1\n".repeat(20_000)}1 0x0\n")
     wait(500ms)
     expect header() == "faults 1 controller=up disk=ok unreadable=0"
-    expect stopped_registers(since) == []
+    expect logged_as_overdue(since) == []
     expect not happenings().has("controller partial")
   })
 }
@@ -158,7 +158,7 @@ test "a link that keeps dropping doesn't hide a register that has stopped" with 
     reconnect()
     keep_sending("0 0x0\n", 1500ms)
     expect statuses_shown() == ["down", "partial"]
-    expect stopped_registers(since) == ["1"]
+    expect logged_as_overdue(since) == ["1"]
 
     stream("1 0x0\n")
     expect statuses_shown() == ["up"]
@@ -179,7 +179,7 @@ test "the time after a connection's last word isn't a register's silence" with s
     stream("1 0x0\n")
     expect statuses_shown() == ["up", "down", "up"]
     expect since.log_lines().count(line => line.contains("connected to the controller")) == 3
-    expect stopped_registers(since) == []
+    expect logged_as_overdue(since) == []
   })
 }
 
@@ -187,7 +187,7 @@ test "a restart begins a register's silence again" with scenarios {
   with_daemon(impatient, () => {
     since = checkpoint()
     keep_sending("0 0x0\n", 3s)
-    expect header().contains(" controller=partial ") and stopped_registers(since) == ["1"]
+    expect header().contains(" controller=partial ") and logged_as_overdue(since) == ["1"]
 
     send_sigterm()
     listen_at("controller", 9000)
@@ -195,7 +195,7 @@ test "a restart begins a register's silence again" with scenarios {
     keep_sending("0 0x0\n", 1s)
     expect header().contains(" controller=up ")
     keep_sending("0 0x0\n", 2s)
-    expect header().contains(" controller=partial ") and stopped_registers(since) == ["1", "1"]
+    expect header().contains(" controller=partial ") and logged_as_overdue(since) == ["1", "1"]
   })
 }
 
