@@ -11,15 +11,13 @@ import ./events
 import ./journal { Journal }
 import ./latches { Change, Latch, LatchId, Latches }
 import ./listing { Health }
+import ./peers { Peer }
 import ./protocol { Reply, Request }
 import ./register_map { RegisterMap }
 import ./registers { Bit, Position, Source }
 import ./status_events { StatusTracker }
 import ./storage { Restored }
 import ./subscribers { Subscribers }
-
-// Whose connection it is.
-pub type Peer = controller | subscriber(Int)
 
 const limits = conns.Limits {
   max_unsent_bytes: subscribers.max_unsent_bytes,

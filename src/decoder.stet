@@ -1,7 +1,8 @@
 // Splits the controller's stream into lines, and says what each is. std's LineReader keeps nothing
 // of a line that's too long, so it couldn't tell whether that one was blank, or how it began.
-import ./protocol { max_line_size }
-import ./registers { Reading }
+import ./registers { Reading, Register }
+
+const max_line_size = 1024
 
 pub type Line =
   | word(Reading)
@@ -49,9 +50,16 @@ fn Decoder.line(self) -> Line {
 
   text = @start.strip_suffix("\r") else @start
   has_room_for_line_feed = @start.size < max_line_size
-  if has_room_for_line_feed and protocol.parse_reading(text) is some(reading) {
-    return :word(reading)
-  }
+  if has_room_for_line_feed and parse_reading(text) is some(reading) { return :word(reading) }
 
   :unreadable(text.utf8_lossy())
+}
+
+// Reads a line such as "3 0x8001".
+fn parse_reading(line: [u8]) -> Reading? {
+  [register, word] = (try line.utf8()).words().list() else return none
+  Reading {
+    register: try Register.of(try register.parse_digits(10)),
+    word: try (try word.strip_prefix("0x")).parse_digits_u64(16),
+  }
 }

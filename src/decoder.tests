@@ -1,3 +1,15 @@
+test "any word reads back" (register: Register, word: u64) {
+  expect parse_reading("{register} 0x{word.hex(1)}") == Reading { register, word }
+}
+
+expect parse_reading("255 0xFFFFffffFFFFffff") == Reading { register: 255, word: u64.max_value() }
+
+test "a line that isn't exactly a register and a word is refused" {
+  line =
+    each("", "1", "1 10", "1 0x", "1 0x-1", "1 0x1 2", "-1 0x1", "256 0x1", "1 0x10000000000000000")
+  expect parse_reading(line) is none
+}
+
 fn decode(bytes: [u8]) -> List<Line> {
   var decoder = Decoder()
   decoder.feed(bytes)

@@ -1,6 +1,6 @@
 // Numbered events, of which only the newest are kept, and the pages that they're read in.
 import bytes { Bytes }
-import ./listing { time_text }
+import ./times { time_text }
 
 pub const max_events = 100_000
 pub const page_size = 1000

@@ -1,9 +1,9 @@
 // The list of faults that subscribers are sent, and its order.
-import time
 import ./controller { Status }
 import ./latches { Latch, LatchId, Latches }
 import ./register_map { Fault, RegisterMap, Severity }
 import ./registers { Source }
+import ./times { time_text }
 
 pub data Entry { source: Source, fault: Fault, latch: Latch }
 
@@ -67,9 +67,6 @@ pub data Health {
   is_saved: Bool,
   first_unsaved_id: LatchId,
 }
-
-// Every time has the same width, so that they sort as text.
-pub fn time_text(moment: Moment) -> Text { time.Timestamp.of(moment).format_fixed(6) }
 
 // The list's lines, as README.md gives them.
 spec fn header_line(count: Int, health: Health) -> [u8] {

@@ -1,9 +1,8 @@
-// The lines that the daemon reads, and its replies. README.md describes them.
+// The subscribers' requests, and the daemon's replies. README.md describes them.
 import streams { LineReader }
 import ./history { EventNumber, History }
 import ./latches { Latch, LatchId }
-import ./listing { time_text }
-import ./registers { Reading, Register }
+import ./times { time_text }
 
 pub const max_line_size = 1024
 
@@ -12,15 +11,6 @@ pub const max_line_size = 1024
 pub fn next_line(edit lines: LineReader, edit bytes: List<u8>) -> List<u8>? {
   has_line = lines.next_from_buffer(edit bytes, false) catch _ { return copy "(too long)".bytes }
   if has_line { copy lines.line() } else { none }
-}
-
-// Reads a line from the controller, such as "3 0x8001".
-pub fn parse_reading(line: [u8]) -> Reading? {
-  [register, word] = (try line.utf8()).words().list() else return none
-  Reading {
-    register: try Register.of(try register.parse_digits(10)),
-    word: try (try word.strip_prefix("0x")).parse_digits_u64(16),
-  }
 }
 
 pub type Request =

@@ -1,15 +1,3 @@
-test "any word reads back" (register: Register, word: u64) {
-  expect parse_reading("{register} 0x{word.hex(1)}") == Reading { register, word }
-}
-
-expect parse_reading("255 0xFFFFffffFFFFffff") == Reading { register: 255, word: u64.max_value() }
-
-test "a line that isn't exactly a register and a word is refused" {
-  line =
-    each("", "1", "1 10", "1 0x", "1 0x-1", "1 0x1 2", "-1 0x1", "256 0x1", "1 0x10000000000000000")
-  expect parse_reading(line) is none
-}
-
 expect parse_request("ack 7 ann") == :ack(7, "ann")
 
 test "an acknowledgment needs an id and an operator" {

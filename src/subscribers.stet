@@ -3,8 +3,8 @@ import conns { Conns }
 import logging
 import net
 import streams { LineReader }
-import ./daemon { Peer }
 import ./history { History }
+import ./peers { Peer }
 import ./places { Place }
 import ./protocol { Reply, Request }
 
