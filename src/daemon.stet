@@ -11,12 +11,13 @@ import ./events
 import ./journal { Journal }
 import ./latches { Change, Latch, LatchId, Latches }
 import ./listing { Health }
+import ./mailbox
 import ./peers { Peer }
 import ./protocol { Reply, Request }
+import ./records { Restored }
 import ./register_map { RegisterMap }
 import ./registers { Bit, Position, Source }
 import ./status_events { StatusTracker }
-import ./storage { Restored }
 import ./subscribers { Subscribers }
 
 const limits = conns.Limits {
@@ -94,14 +95,14 @@ pub fn Daemon.new(
 pub fn Daemon.run(edit self, controller_address: settings.Peer) -> Bool {
   // These are the only ways to acknowledge, to save and to send, so their claims cover the loop.
   claim never uses Latches.acknowledge except [Daemon.acknowledge]
-  claim never uses storage.submit except [Journal.save, Journal.hand_over_rest]
+  claim never uses mailbox.submit except [Journal.save, Journal.hand_over_rest]
   claim never uses Subscribers.flush except [Daemon.publish]
   claim never uses Conns.send except [Subscribers.flush]
 
   // A call on a file can block its thread for as long as the disk likes, so the loop makes none.
   claim never uses files
 
-  // It only reports a clean stop if it caught up with the controller, and the log's last record
+  // It only reports a clean stop if it caught up with the controller, and the last record
   // holds the latches, and has been synced.
   claim if result { Daemon.read_last_words returned true }
   claim if result {
@@ -249,7 +250,7 @@ fn Daemon.publish(edit self) {
   proved require @status_tracker.status == @controller.status()
 
   // The subscribers are given the list of the latches as they are now. It and their replies say
-  // that all is saved only if the log's last record holds those latches, and has been synced.
+  // that all is saved only if the last record holds those latches, and has been synced.
   claim Subscribers.flush called
   claim before Subscribers.flush(_, _, list, is_saved, _) {
     list == listing.text(old @latches, old @map, (old self).health())
@@ -459,7 +460,7 @@ fn Daemon.acknowledge_all(edit self, last_id: Int, operator: Str) -> Reply {
   }
 
   // Nothing is saved or sent with the job half done.
-  claim never uses storage.submit
+  claim never uses mailbox.submit
   claim never uses Conns.send
 
   if last_id >= @journal.first_unsaved_id { return :unknown_id(last_id) }

@@ -5,6 +5,7 @@ import json
 import sim
 import system { FakeDisk }
 import test_peers { Client, Server, Step, send, with_peers }
+import ./disk_thread
 import ./model { Model, SmallId, SmallRegister, SmallWord, TimedModel }
 import ./register_map { Definition }
 import ./transcripts { replies_in }
@@ -24,15 +25,15 @@ const stop_reading = Step { action: :limit_reads(0, 1000) }
 fn run_daemon(silence: Duration = forever, stops_after: Duration = forever) -> Bool {
   map = RegisterMap(json.decode<List<Definition>>(model.map_json))
   address = settings.parse_peer("127.0.0.1:9000") else panic("that's an address")
-  with storage.Handover = storage.Mailbox() {
+  with mailbox.Handover = mailbox.Mailbox() {
     tasks.cancel_when(
       () => {
-        restored = storage.wait_for_restored() else panic("the data is opened")
+        restored = mailbox.wait_for_restored() else panic("the data is opened")
         listener = net.listen("127.0.0.1", 8090)
         var running = Daemon(listener, map, Controller(silence, map.registers()), restored)
         tasks.cancel_when(() => running.run(address), () => _ = tasks.sleep(stops_after))
       },
-      () => storage.run("data") catch e { panic("the data can't be opened: {e}") },
+      () => disk_thread.run("data") catch e { panic("the data can't be opened: {e}") },
     )
   }
 }

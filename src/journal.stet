@@ -1,12 +1,12 @@
-// Keeps the latches and the history on disk. Each record holds all of the latches, and the events
-// since the record before. So a change is saved with its events or not at all, and one record makes
-// up for any time that the disk was failing.
+// The event loop's account of which changes and events are on disk, and which have yet to be. It
+// decides when to save, and hands each record to the disk's thread through the mailbox.
 import bytes
 import logging
 import tasks
 import ./history { History }
 import ./latches { LatchId, Latches }
-import ./storage { Record, Restored }
+import ./mailbox
+import ./records { Record, Restored }
 
 const retry_delay = 1s
 
@@ -52,7 +52,7 @@ pub fn Journal.new(restored: Restored) -> Journal {
     unwritten_events: History(last_events.next_number),
     history: earlier_events,
     unsynced: Unsynced {
-      number: storage.restored_number,
+      number: mailbox.restored_number,
       next_id: latches.next_id,
       events: last_events,
     },
@@ -86,26 +86,26 @@ pub fn Journal.save(edit self, current: Latches, patience: Duration, meanwhile: 
   claim @tracks(current)
 
   // One record has the latches and the events that were waiting.
-  claim before storage.submit(record) {
+  claim before mailbox.submit(record) {
     record == Record { events: old @unwritten_events, latches: bytes.encode(current) }
   }
 
   // Changes stay unwritten until they're handed over, and unsaved until that record is synced.
   claim if old @has_unwritten_changes and not @has_unwritten_changes {
-    any storage.submit(_) returned number {
+    any mailbox.submit(_) returned number {
       if @unsynced is some(record) {
         record.number == number
       } else {
-        storage.wait_until_saved(number, _) returned _
+        mailbox.wait_until_saved(number, _) returned _
       }
     }
   } else {
     identical(@written, old @written)
   }
 
-  // A record from an earlier save isn't taken for synced until the log says so either.
+  // A record from an earlier save isn't taken for synced until the disk says so either.
   claim if old @unsynced is some(earlier) {
-    storage.wait_until_saved(earlier.number, _) returned _ or identical(@unsynced, old @unsynced)
+    mailbox.wait_until_saved(earlier.number, _) returned _ or identical(@unsynced, old @unsynced)
   }
 
   // An id is only released along with a record that has it.
@@ -113,14 +113,14 @@ pub fn Journal.save(edit self, current: Latches, patience: Duration, meanwhile: 
     or @unsynced is none
     or (old @unsynced is some(earlier)
       and @first_unsaved_id == earlier.next_id
-      and storage.wait_until_saved(earlier.number, _) returned _)
+      and mailbox.wait_until_saved(earlier.number, _) returned _)
 
   // Events too are only released along with their record, as they were noted, and then they stay.
   claim @history == old @history
-    or (@unsynced is none and storage.wait_until_saved returned _)
+    or (@unsynced is none and mailbox.wait_until_saved returned _)
     or (old @unsynced is some(earlier)
       and @history.next_number == earlier.events.next_number
-      and storage.wait_until_saved(earlier.number, _) returned _)
+      and mailbox.wait_until_saved(earlier.number, _) returned _)
   claim if @is_up_to_date() {
     every number in (old @unwritten_events).first_number()..old @unwritten_events.next_number {
       @history.event(number) == (old @unwritten_events).event(number)
@@ -141,8 +141,8 @@ pub fn Journal.save(edit self, current: Latches, patience: Duration, meanwhile: 
   @retry_at = none
 }
 
-// Keeps trying for up to `patience`, even after a cancel. One try isn't enough, since the log
-// refuses records for a moment after a failure, though the disk may have recovered.
+// Keeps trying for up to `patience`, even after a cancel. One try isn't enough, since the data
+// file refuses records for a moment after a failure, though the disk may have recovered.
 pub fn Journal.save_with_retries(edit self, current: Latches, patience: Duration) {
   proved require @tracks(current)
   claim @tracks(current)
@@ -158,12 +158,12 @@ pub fn Journal.save_with_retries(edit self, current: Latches, patience: Duration
 // A disk that's too slow for a clean stop may still take these changes before it's closed. No save
 // may follow this.
 pub fn Journal.hand_over_rest(self, current: Latches) {
-  claim storage.submit.calls.size == if @has_unwritten_changes { 1 } else { 0 }
-  claim before storage.submit(record) {
+  claim mailbox.submit.calls.size == if @has_unwritten_changes { 1 } else { 0 }
+  claim before mailbox.submit(record) {
     record == Record { events: @unwritten_events, latches: bytes.encode(current) }
   }
 
-  if @has_unwritten_changes { _ = storage.submit(@next_record(current)) }
+  if @has_unwritten_changes { _ = mailbox.submit(@next_record(current)) }
 }
 
 fn Journal.catch_up(edit self, current: Latches, meanwhile: fn()) {
@@ -172,7 +172,7 @@ fn Journal.catch_up(edit self, current: Latches, meanwhile: fn()) {
   @wait_for_sync(meanwhile)  // so that records don't pile up behind a stalled disk
   if not @has_unwritten_changes { return }
 
-  number = storage.submit(@next_record(current))
+  number = mailbox.submit(@next_record(current))
   events = replace(edit @unwritten_events, History(@unwritten_events.next_number))
   @unsynced = Unsynced { number, next_id: current.next_id, events }
   @written = proof_only(current)
@@ -186,7 +186,7 @@ fn Journal.next_record(self, current: Latches) -> Record {
 
 fn Journal.wait_for_sync(edit self, meanwhile: fn()) {
   Unsynced { number, next_id, events } = @unsynced else return
-  storage.wait_until_saved(number, meanwhile)
+  mailbox.wait_until_saved(number, meanwhile)
   @first_unsaved_id = next_id
   @history.append(events)
   @unsynced = none

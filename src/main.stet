@@ -11,8 +11,10 @@ import system
 import tasks
 import ./controller { Controller }
 import ./daemon { Daemon }
+import ./disk_thread
+import ./mailbox
+import ./records { Restored }
 import ./register_map { Definition, RegisterMap }
-import ./storage { Restored }
 
 // How long a stop waits for a slow disk to take what's left. One that has hung mustn't prevent it.
 const close_patience = 20s
@@ -42,9 +44,9 @@ fn serve(options: Options, take map: RegisterMap, take restored: Restored) -> Bo
 }
 
 fn run_daemon(options: Options, map: RegisterMap) {
-  restored = storage.wait_for_restored() else return
+  restored = mailbox.wait_for_restored() else return
   is_clean = serve(options, map, restored)
-  if not storage.close(close_patience) {
+  if not mailbox.close(close_patience) {
     // Returning would wait for the disk's thread.
     logging.error("stopped without waiting any longer for the disk")
     tasks.quit(if is_clean { 0 } else { 1 })
@@ -59,9 +61,9 @@ fn main() {
   if options.silence <= 0s { fail settings.invalid("--silence", "must be more than 0s") }
   map = load_map(options.map)
 
-  with storage.Handover = storage.Mailbox() {
+  with mailbox.Handover = mailbox.Mailbox() {
     cores.each(2, core => {
-      if core == 0 { run_daemon(options, map) } else { storage.run(options.data.path()) }
+      if core == 0 { run_daemon(options, map) } else { disk_thread.run(options.data.path()) }
     })
   }
 }

@@ -45,7 +45,7 @@ test "the latches and the next id outlast a checkpoint" with scenarios {
   with_daemon(() => {
     start_controller("0 0x3\n0 0x0\n")
     expect ack(2) == "ok 2"
-    wait(2h)  // The log makes a checkpoint within an hour of a write.
+    wait(2h)  // The data file gets a checkpoint within an hour of a write.
     power_loss()
 
     start_again()

@@ -92,16 +92,16 @@ test "if the last record can't be read, the daemon exits with 4 every time" with
   )
 }
 
-test "if the log is damaged or cut short, the daemon exits with 4" with scenarios {
+test "if the data file is damaged or cut short, the daemon exits with 4" with scenarios {
   with_daemon(() => {
     start_controller("0 0x1\n")
     stream("0 0x3\n")
     send_sigterm()
 
-    var log = scenarios.read_file_bytes("data/latches.0") else panic("the log is there")
-    middle = (log.find_last_where(byte => byte != 0) else 0) / 2  // The file is padded with zeros.
-    if each(true, false) { log[middle] ^= 1 } else { log.truncate(middle) }
-    scenarios.write_file("data/latches.0", log)
+    var file = scenarios.read_file_bytes("data/latches.0") else panic("the data file is there")
+    middle = (file.find_last_where(byte => byte != 0) else 0) / 2  // The file is padded with zeros.
+    if each(true, false) { file[middle] ^= 1 } else { file.truncate(middle) }
+    scenarios.write_file("data/latches.0", file)
     expect run_to_end().exit_code == 4
   })
 }

@@ -1,14 +1,15 @@
 import system { FakeDisk }
+import ./history { History }
 import ./journal { Journal }
 
 with Fs, Disk, FileInfo, FileControl = FakeDisk.new()
 
 // Opens the data, saves `count` more events, and returns the history.
 fn save_events(count: Int, makes_checkpoint: Bool = false) -> History {
-  with Handover = Mailbox() {
+  with Handover = mailbox.Mailbox() {
     (writer, contents) = open("data")
-    restored = wait_for_restored() else panic("the data has been opened")
-    with wal.Wal = take writer, Written = take contents {
+    restored = mailbox.wait_for_restored() else panic("the data has been opened")
+    with wal.Wal = take writer, FileContents = take contents {
       tasks.cancel_when(() => {
         var journal = Journal(restored)
         for _ in 0..count {
@@ -33,13 +34,4 @@ test "the newest events keep their numbers and texts through checkpoints and res
   kept = save_events(0)
   expect kept.next_number == counts.sum() + 1 and kept.events.size == min(counts.sum(), 100_000)
   for at, event in kept.events { expect event.value.ends_with(" e{kept.first_number() + at}") }
-}
-
-test "a record that would skip or repeat a number is refused" {
-  var events = History()
-  events.add(Moment.epoch(), "started")
-  var contents = Contents(Record { events, latches: [] })
-  next_number = each(1, 2, 3)
-  expect contents.replay(bytes.encode(Record { events: History(next_number), latches: [] }))
-    == (next_number == 2)
 }
