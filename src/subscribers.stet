@@ -17,12 +17,17 @@ pub const max_unsent_bytes = 64 << 10
 // A subscriber that's leaving is still sent what it's owed, and then it's closing.
 type Stage = open | leaving | closing
 
+// Whether a subscriber has the latest list. It's late once it has been held back, and no more
+// replies may then go before it.
+type ListState = sent | due | late
+
+type Message = list | reply
+
 type Subscriber {
   place: Place,
   lines: LineReader,
   replies: Deque<Reply> = Deque(),
-  needs_list: Bool = true,
-  is_list_late: Bool = false,  // It has been held back, so no more replies may go before it.
+  list_state: ListState = :due,
   stage: Stage = :open,
 }
 
@@ -89,7 +94,7 @@ pub fn Subscribers.reply(edit self, number: Int, reply: Reply) {
   @at(number).replies.push_back(reply)
 }
 
-pub fn Subscribers.resend_list(edit self, number: Int) { @at(number).needs_list = true }
+pub fn Subscribers.resend_list(edit self, number: Int) { @at(number).note_list_due() }
 
 pub fn Subscribers.dismiss(edit self, number: Int) {
   edit subscriber = @at(number)
@@ -99,10 +104,18 @@ pub fn Subscribers.dismiss(edit self, number: Int) {
 pub fn Subscribers.forget(edit self, number: Int) { _ = @by_number.swap_remove(number) }
 
 pub fn Subscribers.note_new_list(edit self) {
-  claim every _, subscriber in @by_number { subscriber.needs_list }
+  claim every _, subscriber in @by_number { subscriber.list_state is not :sent }
 
-  for _, edit subscriber in @by_number { subscriber.needs_list = true }
+  for _, edit subscriber in @by_number { subscriber.note_list_due() }
 }
+
+fn Subscriber.note_list_due(edit self) {
+  claim (@list_state is :late) == (old @list_state is :late)
+
+  if @list_state is :sent { @list_state = :due }
+}
+
+fn Subscriber.is_owed_any(self) -> Bool { @list_state is not :sent or not @replies.is_empty() }
 
 // Sends each subscriber its replies, and `list` if it needs one. What doesn't fit is held back for
 // a later flush, so a subscriber that falls behind skips to the latest list.
@@ -135,24 +148,27 @@ fn Subscriber.flush(
   // It's sent nothing but its own replies and the whole list.
   claim never uses Conns.send except [Subscriber.send_reply, Subscriber.send_list]
   claim before Subscriber.send_list(_, _, to, passed_list) { to == peer and passed_list == list }
-  claim before Subscriber.send_reply(_, _, to, passed_is_saved, passed_history) {
+  claim before Subscriber.send_reply(_, _, to, passed_is_saved, passed_history, _) {
     to == peer and passed_is_saved == is_saved and passed_history == history
   }
 
   // It's owed the list until its connection has taken it, and is only kept waiting by a full one.
-  claim if old @needs_list and not @needs_list { Subscriber.send_list returned true }
-  claim if @needs_list or not @replies.is_empty() { Conns<Peer>.send returned :full }
+  claim if old @list_state is not :sent and @list_state is :sent {
+    Subscriber.send_list returned true
+  }
+
+  claim if @list_state is not :sent or not @replies.is_empty() { Conns<Peer>.send returned :full }
 
   // Neither can keep the other waiting: if it's owed both, it gets the list exactly when it gets a
   // reply.
-  claim if old @needs_list and not (old @replies).is_empty() {
-    @needs_list == (@replies.size == old @replies.size)
+  claim if old @list_state is not :sent and not (old @replies).is_empty() {
+    (@list_state is :sent) == (@replies.size != old @replies.size)
   }
 
   // A list that has been held back only waits for what's already on its way.
-  claim @is_list_late == @needs_list
-  claim before Subscriber.send_reply(_, _, _, _, _) {
-    not old @is_list_late or Subscriber.send_list returned true
+  claim @list_state is :sent | :late
+  claim before Subscriber.send_reply(_, _, _, _, _, _) {
+    old @list_state is not :late or Subscriber.send_list returned true
   }
 
   // While it's owed replies, its requests aren't read. They are again once it isn't.
@@ -161,26 +177,10 @@ fn Subscriber.flush(
   }
 
   while @is_owed_any() {
-    var reply_size = 0
-    if @is_list_late or @replies.is_empty() {
-      if not @send_list(edit connections, peer, list) { break }
-    } else {
-      reply_size = @send_reply(edit connections, peer, is_saved, history) else break
-    }
-
-    // A connection that had room for that also takes the list and some replies, however long they
-    // are. If each had to fit by itself, a long one would never get past a stream of short ones.
-    connections.set_max_unsent(peer, Size.max_items())
-    while not @replies.is_empty() and reply_size <= max_unsent_bytes {
-      reply_size += @send_reply(edit connections, peer, is_saved, history)
-        else panic("it has no limit")
-    }
-
-    if @needs_list and not @send_list(edit connections, peer, list) { panic("it has no limit") }
-    connections.set_max_unsent(peer, max_unsent_bytes)
+    if not @send_batch(edit connections, peer, list, is_saved, history) { break }
   }
 
-  @is_list_late = @needs_list
+  if @list_state is :due { @list_state = :late }
 
   // Its requests wait until it has read its replies, so that they can't pile up here.
   connections.pause(peer, not @replies.is_empty())
@@ -190,7 +190,51 @@ fn Subscriber.flush(
   }
 }
 
-fn Subscriber.is_owed_any(self) -> Bool { @needs_list or not @replies.is_empty() }
+// Sends the list, if it's owed, together with some replies. Returns false if the connection is
+// full.
+//
+// Only the first message has to fit, and the rest go with it however long they are. If each had to
+// fit by itself, a long one would never get past a stream of short ones.
+fn Subscriber.send_batch(
+  edit self,
+  edit connections: Conns<Peer>,
+  peer: Peer,
+  list: Str,
+  is_saved: Bool,
+  history: History,
+) -> Bool {
+  // It's all or nothing.
+  claim if result {
+    @list_state is :sent and @replies.size < max(old @replies.size, 1)
+  } else {
+    @list_state == old @list_state and @replies.size == old @replies.size
+  }
+
+  var is_first = true, reply_bytes = 0
+  while @next_in_batch(reply_bytes) is some(message) {
+    connections.set_max_unsent(peer, if is_first { max_unsent_bytes } else { Size.max_items() })
+    is_sent = match message {
+      :list => @send_list(edit connections, peer, list)
+      :reply => @send_reply(edit connections, peer, is_saved, history, edit reply_bytes)
+    }
+
+    if not is_sent {
+      if is_first { return false }
+      panic("only a batch's first message has to fit")
+    }
+
+    is_first = false
+  }
+
+  true
+}
+
+// A batch takes replies until it has a connection's worth of them.
+fn Subscriber.next_in_batch(self, reply_bytes: Int) -> Message? {
+  if @list_state is :late { return :list }
+  if not @replies.is_empty() and reply_bytes <= max_unsent_bytes { return :reply }
+  if @list_state is :due { :list } else { none }
+}
 
 // Returns false if the connection is full.
 fn Subscriber.send_list(edit self, edit connections: Conns<Peer>, peer: Peer, list: Str) -> Bool {
@@ -198,20 +242,20 @@ fn Subscriber.send_list(edit self, edit connections: Conns<Peer>, peer: Peer, li
   claim any Conns<Peer>.send returned outcome { result == (outcome is not :full) }
 
   if connections.send(peer, list) is :full { return false }
-  @needs_list = false
-  @is_list_late = false
+  @list_state = :sent
   true
 }
 
-// Returns its size, or none if the connection is full. A reply only becomes text here, since one
-// read can ask for hundreds of megabytes of history.
+// Returns false if the connection is full, and otherwise adds its size to `sent_bytes`. A reply
+// only becomes text here, since one read can ask for hundreds of megabytes of history.
 fn Subscriber.send_reply(
   edit self,
   edit connections: Conns<Peer>,
   peer: Peer,
   is_saved: Bool,
   history: History,
-) -> Size? {
+  edit sent_bytes: Int,
+) -> Bool {
   require not @replies.is_empty()
 
   // It's sent the whole of its oldest reply, which it's owed until its connection has taken it.
@@ -221,22 +265,23 @@ fn Subscriber.send_reply(
 
   claim any Conns<Peer>.send returned outcome {
     match outcome {
-      :full => result is none and @replies == old @replies
-      :queued => result is not none
+      :full => not result and @replies == old @replies
+      :queued => result
         and @replies.size == old @replies.size - 1
         and every at in 0..@replies.size { @replies[at] == (old @replies)[at + 1] }
-      :closed => result is not none and @replies.is_empty()
+      :closed => result and @replies.is_empty()
     }
   }
 
   text = @replies[0].text(is_saved, history)
   match connections.send(peer, text) {
-    :full => return none
+    :full => return false
     :queued => @replies.pop_front()
     :closed => @replies.clear()
   }
 
-  text.size
+  sent_bytes += text.size
+  true
 }
 
 pub fn Subscribers.close_all(self, edit connections: Conns<Peer>) {
