@@ -5,6 +5,7 @@ import logging
 import net
 import settings
 import tasks
+import ./arrivals { Arrival, Held }
 import ./controller { Controller }
 import ./decoder { Line }
 import ./events
@@ -19,6 +20,7 @@ import ./register_map { RegisterMap }
 import ./registers { Bit, Position, Source }
 import ./status_events { StatusTracker }
 import ./subscribers { Subscribers }
+import ./times { Instant }
 
 const limits = conns.Limits {
   max_unsent_bytes: subscribers.max_unsent_bytes,
@@ -36,7 +38,7 @@ const next_read_patience = 10ms
 const max_reads_per_round = 32
 
 // How long a change may be kept from the subscribers while it's saved.
-const save_patience = 500ms
+const change_patience = 500ms
 
 // A new fault can wait for the save before its own too, and still has to be listed within a second.
 const new_fault_patience = 900ms
@@ -49,8 +51,8 @@ const catch_up_timeout = 2s
 // How long a shutdown waits for the subscribers to take what they've been sent.
 const drain_timeout = 2s
 
-// An event, and when it was read.
-type Arrival { event: conns.Event<Peer>, read_at: MonotonicTime, time: Moment }
+// What one wait on the connections brought.
+type Found = nothing | events(controller_bytes: Int)
 
 type Published { list: Text, health: Health }
 
@@ -63,7 +65,7 @@ pub type Daemon {
   latches: Latches,
   unreadable_at: MonotonicTime,  // the last unreadable line, or else the start
   connections: Conns<Peer> = Conns<Peer>.new(limits),
-  held: List<Arrival> = [],  // what was read during the last save
+  held: Held = Held(),  // what was read during the last save
   subscribers: Subscribers = Subscribers(),
   published: Published? = none,  // It's none once the latches have changed.
 }
@@ -150,16 +152,14 @@ fn Daemon.run_round(edit self) {
   claim Daemon.receive.calls.size <= 32
 
   first_new_id = @latches.next_id
-  held_for = if @held.is_empty() { none } else { some(Clock.monotonic() - @held[0].read_at) }
+  held_for = @held.age()
   @handle_held()
   @receive_backlog(if held_for is none { @time_until_due() } else { 0s })
   @controller.log_overdue_registers()  // Until now, a register's word may have been in the backlog.
-  @record_status(Clock.monotonic(), Clock.now())
+  @record_status(Instant.now())
 
   if @journal.time_until_save() <= 0s {
-    has_new_fault = @latches.next_id > first_new_id
-    time_left = if has_new_fault { new_fault_patience - (held_for else 0s) } else { forever }
-    @save(min(save_patience, time_left))
+    @save(save_patience(has_new_fault: @latches.next_id > first_new_id, held_for: held_for else 0s))
   }
 
   @publish()
@@ -170,46 +170,32 @@ fn Daemon.time_until_due(self) -> Duration {
   min(min(@controller.time_left(), @journal.time_until_save()), until_event)
 }
 
+// How long the list waits for a save. `held_for` is what the round's oldest arrival has already
+// spent waiting for the save before.
+fn save_patience(has_new_fault: Bool, held_for: Duration) -> Duration {
+  if has_new_fault { min(change_patience, new_fault_patience - held_for) } else { change_patience }
+}
+
+test save_patience {
+  true, 0s     => 500ms
+  true, 450ms  => 450ms
+  false, 450ms => 500ms
+}
+
 fn Daemon.save(edit self, patience: Duration) {
-  @journal.save(@latches, patience, () => hold_arrivals(edit @connections, edit @held))
+  @journal.save(@latches, patience, () => @held.keep_reading(edit @connections))
+
+  // That may have paused the controller, which nothing else resumes. The flush resumes subscribers.
   @connections.pause(:controller, false)
 }
 
-// Keeps the connections moving until the task is canceled, so that a slow disk neither delays the
-// lists that are on their way nor makes a word's time late. Nothing is acted on, since the list
-// that follows a save has to be the one that was saved.
-fn hold_arrivals(edit connections: Conns<Peer>, edit held: List<Arrival>) {
-  var size = held.sum(arrival => controller_bytes(arrival.event))
-  while tasks.may_wait() {
-    connections.wait()
-    read_at = Clock.monotonic()
-    time = Clock.now()
-    while connections.next() is some(event) {
-      // Nobody can make this hold much more than one read.
-      size += controller_bytes(event)
-      if event is :data(peer, _) and (peer is :subscriber(_) or size >= large_read_size) {
-        connections.pause(peer, true)
-      }
-
-      held.push(Arrival { event, read_at, time })
-    }
-  }
-}
-
-fn controller_bytes(event: conns.Event<Peer>) -> Int {
-  if event is :data(:controller, bytes) { bytes.size } else { 0 }
-}
-
 fn Daemon.handle_held(edit self) {
-  for arrival in take replace(edit @held, []) {
-    Arrival { event, read_at, time } = take arrival
-    @handle(event, read_at, time)
-  }
+  for arrival in take @held.take_all() { @handle(arrival) }
 }
 
-fn Daemon.record_status(edit self, at: MonotonicTime, now: Moment) {
-  for event in @status_tracker.update(@controller.status(), at) {
-    @journal.note_event(now, event.describe())
+fn Daemon.record_status(edit self, now: Instant) {
+  for event in @status_tracker.update(@controller.status(), now.monotonic) {
+    @journal.note_event(now.wall, event.describe())
   }
 }
 
@@ -217,32 +203,36 @@ fn Daemon.record_status(edit self, at: MonotonicTime, now: Moment) {
 // leave the daemon further and further behind it.
 fn Daemon.receive_backlog(edit self, timeout: Duration) {
   for count in 0..max_reads_per_round {
-    size = @receive(if count == 0 { timeout } else { next_read_patience })
-    if size < large_read_size or tasks.is_canceled() { return }
+    found = @receive(if count == 0 { timeout } else { next_read_patience })
+    may_be_behind = found is :events(controller_bytes) and controller_bytes >= large_read_size
+    if not may_be_behind or tasks.is_canceled() { return }
   }
 }
 
-// Waits for events and handles them. Returns how many bytes came from the controller.
-fn Daemon.receive(edit self, timeout: Duration) -> Int {
+// Waits for events and handles them.
+fn Daemon.receive(edit self, timeout: Duration) -> Found {
   tasks.limit_waits(timeout, () => @connections.wait_and_accept([@listener.id()]))
-  read_at = Clock.monotonic()
-  size = @handle_events(read_at) else 0
+  read_at = Instant.now()
+  found = @handle_events(read_at)
 
   // Words may have come while the events were handled, so that time doesn't count as silence.
-  if @controller.has_timed_out_at(read_at) { @connections.abort(:controller) }
-  size
+  if @controller.has_timed_out_at(read_at.monotonic) { @connections.abort(:controller) }
+  found
 }
 
-// Returns how many bytes came from the controller, or none if the wait found nothing at all.
-fn Daemon.handle_events(edit self, read_at: MonotonicTime) -> Int? {
-  now = Clock.now()
-  var size: Int? = none
+// Handles the events that the last wait found.
+fn Daemon.handle_events(edit self, read_at: Instant) -> Found {
+  claim (result is :nothing) == (Daemon.handle never called)
+
+  var has_events = false, controller_bytes = 0
   while @connections.next() is some(event) {
-    size = (size else 0) + controller_bytes(event)
-    @handle(event, read_at, now)
+    arrival = Arrival { event, read_at }
+    has_events = true
+    controller_bytes += arrival.controller_bytes()
+    @handle(arrival)
   }
 
-  size
+  if has_events { :events(controller_bytes) } else { :nothing }
 }
 
 fn Daemon.publish(edit self) {
@@ -290,19 +280,20 @@ fn Daemon.health(self) -> Health {
   }
 }
 
-fn Daemon.handle(edit self, take event: conns.Event<Peer>, read_at: MonotonicTime, now: Moment) {
+fn Daemon.handle(edit self, take arrival: Arrival) {
   // A subscriber isn't read again until the round's flush, so it can't slow the controller's reads.
   claim before Subscribers.receive(_, from, _) {
     Conns<Peer>.pause(_, :subscriber(from), true) called
   }
 
+  Arrival { event, read_at } = take arrival
   match take event {
     :data(:controller, bytes) => {
-      for line in @controller.receive(bytes, read_at) {
+      for line in @controller.receive(bytes, read_at.monotonic) {
         // A connection's first word is recorded before its faults. Any other change of status waits
         // for the end of the round, as the header does.
-        if @status_tracker.status is :down and line is :word(_) { @record_status(read_at, now) }
-        @observe(line, read_at, now)
+        if @status_tracker.status is :down and line is :word(_) { @record_status(read_at) }
+        @observe(line, read_at)
       }
     }
     :read_closed(:controller) => @connections.abort(:controller)
@@ -318,7 +309,7 @@ fn Daemon.handle(edit self, take event: conns.Event<Peer>, read_at: MonotonicTim
   }
 }
 
-fn Daemon.observe(edit self, line: Line, read_at: MonotonicTime, now: Moment) {
+fn Daemon.observe(edit self, line: Line, read_at: Instant) {
   // A line that isn't blank leaves a fault for each bit that it sets, or else one for itself.
   claim match line {
     :word(reading) => every position: Position {
@@ -331,9 +322,10 @@ fn Daemon.observe(edit self, line: Line, read_at: MonotonicTime, now: Moment) {
   }
 
   // A word clears that one if it comes long enough after the last such line, and nothing else does.
-  claim @unreadable_at == if line is :unreadable(_) { read_at } else { old @unreadable_at }
+  claim @unreadable_at
+    == if line is :unreadable(_) { read_at.monotonic } else { old @unreadable_at }
   claim if line is :word(_) {
-    if read_at - old @unreadable_at >= old @controller.silence_limit {
+    if read_at.monotonic - old @unreadable_at >= old @controller.silence_limit {
       not @latches.shows_as_set(:unreadable_line)
     } else {
       @latches.by_source.get(:unreadable_line) == (old @latches.by_source).get(:unreadable_line)
@@ -347,10 +339,10 @@ fn Daemon.observe(edit self, line: Line, read_at: MonotonicTime, now: Moment) {
 
   match line {
     :word(reading) => {
-      if read_at - @unreadable_at >= @controller.silence_limit {
+      if read_at.monotonic - @unreadable_at >= @controller.silence_limit {
         record(
-          @latches.observe_unreadable(false, now),
-          now,
+          @latches.observe_unreadable(false, read_at.wall),
+          read_at.wall,
           none,
           @map,
           edit @journal,
@@ -358,14 +350,21 @@ fn Daemon.observe(edit self, line: Line, read_at: MonotonicTime, now: Moment) {
         )
       }
 
-      record(@latches.observe(reading, now), now, none, @map, edit @journal, edit @published)
+      record(
+        @latches.observe(reading, read_at.wall),
+        read_at.wall,
+        none,
+        @map,
+        edit @journal,
+        edit @published,
+      )
     }
     :unreadable(start) => {
-      @unreadable_at = read_at
-      changes = @latches.observe_unreadable(true, now)
+      @unreadable_at = read_at.monotonic
+      changes = @latches.observe_unreadable(true, read_at.wall)
       if changes.is_empty() { return }  // A flood of these needn't each be made ready for the log.
       with Log = logging.ExtraFields { fields: [("line", "{start}")] } {
-        record(changes, now, none, @map, edit @journal, edit @published)
+        record(changes, read_at.wall, none, @map, edit @journal, edit @published)
       }
     }
     :blank => {}
@@ -525,7 +524,7 @@ fn record(
 // Returns whether it caught up with the controller. A wait looks at the connection even if it has
 // no time, so one that finds nothing shows that every word that had arrived has been read.
 fn Daemon.read_last_words(edit self) -> Bool {
-  claim if result and @controller.is_connected() { last Daemon.handle_events returned none }
+  claim if result and @controller.is_connected() { last Daemon.handle_events returned :nothing }
 
   deadline = Clock.monotonic() + catch_up_timeout
 
@@ -534,10 +533,14 @@ fn Daemon.read_last_words(edit self) -> Bool {
   while @controller.is_connected() {
     waiting_from = Clock.monotonic()
     tasks.uncanceled(min(patience, deadline - waiting_from), () => @connections.wait())
-    read_at = Clock.monotonic()
-    patience -= read_at - waiting_from
-    size = @handle_events(read_at) else return true
-    if size > 0 and Clock.monotonic() >= deadline { return false }
+    read_at = Instant.now()
+    patience -= read_at.monotonic - waiting_from
+    match @handle_events(read_at) {
+      :nothing => return true
+      :events(controller_bytes) => if controller_bytes > 0 and Clock.monotonic() >= deadline {
+        return false
+      }
+    }
   }
 
   true
