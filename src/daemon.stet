@@ -8,13 +8,13 @@ import tasks
 import ./arrivals { Arrival, Held }
 import ./controller { Controller }
 import ./decoder { Line }
-import ./events
 import ./journal { Journal }
-import ./latches { Change, Latch, LatchId, Latches }
+import ./latches { Latch, LatchId, Latches }
 import ./listing { Health }
 import ./mailbox
 import ./peers { Peer }
 import ./protocol { Reply, Request }
+import ./recorder { Recorder }
 import ./records { Restored }
 import ./register_map { RegisterMap }
 import ./registers { Bit, Position, Source }
@@ -54,26 +54,24 @@ const drain_timeout = 2s
 // What one wait on the connections brought.
 type Found = nothing | events(controller_bytes: Int)
 
-type Published { list: Text, health: Health }
-
 pub type Daemon {
   listener: net.Conn,
-  map: RegisterMap,
   controller: Controller,
   status_tracker: StatusTracker,
-  journal: Journal,
   latches: Latches,
+  recorder: Recorder,
   unreadable_at: MonotonicTime,  // the last unreadable line, or else the start
   connections: Conns<Peer> = Conns<Peer>.new(limits),
   held: Held = Held(),  // what was read during the last save
   subscribers: Subscribers = Subscribers(),
-  published: Published? = none,  // It's none once the latches have changed.
 }
   // No change to the latches can be made without the journal's knowing.
-  claim @journal.tracks(@latches)
+  claim @recorder.journal.tracks(@latches)
 
   // Nor can one leave an old list in use.
-  claim if @published is some(last) { last.list == listing.text(@latches, @map, last.health) }
+  claim if @recorder.published is some(last) {
+    last.list == listing.text(@latches, @recorder.map, last.health)
+  }
 
 pub fn Daemon.new(
   take listener: net.Conn,
@@ -83,10 +81,9 @@ pub fn Daemon.new(
 ) -> Daemon {
   Daemon {
     listener,
-    map,
     status_tracker: StatusTracker(controller.silence_limit, Clock.monotonic()),
     controller,
-    journal: Journal(restored),
+    recorder: Recorder(map, Journal(restored)),
     latches: restored.latches,
     unreadable_at: Clock.monotonic(),
   }
@@ -108,10 +105,10 @@ pub fn Daemon.run(edit self, controller_address: settings.Peer) -> Bool {
   // holds the latches, and has been synced.
   claim if result { Daemon.read_last_words returned true }
   claim if result {
-    @journal.is_up_to_date() and identical(@journal.written, @latches)
+    @recorder.journal.is_up_to_date() and identical(@recorder.journal.written, @latches)
   }
 
-  @journal.note_event(Clock.now(), "started")
+  @recorder.journal.note_event(Clock.now(), "started")
   var is_redial = false
   while not tasks.is_canceled() {
     // Dialing can take seconds, so the subscribers are served meanwhile.
@@ -133,16 +130,16 @@ pub fn Daemon.run(edit self, controller_address: settings.Peer) -> Bool {
   @subscribers.close_all(edit @connections)
   has_caught_up = @read_last_words()
   if has_caught_up {
-    @journal.note_event(Clock.now(), "stopped")
+    @recorder.journal.note_event(Clock.now(), "stopped")
   } else {
     logging.error("words from the controller went unread")
   }
 
   @connections.abort(:controller)
-  @journal.save_with_retries(@latches, last_save_patience)
-  @journal.hand_over_rest(@latches)
+  @recorder.journal.save_with_retries(@latches, last_save_patience)
+  @recorder.journal.hand_over_rest(@latches)
   @drain()
-  has_caught_up and @journal.is_up_to_date()
+  has_caught_up and @recorder.journal.is_up_to_date()
 }
 
 fn Daemon.run_round(edit self) {
@@ -158,7 +155,7 @@ fn Daemon.run_round(edit self) {
   @controller.log_overdue_registers()  // Until now, a register's word may have been in the backlog.
   @record_status(Instant.now())
 
-  if @journal.time_until_save() <= 0s {
+  if @recorder.journal.time_until_save() <= 0s {
     @save(save_patience(has_new_fault: @latches.next_id > first_new_id, held_for: held_for else 0s))
   }
 
@@ -167,7 +164,7 @@ fn Daemon.run_round(edit self) {
 
 fn Daemon.time_until_due(self) -> Duration {
   until_event = @status_tracker.time_until_event(Clock.monotonic())
-  min(min(@controller.time_left(), @journal.time_until_save()), until_event)
+  min(min(@controller.time_left(), @recorder.journal.time_until_save()), until_event)
 }
 
 // How long the list waits for a save. `held_for` is what the round's oldest arrival has already
@@ -183,7 +180,7 @@ test save_patience {
 }
 
 fn Daemon.save(edit self, patience: Duration) {
-  @journal.save(@latches, patience, () => @held.keep_reading(edit @connections))
+  @recorder.journal.save(@latches, patience, () => @held.keep_reading(edit @connections))
 
   // That may have paused the controller, which nothing else resumes. The flush resumes subscribers.
   @connections.pause(:controller, false)
@@ -195,7 +192,7 @@ fn Daemon.handle_held(edit self) {
 
 fn Daemon.record_status(edit self, now: Instant) {
   for event in @status_tracker.update(@controller.status(), now.monotonic) {
-    @journal.note_event(now.wall, event.describe())
+    @recorder.journal.note_event(now.wall, event.describe())
   }
 }
 
@@ -243,40 +240,37 @@ fn Daemon.publish(edit self) {
   // that all is saved only if the last record holds those latches, and has been synced.
   claim Subscribers.flush called
   claim before Subscribers.flush(_, _, list, is_saved, _) {
-    list == listing.text(old @latches, old @map, (old self).health())
-      and is_saved == (old @journal).is_up_to_date()
-      and (not is_saved or identical(old @journal.written, old @latches))
+    list == listing.text(old @latches, old @recorder.map, (old self).health())
+      and is_saved == (old @recorder.journal).is_up_to_date()
+      and (not is_saved or identical(old @recorder.journal.written, old @latches))
   }
 
   // The only events that they can be shown are those on disk.
-  claim before Subscribers.flush(_, _, _, _, shown) { shown == old @journal.history }
+  claim before Subscribers.flush(_, _, _, _, shown) { shown == old @recorder.journal.history }
 
   // A list that's new is owed to all of them.
   claim before Subscribers.flush(_, _, list, _, _) {
-    (old @published)?.list == list or Subscribers.note_new_list called
+    (old @recorder.published)?.list == list or Subscribers.note_new_list called
   }
 
   health = @health()
-  if @published?.health != health {
-    @published = Published { list: listing.text(@latches, @map, health), health }
-    @subscribers.note_new_list()
-  }
+  if @recorder.update_list(@latches, health) { @subscribers.note_new_list() }
 
-  published = @published else panic("there's a list by now")
-  @subscribers.flush(edit @connections, published.list, health.is_saved, @journal.history)
+  published = @recorder.published else panic("there's a list by now")
+  @subscribers.flush(edit @connections, published.list, health.is_saved, @recorder.journal.history)
 }
 
 fn Daemon.health(self) -> Health {
   // The ids that a list shows are the ones that `acknowledge` accepts.
-  claim result.first_unsaved_id == @journal.first_unsaved_id
-  claim result.is_saved == @journal.is_up_to_date()
+  claim result.first_unsaved_id == @recorder.journal.first_unsaved_id
+  claim result.is_saved == @recorder.journal.is_up_to_date()
   claim result.controller == @controller.status()
 
   Health {
     controller: @controller.status(),
     unreadable_lines: @controller.unreadable_lines,
-    is_saved: @journal.is_up_to_date(),
-    first_unsaved_id: @journal.first_unsaved_id,
+    is_saved: @recorder.journal.is_up_to_date(),
+    first_unsaved_id: @recorder.journal.first_unsaved_id,
   }
 }
 
@@ -340,31 +334,17 @@ fn Daemon.observe(edit self, line: Line, read_at: Instant) {
   match line {
     :word(reading) => {
       if read_at.monotonic - @unreadable_at >= @controller.silence_limit {
-        record(
-          @latches.observe_unreadable(false, read_at.wall),
-          read_at.wall,
-          none,
-          @map,
-          edit @journal,
-          edit @published,
-        )
+        @recorder.record(@latches.observe_unreadable(false, read_at.wall), read_at.wall)
       }
 
-      record(
-        @latches.observe(reading, read_at.wall),
-        read_at.wall,
-        none,
-        @map,
-        edit @journal,
-        edit @published,
-      )
+      @recorder.record(@latches.observe(reading, read_at.wall), read_at.wall)
     }
     :unreadable(start) => {
       @unreadable_at = read_at.monotonic
       changes = @latches.observe_unreadable(true, read_at.wall)
       if changes.is_empty() { return }  // A flood of these needn't each be made ready for the log.
       with Log = logging.ExtraFields { fields: [("line", "{start}")] } {
-        record(changes, read_at.wall, none, @map, edit @journal, edit @published)
+        @recorder.record(changes, read_at.wall)
       }
     }
     :blank => {}
@@ -385,14 +365,14 @@ fn Daemon.answer(edit self, number: Int, request: Request?) {
 
 fn Daemon.detail(self, id: LatchId) -> Reply {
   // It refuses the ids that `acknowledge` does, and never calls a listed fault gone.
-  claim (result == :unknown_id(id)) == (id >= @journal.first_unsaved_id)
+  claim (result == :unknown_id(id)) == (id >= @recorder.journal.first_unsaved_id)
   claim every _, latch in @latches.by_source {
-    if latch.id == id and id < @journal.first_unsaved_id {
+    if latch.id == id and id < @recorder.journal.first_unsaved_id {
       result is :detail(found) and found.value == latch
     }
   }
 
-  if id >= @journal.first_unsaved_id { return :unknown_id(id) }
+  if id >= @recorder.journal.first_unsaved_id { return :unknown_id(id) }
   if @latches.with_id(id) is some(latch) { :detail(Box.of(latch)) } else { :gone(id) }
 }
 
@@ -400,7 +380,7 @@ fn Daemon.detail(self, id: LatchId) -> Reply {
 // again. That makes it safe to repeat a request whose reply was lost.
 fn Daemon.acknowledge(edit self, id: LatchId, operator: Str) -> Reply {
   // An id is accepted exactly when a list may show it, and any other changes nothing.
-  claim if id < old @journal.first_unsaved_id {
+  claim if id < old @recorder.journal.first_unsaved_id {
     result == :acknowledged(id)
   } else {
     result == :unknown_id(id) and identical(@latches, old @latches)
@@ -417,12 +397,12 @@ fn Daemon.acknowledge(edit self, id: LatchId, operator: Str) -> Reply {
     latch.id == id or @latches.by_source.get(source) == latch
   }
 
-  if id >= @journal.first_unsaved_id { return :unknown_id(id) }
+  if id >= @recorder.journal.first_unsaved_id { return :unknown_id(id) }
 
   changes = @latches.acknowledge(id)
   if changes.is_empty() { return :acknowledged(id) }  // A flood of repeats needn't read the clock.
   with Log = logging.ExtraFields { fields: [("operator", "{operator}")] } {
-    record(changes, Clock.now(), operator, @map, edit @journal, edit @published)
+    @recorder.record(changes, Clock.now(), operator)
   }
 
   :acknowledged(id)
@@ -436,7 +416,7 @@ spec fn once_acknowledged(latch: Latch) -> Latch? {
 // any other that's still latched was on that list.
 fn Daemon.acknowledge_all(edit self, last_id: Int, operator: Str) -> Reply {
   // It refuses the ids that `acknowledge` does, and then changes nothing.
-  claim if last_id < old @journal.first_unsaved_id {
+  claim if last_id < old @recorder.journal.first_unsaved_id {
     result is :acknowledged_all(_)
   } else {
     result is :unknown_id(id) and id == last_id and identical(@latches, old @latches)
@@ -462,9 +442,9 @@ fn Daemon.acknowledge_all(edit self, last_id: Int, operator: Str) -> Reply {
   claim never uses mailbox.submit
   claim never uses Conns.send
 
-  if last_id >= @journal.first_unsaved_id { return :unknown_id(last_id) }
+  if last_id >= @recorder.journal.first_unsaved_id { return :unknown_id(last_id) }
 
-  waiting = listing.waiting_entries(@latches, @map, last_id)
+  waiting = listing.waiting_entries(@latches, @recorder.map, last_id)
   for at, entry in waiting {
     invariant every source: Source {
       @latches.by_source.get(source) == match (old @latches.by_source).get(source) {
@@ -477,48 +457,6 @@ fn Daemon.acknowledge_all(edit self, last_id: Int, operator: Str) -> Reply {
   }
 
   :acknowledged_all(waiting.size)
-}
-
-// `operator` made the changes, or else the controller did.
-//
-// This can't be a method, since the daemon's claims don't hold between a change and this call.
-fn record(
-  changes: [Change],
-  now: Moment,
-  operator: Str?,
-  map: RegisterMap,
-  edit journal: Journal,
-  edit published: Published?,
-) {
-  // Every change's events join the same save as the change.
-  claim if not changes.is_empty() { journal.has_unwritten_changes and published is none }
-  claim journal.unwritten_events.next_number
-    == old journal.unwritten_events.next_number
-      + changes.sum(change => events.of_change(change, operator).size)
-
-  if changes.is_empty() { return }
-  journal.note_change()
-  published = none
-
-  for change in changes {
-    for event in events.of_change(change, operator) {
-      journal.note_event(now, event.describe(change.id, map.fault_of(change.source)))
-    }
-
-    message: LogLine = match change.kind {
-      :latched => "latched"
-      :acknowledged => "acknowledged"
-      :unlatched => "unlatched"
-      :cleared | :returned => continue  // A bit that flaps would flood the log.
-    }
-
-    fault = map.fault_of(change.source)
-    logging.info(message, [
-      ("id", "{change.id}"),
-      ("fault", "{fault.name()}"),
-      ("severity", "{fault.severity().name}"),
-    ])
-  }
 }
 
 // Returns whether it caught up with the controller. A wait looks at the connection even if it has
