@@ -41,7 +41,8 @@ pub fn Recorder.record(edit self, changes: [Change], now: Moment, operator: Str?
   }
 }
 
-fn log_change(change: Change, map: RegisterMap) {
+// It's inline since most changes of a bit that flaps return from it at once.
+inline fn log_change(change: Change, map: RegisterMap) {
   message: LogLine = match change.kind {
     :latched => "latched"
     :acknowledged => "acknowledged"

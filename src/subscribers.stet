@@ -210,9 +210,9 @@ fn Subscriber.send_batch(
     @list_state == old @list_state and @replies.size == old @replies.size
   }
 
+  connections.set_max_unsent(peer, max_unsent_bytes)
   var is_first = true, reply_bytes = 0
   while @next_in_batch(reply_bytes) is some(message) {
-    connections.set_max_unsent(peer, if is_first { max_unsent_bytes } else { Size.max_items() })
     is_sent = match message {
       :list => @send_list(edit connections, peer, list)
       :reply => @send_reply(edit connections, peer, is_saved, history, edit reply_bytes)
@@ -223,6 +223,7 @@ fn Subscriber.send_batch(
       panic("only a batch's first message has to fit")
     }
 
+    if is_first { connections.set_max_unsent(peer, Size.max_items()) }
     is_first = false
   }
 
