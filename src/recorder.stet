@@ -28,12 +28,23 @@ pub fn Recorder.record(edit self, changes: [Change], now: Moment, operator: Str?
     == old @journal.unwritten_events.next_number
       + changes.sum(change => events.of_change(change, operator).size)
 
+  // What has been written stays as it was, and so does all else if nothing has changed.
+  claim identical(@journal.written, old @journal.written)
+  claim if changes.is_empty() { identical(self, old self) }
+
   if changes.is_empty() { return }
   @journal.note_change()
   @published = none
 
-  for change in changes {
-    for event in events.of_change(change, operator) {
+  for at, change in changes {
+    invariant @journal.unwritten_events.next_number
+      == old @journal.unwritten_events.next_number
+        + changes[..at].sum(done => events.of_change(done, operator).size)
+
+    spec first_number = @journal.unwritten_events.next_number
+    for count, event in events.of_change(change, operator) {
+      invariant @journal.unwritten_events.next_number == first_number + count
+
       @journal.note_event(now, event.describe(change.id, @map.fault_of(change.source)))
     }
 
